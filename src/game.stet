@@ -1,0 +1,149 @@
+// One game: whose turn it is, who owns what, and the scores. `owners` is private, so other modules
+// can learn an owner only from `known_owner`.
+import random
+import ./hall { China, Hall, MoveRefusal, edge }
+import ./polka { Polka, Step }
+import ./shelf { Shelf }
+
+pub const min_players = 3
+pub const max_players = 6
+pub const moves_per_game = 2
+const min_rounds = 5
+
+pub type Seat = Size  // an index into `Game.players`
+pub data Player { name: Text, score: Size = 0, moves_left: Size = moves_per_game }
+
+pub type Game {
+  pub readonly players: List<Player>,
+  pub readonly hall: Hall,
+  pub readonly polka: Polka = Polka {},
+  pub readonly round: Size = 1,
+  pub readonly is_over: Bool = false,
+  turns_taken: Size = 0,  // in this round
+  owners: List<Seat>,     // for each of the hall's plates
+}
+  claim @owners.size == @hall.plates.size
+
+// Everyone sees the layout, so the owners have a seed of their own.
+pub data Seeds { layout: Int, owners: Int }
+
+// Each player gets one plate of each kind.
+pub fn Game.new(names: [Text], seeds: Seeds) -> Game {
+  require min_players <= names.size <= max_players
+
+  var layout_rng = random.new(seeds.layout), owners_rng = random.new(seeds.owners)
+  var owners = List<Seat>()
+  for _ in China.all {
+    var seats = List<Seat>.filled_by(names.size, seat => seat)
+    owners_rng.shuffle(edit seats)
+    owners.extend(seats)
+  }
+
+  players = names.map(name => Player { name })
+  Game { players, hall: Hall.new(names.size, edit layout_rng), owners }
+}
+
+// The last word before a dance is worth most, so everyone gets it equally often.
+pub fn Game.last_round(self) -> Int { min_rounds.round_up(@players.size) }
+
+// The lead passes one seat along in each round.
+pub fn Game.seat_to_play(self) -> Seat { (@round - 1 + @turns_taken) % @players.size }
+
+// Who owns the plate, if `viewer` may know.
+pub fn Game.known_owner(self, plate: Size, viewer: Seat) -> Seat? {
+  claim if result is some(owner) { owner == @owners[plate] }
+  claim (result is not none)
+    == (@owners[plate] == viewer or @hall.plates[plate].place is :broken or @is_over)
+
+  owner = @owners[plate]
+  if owner == viewer or @is_over or not @hall.plates[plate].is_standing() { owner } else { none }
+}
+
+pub type Play = add(Step) | move(plate: Int, shelf: Shelf)
+pub type TurnRefusal = game_over | not_your_turn | no_moves_left
+
+// What the hall was like as a round's dance began.
+pub data Dance { round: Size, polka: Polka, hall: Hall }
+
+// Takes a turn. If it's the round's last, the polka is danced, and this returns that dance.
+pub fn Game.play(edit self, seat: Seat, play: Play) -> Dance? fails TurnRefusal | MoveRefusal {
+  claim if fails { self == old self }
+  claim if succeeds { not old @is_over and seat == (old self).seat_to_play() }
+  claim if play is :add(_) and not old @is_over and seat == (old self).seat_to_play() { succeeds }
+
+  // No plate appears, vanishes, changes hands or is mended.
+  claim @owners == old @owners and @hall.plates.size == old @hall.plates.size
+  claim every index, plate in old @hall.plates {
+    if plate.place is :broken { @hall.plates[index].place is :broken }
+  }
+
+  // Only a dance scores, and it scores the survivors.
+  claim @players.size == old @players.size
+  claim if succeeds {
+    every other, player in old @players {
+      @players[other].score
+        == player.score + if result is none { 0 } else { survivors(@hall, @owners, other) }
+    }
+  }
+
+  if @is_over { fail TurnRefusal.game_over }
+  if seat != @seat_to_play() { fail TurnRefusal.not_your_turn }
+  match play {
+    :add(step) => @polka.steps.push(step)
+    :move(plate, shelf) => {
+      if @players[seat].moves_left == 0 { fail TurnRefusal.no_moves_left }
+      @hall.move(plate, shelf)
+      @players[seat].moves_left -= 1
+    }
+  }
+
+  @turns_taken += 1
+  if @turns_taken < @players.size { none } else { @end_round() }
+}
+
+spec fn survivors(hall: Hall, owners: [Seat], seat: Int) -> Int {
+  range_list(0, hall.plates.size).count(index => {
+    owners.get(index) is some(owner) and owner == seat and hall.plates[index].place is not :broken
+  })
+}
+
+fn Game.end_round(edit self) -> Dance {
+  dance = Dance { round: @round, polka: @polka, hall: @hall }
+  @hall.dance(@polka)
+  for seat in 0..@players.size { @players[seat].score += @standing_count(seat) }
+
+  @turns_taken = 0
+  @is_over = @round == @last_round() or @hall.broken_count() == @hall.plates.size
+  if not @is_over {
+    @round += 1
+    @polka = @polka.remembered()
+  }
+
+  dance
+}
+
+fn Game.standing_count(self, seat: Seat) -> Size {
+  claim result == survivors(@hall, @owners, seat)
+
+  var count = 0
+  for index, plate in @hall.plates {
+    if @owners[index] == seat and plate.is_standing() { count += 1 }
+  }
+
+  count
+}
+
+// The highest score wins. A tie goes to whoever's plates have more room left to creep, in total,
+// and is otherwise shared.
+pub fn Game.winners(self) -> List<Seat> {
+  require @is_over  // Before that, a tie would give away whose plates are where.
+
+  var ranks = @players.map(player => (player.score, 0))
+  for index, plate in @hall.plates {
+    if plate.place is :on(_, notch) { ranks[@owners[index]].1 += edge - notch }
+  }
+
+  List<Seat>
+    .filled_by(ranks.size, seat => seat)
+    .filter(seat => ranks.all(rank => rank <= ranks[seat]))
+}
