@@ -1,0 +1,146 @@
+// What the players see, as plain ASCII in 80 columns. No text here ends with a newline.
+import ./game { Dance, Game, Seat }
+import ./hall { China, Hall, Plate, edge }
+import ./polka { Polka, Step, beats_per_dance }
+import ./shelf { Shelf }
+
+// Players count the plates from 1.
+pub fn plate_name(game: Game, index: Size) -> Text {
+  "{game.hall.plates[index].china.name} {index + 1}"
+}
+
+pub fn pattern(polka: Polka) -> Text {
+  if polka.steps.is_empty() { return "no steps yet" }
+  "[{polka.steps.map(step => step.symbol).join(" ")}]"
+}
+
+fn owner_label(game: Game, index: Size, viewer: Seat) -> Text {
+  owner = game.known_owner(index, viewer) else return ""
+  if owner == viewer { "yours" } else { "{game.players[owner].name}'s" }
+}
+
+fn plate_label(game: Game, index: Size, viewer: Seat) -> Text {
+  "{plate_name(game, index).pad_end(11)}{owner_label(game, index, viewer).pad_end(13)}"
+}
+
+// The index and the notch of each plate on the shelf.
+fn plates_on(hall: Hall, shelf: Shelf) -> List<(Size, Int)> {
+  var found = List<(Size, Int)>()
+  for index, plate in hall.plates {
+    if plate.place is :on(own, notch) and own == shelf { found.push((index, notch)) }
+  }
+
+  found
+}
+
+// A shelf from its wall to its edge, with the trail that a plate left between two notches.
+fn track(from: Int, to: Plate) -> Text {
+  behind = ".".repeat(from)
+  match to.place {
+    :on(_, notch) => "{behind}{">".repeat(notch - from)}O{".".repeat(edge - notch)}|"
+    :broken => "{behind}{">".repeat(edge + 1 - from)}|"
+  }
+}
+
+fn columns(cells: [Text]) -> Text { cells.map(cell => cell.pad_start(8)).join("") }
+
+fn notches(count: Int) -> Text {
+  if count == 0 { "-" } else { "+{count}" }
+}
+
+fn outcome(from: Int, to: Plate) -> Text {
+  if to.place is :on(_, notch) { notches(notch - from) } else { "CRASH" }
+}
+
+// The shelves and their plates, with what each step would do to them if the dance came next.
+pub fn shelves(game: Game, viewer: Seat) -> Text {
+  var lines: List<Text> = [
+    "Round {game.round} of {game.last_round()}. The polka: {pattern(game.polka)}",
+    "if danced with one more".pad_start(78),
+    "{"wall".pad_start(32)}{"edge".pad_start(22)}{columns(Step.all.map(step => "{step.name}"))}",
+  ]
+
+  for shelf in Shelf.all {
+    room = game.hall.plates_per_shelf - game.hall.count_on(shelf)
+    lines.push(
+      "Shelf {shelf.letter()}: interval {shelf.interval}, stiffness {shelf.stiffness}, "
+        + if room == 0 { "full" } else { "room for {room}" }
+    )
+
+    for (index, notch) in plates_on(game.hall, shelf) {
+      plate = game.hall.plates[index]
+      forecast = Step.all.map(step => outcome(notch, plate.after(game.polka.followed_by([step]))))
+      lines.push("    {plate_label(game, index, viewer)}{track(notch, plate)}{columns(forecast)}")
+    }
+  }
+
+  lines.push("Broken: {game.hall.broken_count()} of {game.hall.plates.size} plates.")
+  lines.join("\n")
+}
+
+// Each shelf's swing on every beat, and how far that makes each kind of plate creep.
+pub fn swing_chart(polka: Polka) -> Text {
+  danced = List.filled_by(beats_per_dance, beat => polka.step_on(beat).symbol).join("")
+  kinds = columns(China.all.map(china => "{china.name}"))
+  var lines: List<Text> = ["  shelf interval stiffness  {danced}  {kinds}"]
+  for shelf in Shelf.all {
+    swings = shelf.swings(polka)
+    digits = swings.map(swing => if swing == 0 { "_" } else { "{swing}" }).join("")
+    creeps = columns(China.all.map(china => notches(china.creep(swings))))
+    lines.push(
+      "    {shelf.letter()}      {shelf.interval}         {shelf.stiffness}      {digits}  {creeps}"
+    )
+  }
+
+  lines.join("\n")
+}
+
+// A dance that has just ended, leaving `game` as it is now.
+pub fn danced(game: Game, dance: Dance, viewer: Seat) -> Text {
+  var trails = List<Text>()
+  for shelf in Shelf.all {
+    for (index, from) in plates_on(dance.hall, shelf) {
+      plate = game.hall.plates[index]
+      if plate == dance.hall.plates[index] { continue }
+      label = plate_label(game, index, viewer)
+      trails.push("  {shelf.letter()} {label}{track(from, plate)} {outcome(from, plate)}")
+    }
+  }
+
+  [
+    "\nThe band strikes up for round {dance.round}: {pattern(dance.polka)}",
+    swing_chart(dance.polka),
+    if trails.is_empty() { "Not a plate stirs." } else { "The china creeps:\n{trails.join("\n")}" },
+    scores(game),
+  ].join("\n")
+}
+
+pub fn scores(game: Game) -> Text {
+  "Scores: {game.players.map(player => "{player.name} {player.score}").join(", ")}"
+}
+
+// Names the owners of the survivors, and the winners.
+pub fn ending(game: Game, viewer: Seat) -> Text {
+  var lines: List<Text> = ["\nThe ball is over."]
+  for shelf in Shelf.all {
+    for (index, notch) in plates_on(game.hall, shelf) {
+      label = plate_label(game, index, viewer)
+      lines.push("  {shelf.letter()} {label}{track(notch, game.hall.plates[index])}")
+    }
+  }
+
+  winners = game.winners().map(seat => game.players[seat])
+  points = Int(winners[0].score).with_noun("point", "points")
+  names = winners.map(player => player.name).join(" and ")
+  lines.push(
+    if winners.size > 1 {
+      "{names} share the win with {points}!"
+    } else if game.players.count(player => player.score == winners[0].score) > 1 {
+      "{names} wins with {points}, and the china furthest from the edge!"
+    } else {
+      "{names} wins with {points}!"
+    }
+  )
+
+  lines.join("\n")
+}
