@@ -1,5 +1,6 @@
 // These tests run the real main on a simulated network and clock.
-import server/scenarios { checkpoint, send_sigterm, wait, write_bytes }
+import tasks
+import server/scenarios { checkpoint, close, send_sigterm, wait, write_bytes }
 
 fn with_server(scenario: fn()) {
   scenarios.run(main, settings: ["--listen", "127.0.0.1:8090"], scenario)
@@ -44,5 +45,37 @@ test "a shutdown doesn't wait for an idle client" with scenarios {
     expect since.exit_codes() == [0]
     elapsed_ms = checkpoint().at - since.at
     expect elapsed_ms < 1000
+  })
+}
+
+test "neighbors gather in halls, and see each other come and go" with scenarios {
+  with_server(() => {
+    for name in ["ann", "bo", "cy"] { connect(name) }
+    expect send("ann", "look\n") == "Sorry, you aren't in a hall yet. Type: join NAME.\n"
+    expect send("ann", "join Ann\n") == "ann arrives. In hall main: ann. Waiting for 2 more.\n"
+    expect send("ann", "join ann barn\n") == "Sorry, you're already in a hall.\n"
+    expect send("bo", "join ann\n") == "Sorry, somebody in that hall has that name.\n"
+    expect send("cy", "join ann barn\n").contains("In hall barn: ann.")
+
+    _ = send("bo", "join bo\n")
+    expect receive("ann") == "bo arrives. In hall main: ann, bo. Waiting for 1 more.\n"
+    close("bo")
+    expect receive("ann") == "bo leaves. In hall main: ann. Waiting for 2 more.\n"
+    expect receive("cy") == ""
+
+    wait(1h, jumps: 10)
+    expect send("ann", "look\n") == "In hall main: ann. Waiting for 2 more.\n"
+  })
+}
+
+test "of eight who arrive at once, six get in" with scenarios {
+  with_server(() => {
+    for guest in 0..8 { connect("p{guest}") }
+    replies = simulate(only: [], () => {
+      tasks.map_index(8, guest => send("p{guest}", "join p{guest}\n"))
+    })
+
+    expect replies.count(reply => reply.contains("arrives")) == 6
+    expect replies.count(reply => reply.starts_with("Sorry, that hall is full")) == 2
   })
 }

@@ -2,20 +2,32 @@
 // state stays as it was and the other connections carry on.
 import shared_state { SharedState, Table, Tx, Visitor }
 import tasks
+import ./command { Command, Name }
+import ./party { ClientId, Notice, Party, Refusal }
 
 // A client that falls further behind than this is disconnected.
 const max_outbox_size = 64 << 10
 const output_added = tasks.Notify.new()
 
-pub type ClientId = Int
-
 // What a client has yet to be sent. If `is_last` is set, its connection ends after that.
 pub data Outbox { text: Text = "", is_last: Bool = false }
 
 pub shared port Shared = SharedState<State>
-pub type State { outboxes: Table<ClientId, Outbox> = Table(), next_client: ClientId = 0 }
 
-fn State.visit_tables(edit self, edit visitor: Visitor) { @outboxes.visit(edit visitor) }
+pub type State {
+  outboxes: Table<ClientId, Outbox> = Table(),
+  next_client: ClientId = 0,
+  hall_names: Table<ClientId, Name> = Table(),  // for each client that has joined a hall
+
+  // A hall exists only while a client is in it, so the limit on connections bounds these too.
+  parties: Table<Name, Party> = Table(),
+}
+
+fn State.visit_tables(edit self, edit visitor: Visitor) {
+  @outboxes.visit(edit visitor)
+  @hall_names.visit(edit visitor)
+  @parties.visit(edit visitor)
+}
 
 pub fn new() -> SharedState<State> { shared_state.new(State {}, State.visit_tables) }
 
@@ -30,12 +42,46 @@ pub fn State.connect(edit self) -> ClientId {
 }
 
 // This is safe to repeat.
-pub fn State.disconnect(edit self, client: ClientId) { @outboxes.remove(client) }
+pub fn State.disconnect(edit self, edit tx: Tx, client: ClientId) {
+  @outboxes.remove(client)
+  hall_name = copy (@hall_names.get(client) else return)
+  @hall_names.remove(client)
+  @deliver(edit tx, @parties.at_to_edit(hall_name).leave(client))
+  if @parties.at(hall_name).is_deserted() { @parties.remove(hall_name) }
+}
+
+pub fn State.run(edit self, edit tx: Tx, client: ClientId, request: Command) fails Refusal {
+  match request {
+    :join(name, hall_name) => @join(edit tx, client, name, hall_name)
+    :look => @tell(edit tx, client, @party_of(client).look())
+    :help => @tell(edit tx, client, command.help)
+    :quit => @dismiss(edit tx, client, "Good night!")
+  }
+}
+
+fn State.join(edit self, edit tx: Tx, client: ClientId, name: Name, hall_name: Name) {
+  if @hall_names.has(client) { fail Refusal.already_joined }
+  notices = @parties.get_or_insert(hall_name, Party(hall_name)).join(client, name)
+  @hall_names.put(client, hall_name)
+  @deliver(edit tx, notices)
+}
+
+fn State.hall_name_of(self, client: ClientId) -> Name {
+  @hall_names.get(client) else fail Refusal.not_joined
+}
+
+fn State.party_of(self, client: ClientId) -> read Party { @parties.at(@hall_name_of(client)) }
+
+pub fn State.has_joined(self, client: ClientId) -> Bool { @hall_names.has(client) }
 
 pub fn State.has_output(self, client: ClientId) -> Bool { @outboxes.at(client).text != "" }
 
 pub fn State.take_output(edit self, client: ClientId) -> Outbox {
   replace(edit @outboxes.at_to_edit(client), Outbox {})
+}
+
+fn State.deliver(edit self, edit tx: Tx, notices: [Notice]) {
+  for notice in notices { @tell(edit tx, notice.client, notice.text) }
 }
 
 // Sends the client one or more lines. `text` has no final newline.
@@ -48,7 +94,7 @@ pub fn State.tell(edit self, edit tx: Tx, client: ClientId, text: Str) {
 }
 
 // Sends the client a last line, and ends its connection.
-pub fn State.dismiss(edit self, edit tx: Tx, client: ClientId, text: Str) {
+fn State.dismiss(edit self, edit tx: Tx, client: ClientId, text: Str) {
   @post(edit tx, client, text)
   @outboxes.at_to_edit(client).is_last = true
 }

@@ -1,27 +1,30 @@
 // Handles one connection: it sends what's in the client's outbox, and runs each line that it reads.
 import net
-import shared_state { Tx }
+import shared_state
 import tasks
 import server/listener
-import ./state { ClientId, Shared, State }
+import ./command
+import ./party { ClientId }
+import ./state { Shared }
 
 const max_line_size = 256
 
 pub const options: listener.Options = listener.Options {
   idle_timeout: 10m,  // People read the rules, and type slowly.
+  read_timeout: 10m,
   shutdown_timeout: 4s,
   files_per_connection: 0,
   memory_per_connection: 160 << 10,  // a full outbox, and another that's being sent
   limits: tasks.Limits { cpu: :per_slice(10s), memory: 2 << 20 },
 }
 
-const welcome = "Welcome to The Polka and the Plates!"
+const welcome = "Welcome to The Polka and the Plates! Type join NAME, or help."
 
 // However the connection ends, even in a panic, its Session is dropped, and that runs the cleanup.
 unique type Session { client: ClientId } cleanup disconnect(client)
 
 fn disconnect(client: ClientId) {
-  shared_state.change(Shared, (state, _) => state.disconnect(client))
+  shared_state.change(Shared, (state, tx) => state.disconnect(edit tx, client))
 }
 
 pub fn handle_connection(edit connection: listener.Connection) {
@@ -40,16 +43,25 @@ pub fn handle_connection(edit connection: listener.Connection) {
       () => shared_state.read(Shared, state => state.has_output(client)),
     ) else continue
 
-    shared_state.change(Shared, (state, tx) => run_line(edit state, edit tx, client, line))
+    run_line(client, line)
+
+    // A player may only listen for a long time. TCP keepalive drops a dead one.
+    if shared_state.read(Shared, state => state.has_joined(client)) {
+      connection.idle_timeout = forever
+    }
   }
 }
 
-fn run_line(edit state: State, edit tx: Tx, client: ClientId, line: [u8]) {
-  match line.utf8_lossy().lower_ascii().words().list() {
-    [] => {}
-    ["quit"] => state.dismiss(edit tx, client, "Good night!")
-    else => state.tell(edit tx, client, "Sorry, that isn't a command.")
+fn run_line(client: ClientId, line: [u8]) {
+  parsed = command.parse(line) catch e { return refuse(client, e.hint) }
+  request = parsed else return
+  shared_state.change(Shared, (state, tx) => state.run(edit tx, client, request)) catch refusal {
+    refuse(client, refusal.reason)
   }
+}
+
+fn refuse(client: ClientId, reason: Str) {
+  shared_state.change(Shared, (state, tx) => state.tell(edit tx, client, "Sorry, {reason}."))
 }
 
 // The listener calls this whenever a connection ends, unless handle_connection returned normally.
