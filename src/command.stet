@@ -1,4 +1,7 @@
 // The lines that a player can type.
+import ./game { Play }
+import ./polka { Step }
+import ./shelf { Shelf }
 
 const max_name_size = 10
 const default_hall: Name = "main"
@@ -7,13 +10,20 @@ const default_hall: Name = "main"
 pub type Name = Text
   where 1 <= it.size <= max_name_size and it.bytes.all(byte => byte is 'a'..='z' | '0'..='9')
 
-pub type Command = join(name: Name, hall: Name) | look | help | quit
+pub type Command = join(name: Name, hall: Name) | start | play(Play) | look | help | quit
 
 // `hint` is for the player.
 pub data NotUnderstood { hint: Text }
 
+const bad_move = NotUnderstood {
+  hint: "give a plate's number and a shelf's letter, as in: move 4 b",
+}
+
 pub const help = """
   join NAME [HALL]  meet your neighbors in a hall ("main" if you don't name one)
+  start             begin a game, once three to six have joined
+  stamp, hop, rest  on your turn, add that step to the polka
+  move PLATE SHELF  or carry any plate to another shelf, as in: move 4 b
   look              see the hall
   help              see this list
   quit              go home
@@ -26,6 +36,10 @@ pub fn parse(line: [u8]) -> Command? fails NotUnderstood {
     ["join", name] => :join(parse_name(name), default_hall)
     ["join", name, hall] => :join(parse_name(name), parse_name(hall))
     ["join", ..] => fail NotUnderstood { hint: "that goes: join NAME, or join NAME HALL" }
+    ["start"] => :start
+    [word] if Step.from_name(word) is some(step) => :play(:add(step))
+    ["move", plate, shelf] => :play(parse_move(plate, shelf) else fail bad_move)
+    ["move", ..] => fail bad_move
     ["look"] => :look
     ["help"] => :help
     ["quit"] => :quit
@@ -35,4 +49,10 @@ pub fn parse(line: [u8]) -> Command? fails NotUnderstood {
 
 fn parse_name(word: Str) -> Name fails NotUnderstood {
   Name.of(word) else fail NotUnderstood { hint: "a name is 1 to {max_name_size} letters or digits" }
+}
+
+// Players count the plates from 1.
+fn parse_move(plate: Str, shelf: Str) -> Play? {
+  number = try Size.of(try plate.to_int())
+  :move(number - 1, try Shelf.from_name(shelf))
 }

@@ -14,3 +14,11 @@ test "a name is short and plain" {
 test "any other line gets a hint" {
   expect parse(each("join", "join a b c", "look up", "waltz")) fails NotUnderstood { .. }
 }
+
+test "a play is a step or a move" {
+  step = each(Step.all)
+  expect parse(step.name) == :play(:add(step))
+  expect parse("move 12 F") == :play(:move(11, :f))
+  bad = each("move", "move 1", "move a 1", "move 1 g", "move -9223372036854775808 a", "stamp 2")
+  expect parse(bad) fails NotUnderstood { .. }
+}

@@ -60,7 +60,12 @@ pub fn Game.known_owner(self, plate: Size, viewer: Seat) -> Seat? {
 }
 
 pub type Play = add(Step) | move(plate: Int, shelf: Shelf)
-pub type TurnRefusal = game_over | not_your_turn | no_moves_left
+
+pub table TurnRefusal | reason: Str {
+  game_over           | "the game is over"
+  not_your_turn       | "it isn't your turn"
+  no_moves_left       | "you've no moves left. Add a stamp, hop or rest"
+}
 
 // What the hall was like as a round's dance began.
 pub data Dance { round: Size, polka: Polka, hall: Hall }

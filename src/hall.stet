@@ -95,7 +95,12 @@ pub fn Hall.dance(edit self, polka: Polka) {
   @plates = @plates.map(plate => plate.after(polka))
 }
 
-pub type MoveRefusal = no_such_plate | plate_is_broken | already_there | shelf_is_full
+pub table MoveRefusal | reason: Str {
+  no_such_plate       | "no plate has that number"
+  plate_is_broken     | "that plate is broken"
+  already_there       | "that plate is on that shelf already"
+  shelf_is_full       | "that shelf is full"
+}
 
 // Carries a plate to another shelf, where it's just as far from the edge as it was.
 pub fn Hall.move(edit self, index: Int, shelf: Shelf) fails MoveRefusal {

@@ -15,6 +15,28 @@ fn receive(connection: Str) -> Text { send(connection, "") }
 
 fn connect(connection: Str) { expect receive(connection).starts_with("Welcome") }
 
+const trio: List<Text> = ["ann", "bo", "cy"]
+
+// Starts a game for the trio, in which it's ann's turn. Returns what each of them saw of the start.
+fn start_game() -> List<Text> {
+  for name in trio {
+    connect(name)
+    _ = send(name, "join {name}\n")
+  }
+
+  for name in trio { _ = receive(name) }
+  [send("ann", "start\n"), receive("bo"), receive("cy")]
+}
+
+// The names of the plates, such as "dish 4", that a screen gives to this owner.
+fn plates_marked(screen: Str, owner: Str) -> List<Text> {
+  screen.lines().filter_map(line => match line.words().list() {
+    [china, number, label, _, ..] if label == owner => "{china} {number}"
+    [_, china, number, label, _, ..] if label == owner => "{china} {number}"
+    else => none
+  })
+}
+
 test "a typing mistake keeps the connection, and quit closes it" with scenarios {
   with_server(() => {
     connect("ann")
@@ -77,5 +99,80 @@ test "of eight who arrive at once, six get in" with scenarios {
 
     expect replies.count(reply => reply.contains("arrives")) == 6
     expect replies.count(reply => reply.starts_with("Sorry, that hall is full")) == 2
+  })
+}
+
+test "a game needs three players, and takes no latecomers" with scenarios {
+  with_server(() => {
+    connect("di")
+    _ = send("di", "join di barn\n")
+    expect send("di", "start\n") == "Sorry, it takes at least three to dance.\n"
+    expect send("di", "hop\n").starts_with("Sorry, the game hasn't started.")
+
+    _ = start_game()
+    expect send("bo", "start\n") == "Sorry, the game has already started.\n"
+    connect("ed")
+    expect send("ed", "join ed\n").starts_with("Sorry, a game is on in that hall.")
+    expect receive("di") == ""
+  })
+}
+
+test "plays are taken in turn, and everyone hears of them" with scenarios {
+  with_server(() => {
+    screens = start_game()
+    expect screens[0].ends_with("Your turn: stamp, hop, rest, or move PLATE SHELF (2 left).\n")
+    expect send("bo", "stamp\n") == "Sorry, it isn't your turn.\n"
+    expect send("ann", "move 10 a\n") == "Sorry, no plate has that number.\n"
+    expect send("ann", "stamp\n") == "ann adds a stamp: [X]\nIt's bo's turn.\n"
+    expect receive("cy") == "ann adds a stamp: [X]\nIt's bo's turn.\n"
+    expect receive("bo").contains("Your turn")
+
+    // The plate is on one of the two already, or else the second move is out of turn.
+    replies = send("bo", "move 4 a\nmove 4 b\n")
+    expect replies.count("bo carries dish 4 to shelf") == 1 and replies.count("Sorry") == 1
+    expect send("cy", "rest\n").contains("The band strikes up for round 1: [X .]")
+    expect receive("bo").ends_with("(1 left).\n")
+  })
+}
+
+test "owners are secret until the end, and then another game can start" with scenarios {
+  with_server(() => {
+    owned = start_game().map(screen => plates_marked(screen, "yours").sorted())
+    expect owned.all(plates => plates.size == 3) and Set.of(owned.flat_map(p => p)).size == 9
+
+    var heard = List.filled(3, Text())
+    for turn in 0..18 {
+      seat = (turn / 3 + turn) % 3
+      heard[seat].add(send(trio[seat], "look\nrest\n"))
+    }
+
+    for seat, name in trio {
+      (during, after) = (heard[seat] + receive(name)).cut_text("The ball is over.")
+      ending = after else panic("the game didn't end")
+      expect Set.of(plates_marked(during, "yours")) == Set.of(owned[seat])
+      expect during.contains("Scores: ann 18, bo 18, cy 18")
+      for other in 0..3 {
+        if other == seat { continue }
+        expect plates_marked(during, "{trio[other]}'s") == []
+        expect plates_marked(ending, "{trio[other]}'s").sorted() == owned[other]
+      }
+    }
+
+    expect send("cy", "start\n").contains("Round 1 of 6. The polka: no steps yet")
+  })
+}
+
+test "players who all play at once take their turns in order, or are refused" with scenarios {
+  with_server(() => {
+    _ = start_game()
+    replies = simulate(only: [], () => tasks.map(trio, name => send(name, "hop\n")))
+    heard = List.filled_by(3, seat => replies[seat] + receive(trio[seat]))
+    accepted = 3 - heard.count(text => text.contains("Sorry, it isn't your turn."))
+    plays = ["ann adds a hop: [o]", "bo adds a hop: [o o]", "cy adds a hop: [o o o]"]
+
+    expect accepted >= 1
+    for text in heard {
+      expect text.lines().filter(line => line.contains(" adds a ")) == plays[..accepted]
+    }
   })
 }

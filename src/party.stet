@@ -1,6 +1,7 @@
 // The people in one hall. Nothing here waits or sends: each method returns what to tell whom.
 import ./command { Name }
-import ./game { max_players, min_players }
+import ./game { Game, Play, Seat, Seeds, max_players, min_players }
+import ./show
 
 pub type ClientId = Int
 pub data Notice { client: ClientId, text: Text }
@@ -10,40 +11,108 @@ pub table Refusal | reason: Str {
   already_joined  | "you're already in a hall"
   name_taken      | "somebody in that hall has that name"
   hall_full       | "that hall is full. Pick another with: join NAME HALL"
+  hall_busy       | "a game is on in that hall. Pick another with: join NAME HALL"
+  too_few_players | "it takes at least three to dance"
+  already_started | "the game has already started"
+  not_started     | "the game hasn't started. Type start once everyone is here"
 }
 
-data Member { name: Name, client: ClientId }
+type Presence = here(ClientId) | away
+data Member { name: Name, presence: Presence }
 
-pub type Party { hall_name: Name, members: List<Member> = [] }
+// During a game, a member's index is their seat, and one who leaves is only marked as away.
+pub type Party { hall_name: Name, members: List<Member> = [], game: Game? = none }
 
 pub fn Party.new(hall_name: Name) -> Party { Party { hall_name } }
 
-pub fn Party.is_deserted(self) -> Bool { @members.is_empty() }
+pub fn Party.is_deserted(self) -> Bool { @members.all(member => member.presence is :away) }
 
 pub fn Party.join(edit self, client: ClientId, name: Name) -> List<Notice> fails Refusal {
+  if @game is not none { fail Refusal.hall_busy }
   if @members.size >= max_players { fail Refusal.hall_full }
   if @members.any(member => member.name == name) { fail Refusal.name_taken }
-  @members.push(Member { name, client })
+  @members.push(Member { name, presence: :here(client) })
   @tell_all("{name} arrives. {@roll_call()}")
 }
 
 pub fn Party.leave(edit self, client: ClientId) -> List<Notice> {
-  member = @members.remove(@seat_of(client))
-  @tell_all("{member.name} leaves. {@roll_call()}")
+  seat = @seat_of(client)
+  if @game is none {
+    member = @members.remove(seat)
+    return @tell_all("{member.name} leaves. {@roll_call()}")
+  }
+
+  @members[seat].presence = :away
+  @tell_all("{@members[seat].name} has stepped outside.")
 }
 
-pub fn Party.look(self) -> Text { @roll_call() }
+pub fn Party.start(edit self, client: ClientId, seeds: Seeds) -> List<Notice> fails Refusal {
+  if @game is not none { fail Refusal.already_started }
+  if @members.size < min_players { fail Refusal.too_few_players }
+  game = Game.new(@members.map(member => Text(member.name)), seeds)
+  @game = game
+
+  opening =
+    "{@members[@seat_of(client)].name} starts the game. Only you know which plates are yours."
+  @tell_all(opening) + @tell_each(seat => full_view(game, seat))
+}
+
+pub fn Party.play(edit self, client: ClientId, play: Play) -> List<Notice> {
+  seat = @seat_of(client)
+  edit playing = @game else fail Refusal.not_started
+  dance = playing.play(seat, play)
+  game = copy playing
+
+  var notices = @tell_all(show.played(game, seat, play, dance))
+  if dance is some(danced) {
+    notices += @tell_each(viewer => show.danced(game, danced, viewer))
+  }
+
+  notices + if game.is_over { @end_game(game) } else { @announce_turn(game) }
+}
+
+// Only the player whose turn it is needs the whole picture again.
+fn Party.announce_turn(self, game: Game) -> List<Notice> {
+  @tell_each(seat => {
+    if seat == game.seat_to_play() { full_view(game, seat) } else { show.turn(game, seat) }
+  })
+}
+
+// Those who are still here stay in the hall, for another game.
+fn Party.end_game(edit self, game: Game) -> List<Notice> {
+  endings = @tell_each(seat => show.ending(game, seat))
+  @game = none
+  @members.retain(member => member.presence is :here(_))
+  endings + @tell_all(@roll_call())
+}
+
+pub fn Party.look(self, client: ClientId) -> Text {
+  if @game is some(game) { full_view(game, @seat_of(client)) } else { @roll_call() }
+}
+
+fn full_view(game: Game, viewer: Seat) -> Text {
+  "\n{show.shelves(game, viewer)}\n{show.scores(game)}\n{show.turn(game, viewer)}"
+}
 
 fn Party.roll_call(self) -> Text {
   missing = min_players - @members.size
-  next = if missing > 0 { "Waiting for {missing} more." } else { "That's enough to dance." }
+  next = if missing > 0 { "Waiting for {missing} more." } else { "Type start to dance." }
   "In hall {@hall_name}: {@members.map(member => "{member.name}").join(", ")}. {next}"
 }
 
-fn Party.seat_of(self, client: ClientId) -> Size {
-  @members.find_where(member => member.client == client) else panic("the client isn't in this hall")
+fn Party.seat_of(self, client: ClientId) -> Seat {
+  @members.find_where(member => member.presence == :here(client))
+    else panic("the client isn't in this hall")
 }
 
-fn Party.tell_all(self, text: Str) -> List<Notice> {
-  @members.map(member => Notice { client: member.client, text })
+// Anything that depends on who is looking goes through here, so that it reaches only that seat.
+fn Party.tell_each(self, text_for: fn(Seat) -> Text) -> List<Notice> {
+  var notices = List<Notice>()
+  for seat, member in @members {
+    if member.presence is :here(client) { notices.push(Notice { client, text: text_for(seat) }) }
+  }
+
+  notices
 }
+
+fn Party.tell_all(self, text: Str) -> List<Notice> { @tell_each(_ => text) }

@@ -1,15 +1,15 @@
 // What the players see, as plain ASCII in 80 columns. No text here ends with a newline.
-import ./game { Dance, Game, Seat }
+import ./game { Dance, Game, Play, Seat }
 import ./hall { China, Hall, Plate, edge }
 import ./polka { Polka, Step, beats_per_dance }
 import ./shelf { Shelf }
 
 // Players count the plates from 1.
-pub fn plate_name(game: Game, index: Size) -> Text {
+fn plate_name(game: Game, index: Size) -> Text {
   "{game.hall.plates[index].china.name} {index + 1}"
 }
 
-pub fn pattern(polka: Polka) -> Text {
+fn pattern(polka: Polka) -> Text {
   if polka.steps.is_empty() { return "no steps yet" }
   "[{polka.steps.map(step => step.symbol).join(" ")}]"
 }
@@ -76,6 +76,22 @@ pub fn shelves(game: Game, viewer: Seat) -> Text {
 
   lines.push("Broken: {game.hall.broken_count()} of {game.hall.plates.size} plates.")
   lines.join("\n")
+}
+
+pub fn turn(game: Game, viewer: Seat) -> Text {
+  player = game.players[game.seat_to_play()]
+  if viewer != game.seat_to_play() { return "It's {player.name}'s turn." }
+  if player.moves_left == 0 { return "Your turn: stamp, hop or rest." }
+  "Your turn: stamp, hop, rest, or move PLATE SHELF ({player.moves_left} left)."
+}
+
+// A play that has just been made, and that may have led to a dance.
+pub fn played(game: Game, seat: Seat, play: Play, dance: Dance?) -> Text {
+  name = game.players[seat].name
+  match play {
+    :add(step) => "{name} adds a {step.name}: {pattern(dance?.polka else game.polka)}"
+    :move(plate, shelf) => "{name} carries {plate_name(game, plate)} to shelf {shelf.letter()}."
+  }
 }
 
 // Each shelf's swing on every beat, and how far that makes each kind of plate creep.

@@ -3,6 +3,7 @@
 import shared_state { SharedState, Table, Tx, Visitor }
 import tasks
 import ./command { Command, Name }
+import ./game { Seeds }
 import ./party { ClientId, Notice, Party, Refusal }
 
 // A client that falls further behind than this is disconnected.
@@ -50,13 +51,19 @@ pub fn State.disconnect(edit self, edit tx: Tx, client: ClientId) {
   if @parties.at(hall_name).is_deserted() { @parties.remove(hall_name) }
 }
 
-pub fn State.run(edit self, edit tx: Tx, client: ClientId, request: Command) fails Refusal {
+pub fn State.run(edit self, edit tx: Tx, client: ClientId, request: Command) {
   match request {
     :join(name, hall_name) => @join(edit tx, client, name, hall_name)
-    :look => @tell(edit tx, client, @party_of(client).look())
+    :start => @deliver(edit tx, @party_to_edit(client).start(client, random_seeds()))
+    :play(play) => @deliver(edit tx, @party_to_edit(client).play(client, play))
+    :look => @tell(edit tx, client, @party_of(client).look(client))
     :help => @tell(edit tx, client, command.help)
     :quit => @dismiss(edit tx, client, "Good night!")
   }
+}
+
+fn random_seeds() -> Seeds {
+  Seeds { layout: Random.below(Int.max_value()), owners: Random.below(Int.max_value()) }
 }
 
 fn State.join(edit self, edit tx: Tx, client: ClientId, name: Name, hall_name: Name) {
@@ -71,6 +78,10 @@ fn State.hall_name_of(self, client: ClientId) -> Name {
 }
 
 fn State.party_of(self, client: ClientId) -> read Party { @parties.at(@hall_name_of(client)) }
+
+fn State.party_to_edit(edit self, client: ClientId) -> edit Party fails Refusal {
+  @parties.at_to_edit(@hall_name_of(client))
+}
 
 pub fn State.has_joined(self, client: ClientId) -> Bool { @hall_names.has(client) }
 

@@ -4,7 +4,9 @@ import shared_state
 import tasks
 import server/listener
 import ./command
-import ./party { ClientId }
+import ./game { TurnRefusal }
+import ./hall { MoveRefusal }
+import ./party { ClientId, Refusal }
 import ./state { Shared }
 
 const max_line_size = 256
@@ -55,8 +57,12 @@ pub fn handle_connection(edit connection: listener.Connection) {
 fn run_line(client: ClientId, line: [u8]) {
   parsed = command.parse(line) catch e { return refuse(client, e.hint) }
   request = parsed else return
-  shared_state.change(Shared, (state, tx) => state.run(edit tx, client, request)) catch refusal {
-    refuse(client, refusal.reason)
+  shared_state.change(Shared, (state, tx) => state.run(edit tx, client, request)) catch e {
+    refuse(client, match e {
+      Refusal(refusal) => refusal.reason
+      TurnRefusal(refusal) => refusal.reason
+      MoveRefusal(refusal) => refusal.reason
+    })
   }
 }
 
