@@ -1,4 +1,4 @@
-// polka --listen HOST:PORT
+// polka --listen HOST:PORT [--turn-time 90s]
 //
 // Serves The Polka and the Plates to players who connect with a line-by-line client.
 
@@ -9,14 +9,17 @@ import server/listener
 import ./state { Shared }
 import ./talk
 
+type TurnTime = Duration where it >= 1s
+
 data Options is cli.Cli {
-  listen: net.Address,  // where players connect
+  listen: net.Address,        // where players connect
+  turn_time: TurnTime = 90s,  // how long a player may take over a turn
 }
 
 // The exit code is 2 for a bad option, and 1 for any other failure.
 fn main() {
-  Options { listen: address } = cli.read<Options>("polka")
-  with Shared = state.new() {
+  Options { listen: address, turn_time } = cli.read<Options>("polka")
+  with Shared = state.new(turn_time) {
     has_listened = listener.serve(
       address.host,
       address.port,
@@ -24,6 +27,7 @@ fn main() {
       port => Console.line("listening on {address.line_with_port(port)}"),
       connection => talk.handle_connection(edit connection),
       talk.send_goodbye,
+      background: state.watch_turn_times,
     )
     if not has_listened { tasks.quit(1) }
   }

@@ -176,3 +176,45 @@ test "players who all play at once take their turns in order, or are refused" wi
     }
   })
 }
+
+test "a quiet player rests after 90 seconds, whatever else they type" with scenarios {
+  with_server(() => {
+    _ = start_game()
+    wait(80s)
+    expect send("ann", "move 0 a\nlook\n").contains("Your turn")
+    expect receive("cy") == ""
+    wait(10s)
+    expect receive("cy") == "The band can't wait for ann.\nann adds a rest: [.]\nIt's bo's turn.\n"
+
+    wait(80s)
+    expect send("bo", "hop\n").contains("bo adds a hop: [. o]")
+  })
+}
+
+test "a game goes on without those who drop out, and ends when the last one does" with scenarios {
+  with_server(() => {
+    _ = start_game()
+    wait(30s)
+    close("ann")
+    wait(10s)
+    expect receive("bo") == "ann has stepped outside.\n"
+    wait(6s)
+    expect receive("bo").starts_with("The band can't wait for ann.")
+
+    close("bo")
+    close("cy")
+    connect("di")
+    expect send("di", "join di\n") == "di arrives. In hall main: di. Waiting for 2 more.\n"
+  })
+}
+
+test "a game that nobody plays still ends, and frees the seats of those who left" with scenarios {
+  scenarios.run(main, settings: ["--listen", "127.0.0.1:8090", "--turn-time", "5s"], () => {
+    _ = start_game()
+    close("bo")
+    wait(110s)
+    heard = receive("ann")
+    expect heard.count("The band can't wait") == 18
+    expect heard.ends_with("18 points!\nIn hall main: ann, cy. Waiting for 1 more.\n")
+  })
+}

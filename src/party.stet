@@ -3,6 +3,9 @@ import ./command { Name }
 import ./game { Game, Play, Seat, Seeds, max_players, min_players }
 import ./show
 
+// How long the others wait for a player whose connection has ended.
+const away_time = 15s
+
 pub type ClientId = Int
 pub data Notice { client: ClientId, text: Text }
 
@@ -17,15 +20,21 @@ pub table Refusal | reason: Str {
   not_started     | "the game hasn't started. Type start once everyone is here"
 }
 
-type Presence = here(ClientId) | away
+type Presence = here(ClientId) | away(since: MonotonicTime)
 data Member { name: Name, presence: Presence }
 
 // During a game, a member's index is their seat, and one who leaves is only marked as away.
-pub type Party { hall_name: Name, members: List<Member> = [], game: Game? = none }
+pub type Party {
+  hall_name: Name,
+  turn_time: Duration,
+  members: List<Member> = [],
+  game: Game? = none,
+  turn_began: MonotonicTime? = none,  // set during a game
+}
 
-pub fn Party.new(hall_name: Name) -> Party { Party { hall_name } }
+pub fn Party.new(hall_name: Name, turn_time: Duration) -> Party { Party { hall_name, turn_time } }
 
-pub fn Party.is_deserted(self) -> Bool { @members.all(member => member.presence is :away) }
+pub fn Party.is_deserted(self) -> Bool { @members.all(member => member.presence is :away(_)) }
 
 pub fn Party.join(edit self, client: ClientId, name: Name) -> List<Notice> fails Refusal {
   if @game is not none { fail Refusal.hall_busy }
@@ -35,33 +44,54 @@ pub fn Party.join(edit self, client: ClientId, name: Name) -> List<Notice> fails
   @tell_all("{name} arrives. {@roll_call()}")
 }
 
-pub fn Party.leave(edit self, client: ClientId) -> List<Notice> {
+pub fn Party.leave(edit self, client: ClientId, now: MonotonicTime) -> List<Notice> {
   seat = @seat_of(client)
   if @game is none {
     member = @members.remove(seat)
     return @tell_all("{member.name} leaves. {@roll_call()}")
   }
 
-  @members[seat].presence = :away
+  @members[seat].presence = :away(now)
   @tell_all("{@members[seat].name} has stepped outside.")
 }
 
-pub fn Party.start(edit self, client: ClientId, seeds: Seeds) -> List<Notice> fails Refusal {
+pub fn Party.start(edit self, client: ClientId, seeds: Seeds, now: MonotonicTime) -> List<Notice> {
   if @game is not none { fail Refusal.already_started }
   if @members.size < min_players { fail Refusal.too_few_players }
   game = Game.new(@members.map(member => Text(member.name)), seeds)
   @game = game
+  @turn_began = now
 
-  opening =
-    "{@members[@seat_of(client)].name} starts the game. Only you know which plates are yours."
+  opening = "{@members[@seat_of(client)].name} starts the game, with {@turn_time} for each turn. "
+    + "Only you know your plates."
   @tell_all(opening) + @tell_each(seat => full_view(game, seat))
 }
 
-pub fn Party.play(edit self, client: ClientId, play: Play) -> List<Notice> {
-  seat = @seat_of(client)
+pub fn Party.play(edit self, client: ClientId, play: Play, now: MonotonicTime) -> List<Notice> {
+  @take_turn(@seat_of(client), play, now)
+}
+
+// The seat whose time has run out, if any.
+pub fn Party.late_seat(self, now: MonotonicTime) -> Seat? {
+  seat = try @game?.seat_to_play()
+  began = try @turn_began
+  is_gone = @members[seat].presence is :away(since) and min(now - began, now - since) >= away_time
+  if is_gone or now - began >= @turn_time { seat } else { none }
+}
+
+// Adds a rest for a player whose time has run out.
+pub fn Party.hurry(edit self, now: MonotonicTime) -> List<Notice> {
+  seat = @late_seat(now) else return []
+  warning = @tell_all("The band can't wait for {@members[seat].name}.")
+  warning
+    + (@take_turn(seat, :add(:rest), now) catch _ { panic("a rest in turn is never refused") })
+}
+
+fn Party.take_turn(edit self, seat: Seat, play: Play, now: MonotonicTime) -> List<Notice> {
   edit playing = @game else fail Refusal.not_started
   dance = playing.play(seat, play)
   game = copy playing
+  @turn_began = now
 
   var notices = @tell_all(show.played(game, seat, play, dance))
   if dance is some(danced) {
@@ -82,6 +112,7 @@ fn Party.announce_turn(self, game: Game) -> List<Notice> {
 fn Party.end_game(edit self, game: Game) -> List<Notice> {
   endings = @tell_each(seat => show.ending(game, seat))
   @game = none
+  @turn_began = none
   @members.retain(member => member.presence is :here(_))
   endings + @tell_all(@roll_call())
 }

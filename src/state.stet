@@ -16,6 +16,7 @@ pub data Outbox { text: Text = "", is_last: Bool = false }
 pub shared port Shared = SharedState<State>
 
 pub type State {
+  turn_time: Duration,
   outboxes: Table<ClientId, Outbox> = Table(),
   next_client: ClientId = 0,
   hall_names: Table<ClientId, Name> = Table(),  // for each client that has joined a hall
@@ -30,7 +31,9 @@ fn State.visit_tables(edit self, edit visitor: Visitor) {
   @parties.visit(edit visitor)
 }
 
-pub fn new() -> SharedState<State> { shared_state.new(State {}, State.visit_tables) }
+pub fn new(turn_time: Duration) -> SharedState<State> {
+  shared_state.new(State { turn_time }, State.visit_tables)
+}
 
 // Is woken when there's something in the client's outbox.
 pub fn output_for(client: ClientId) -> tasks.Notify { output_added.derive(client) }
@@ -47,19 +50,45 @@ pub fn State.disconnect(edit self, edit tx: Tx, client: ClientId) {
   @outboxes.remove(client)
   hall_name = copy (@hall_names.get(client) else return)
   @hall_names.remove(client)
-  @deliver(edit tx, @parties.at_to_edit(hall_name).leave(client))
+  @deliver(edit tx, @parties.at_to_edit(hall_name).leave(client, Clock.monotonic()))
   if @parties.at(hall_name).is_deserted() { @parties.remove(hall_name) }
 }
 
 pub fn State.run(edit self, edit tx: Tx, client: ClientId, request: Command) {
+  now = Clock.monotonic()
   match request {
     :join(name, hall_name) => @join(edit tx, client, name, hall_name)
-    :start => @deliver(edit tx, @party_to_edit(client).start(client, random_seeds()))
-    :play(play) => @deliver(edit tx, @party_to_edit(client).play(client, play))
+    :start => @deliver(edit tx, @party_to_edit(client).start(client, random_seeds(), now))
+    :play(play) => @deliver(edit tx, @party_to_edit(client).play(client, play, now))
     :look => @tell(edit tx, client, @party_of(client).look(client))
     :help => @tell(edit tx, client, command.help)
     :quit => @dismiss(edit tx, client, "Good night!")
   }
+}
+
+// Keeps every game moving, until the server stops.
+pub fn watch_turn_times() {
+  while tasks.sleep(1s) is :woke {
+    now = Clock.monotonic()
+    late_halls = shared_state.read(Shared, state => {
+      state.parties.keys_where((_, party) => party.late_seat(now) is not none)
+    })
+
+    for hall_name in late_halls {
+      tasks.isolated(
+        () => shared_state.change(Shared, (state, tx) => state.hurry(edit tx, hall_name))
+      ) catch why {
+        Log.line("couldn't end a late turn: {why}")
+      }
+    }
+  }
+}
+
+// The player may have played, or everyone left, since the hall was found to be late.
+fn State.hurry(edit self, edit tx: Tx, hall_name: Name) {
+  edit party = @parties.get_to_edit(hall_name) else return
+  notices = party.hurry(Clock.monotonic())
+  @deliver(edit tx, notices)
 }
 
 fn random_seeds() -> Seeds {
@@ -68,7 +97,7 @@ fn random_seeds() -> Seeds {
 
 fn State.join(edit self, edit tx: Tx, client: ClientId, name: Name, hall_name: Name) {
   if @hall_names.has(client) { fail Refusal.already_joined }
-  notices = @parties.get_or_insert(hall_name, Party(hall_name)).join(client, name)
+  notices = @parties.get_or_insert(hall_name, Party(hall_name, @turn_time)).join(client, name)
   @hall_names.put(client, hall_name)
   @deliver(edit tx, notices)
 }
