@@ -10,7 +10,14 @@ const default_hall: Name = "main"
 pub type Name = Text
   where 1 <= it.size <= max_name_size and it.bytes.all(byte => byte is 'a'..='z' | '0'..='9')
 
-pub type Command = join(name: Name, hall: Name) | start | play(Play) | look | help | quit
+pub type Command =
+  | join(name: Name, hall: Name)
+  | rejoin(hall: Name, key: Text)
+  | start
+  | play(Play)
+  | look
+  | help
+  | quit
 
 // `hint` is for the player.
 pub data NotUnderstood { hint: Text }
@@ -25,6 +32,7 @@ pub const help = """
   stamp, hop, rest  on your turn, add that step to the polka
   move PLATE SHELF  or carry any plate to another shelf, as in: move 4 b
   look              see the hall
+  rejoin HALL KEY   take your seat back after losing your connection
   help              see this list
   quit              go home
   """
@@ -36,6 +44,8 @@ pub fn parse(line: [u8]) -> Command? fails NotUnderstood {
     ["join", name] => :join(parse_name(name), default_hall)
     ["join", name, hall] => :join(parse_name(name), parse_name(hall))
     ["join", ..] => fail NotUnderstood { hint: "that goes: join NAME, or join NAME HALL" }
+    ["rejoin", hall, key] => :rejoin(parse_name(hall), key)
+    ["rejoin", ..] => fail NotUnderstood { hint: "that goes: rejoin HALL KEY" }
     ["start"] => :start
     [word] if Step.from_name(word) is some(step) => :play(:add(step))
     ["move", plate, shelf] => :play(parse_move(plate, shelf) else fail bad_move)

@@ -12,7 +12,9 @@ test "a name is short and plain" {
 }
 
 test "any other line gets a hint" {
-  expect parse(each("join", "join a b c", "look up", "waltz")) fails NotUnderstood { .. }
+  expect parse(each("join", "join a b c", "rejoin main", "look up", "waltz")) fails NotUnderstood {
+    ..,
+  }
 }
 
 test "a play is a step or a move" {

@@ -218,3 +218,54 @@ test "a game that nobody plays still ends, and frees the seats of those who left
     expect heard.ends_with("18 points!\nIn hall main: ann, cy. Waiting for 1 more.\n")
   })
 }
+
+fn rejoin_line(screen: Str) -> Text {
+  (_, rest) = screen.cut_text("If you're cut off, type: ")
+  "{(rest else panic("no key")).cut('\n').0}\n"
+}
+
+test "a player's key gives back their seat, their plates and their time" with scenarios {
+  with_server(() => {
+    screens = start_game()
+    close("ann")
+    connect("again")
+    screen = send("again", rejoin_line(screens[0]))
+    expect plates_marked(screen, "yours") == plates_marked(screens[0], "yours")
+    expect receive("bo") == "ann has stepped outside.\nann is back.\n"
+
+    wait(30s)
+    expect send("again", "hop\n").starts_with("ann adds a hop")
+    expect send("again", rejoin_line(screens[1])) == "Sorry, you're already in a hall.\n"
+  })
+}
+
+test "a seat can't be taken without its key" with scenarios {
+  with_server(() => {
+    line = rejoin_line(start_game()[0])
+    close("ann")
+    connect("thief")
+    expect send("thief", "join ann\n").starts_with("Sorry, a game is on")
+
+    guess = each("rejoin main ann\n", "{line[..line.size - 2]}\n", line.replace("main", "barn"))
+    reply = write_bytes("thief", guess, 1s)
+    expect reply.bytes() == "Sorry, no seat is kept for that key.\n"
+    expect reply.is_closed()
+  })
+}
+
+test "when several connections use one key at once, one ends up with the seat" with scenarios {
+  with_server(() => {
+    line = rejoin_line(start_game()[0])
+    rivals: List<Text> = ["x", "y", "z"]
+    for rival in rivals { connect(rival) }
+    replies = simulate(only: [], () => tasks.map(rivals, rival => send(rival, line)))
+    expect replies.count(reply => reply.ends_with("from another connection.\n")) == 2
+    expect receive("ann") == "You've taken your seat from another connection.\n"
+
+    holder =
+      replies.find_where(reply => reply.contains("Your turn") and not reply.contains("another"))
+    expect send(rivals[holder else panic("nobody has the seat")], "hop\n")
+      .contains("ann adds a hop")
+    expect not receive("bo").contains("stepped outside")
+  })
+}

@@ -1,4 +1,5 @@
 // The people in one hall. Nothing here waits or sends: each method returns what to tell whom.
+import sha256
 import ./command { Name }
 import ./game { Game, Play, Seat, Seeds, max_players, min_players }
 import ./show
@@ -21,7 +22,9 @@ pub table Refusal | reason: Str {
 }
 
 type Presence = here(ClientId) | away(since: MonotonicTime)
-data Member { name: Name, presence: Presence }
+
+// Whoever holds a seat sees its plates, so taking it back needs `key` and not just the name.
+data Member { name: Name, key: Text, presence: Presence }
 
 // During a game, a member's index is their seat, and one who leaves is only marked as away.
 pub type Party {
@@ -36,11 +39,11 @@ pub fn Party.new(hall_name: Name, turn_time: Duration) -> Party { Party { hall_n
 
 pub fn Party.is_deserted(self) -> Bool { @members.all(member => member.presence is :away(_)) }
 
-pub fn Party.join(edit self, client: ClientId, name: Name) -> List<Notice> fails Refusal {
+pub fn Party.join(edit self, client: ClientId, name: Name, key: Str) -> List<Notice> fails Refusal {
   if @game is not none { fail Refusal.hall_busy }
   if @members.size >= max_players { fail Refusal.hall_full }
   if @members.any(member => member.name == name) { fail Refusal.name_taken }
-  @members.push(Member { name, presence: :here(client) })
+  @members.push(Member { name, key, presence: :here(client) })
   @tell_all("{name} arrives. {@roll_call()}")
 }
 
@@ -55,6 +58,19 @@ pub fn Party.leave(edit self, client: ClientId, now: MonotonicTime) -> List<Noti
   @tell_all("{@members[seat].name} has stepped outside.")
 }
 
+// `replaced` is the connection that still held the seat, if there was one.
+pub data Rejoined { notices: List<Notice>, replaced: ClientId? }
+
+// Returns none if the key isn't any member's.
+pub fn Party.rejoin(edit self, client: ClientId, key: Str) -> Rejoined? {
+  seat = try @members.find_where(member => sha256.constant_time_eq(member.key, key))
+  presence = replace(edit @members[seat].presence, :here(client))
+  Rejoined {
+    notices: @tell_all("{@members[seat].name} is back.") + [Notice { client, text: @look(client) }],
+    replaced: if presence is :here(previous) { previous } else { none },
+  }
+}
+
 pub fn Party.start(edit self, client: ClientId, seeds: Seeds, now: MonotonicTime) -> List<Notice> {
   if @game is not none { fail Refusal.already_started }
   if @members.size < min_players { fail Refusal.too_few_players }
@@ -64,7 +80,8 @@ pub fn Party.start(edit self, client: ClientId, seeds: Seeds, now: MonotonicTime
 
   opening = "{@members[@seat_of(client)].name} starts the game, with {@turn_time} for each turn. "
     + "Only you know your plates."
-  @tell_all(opening) + @tell_each(seat => full_view(game, seat))
+  keys = @tell_each(seat => "If you're cut off, type: rejoin {@hall_name} {@members[seat].key}")
+  @tell_all(opening) + keys + @tell_each(seat => full_view(game, seat))
 }
 
 pub fn Party.play(edit self, client: ClientId, play: Play, now: MonotonicTime) -> List<Notice> {

@@ -1,5 +1,6 @@
 // The state that all connections share. A change runs on a draft, so if it fails or panics, the
 // state stays as it was and the other connections carry on.
+import codec
 import shared_state { SharedState, Table, Tx, Visitor }
 import tasks
 import ./command { Command, Name }
@@ -58,6 +59,7 @@ pub fn State.run(edit self, edit tx: Tx, client: ClientId, request: Command) {
   now = Clock.monotonic()
   match request {
     :join(name, hall_name) => @join(edit tx, client, name, hall_name)
+    :rejoin(hall_name, key) => @rejoin(edit tx, client, hall_name, key)
     :start => @deliver(edit tx, @party_to_edit(client).start(client, random_seeds(), now))
     :play(play) => @deliver(edit tx, @party_to_edit(client).play(client, play, now))
     :look => @tell(edit tx, client, @party_of(client).look(client))
@@ -97,9 +99,30 @@ fn random_seeds() -> Seeds {
 
 fn State.join(edit self, edit tx: Tx, client: ClientId, name: Name, hall_name: Name) {
   if @hall_names.has(client) { fail Refusal.already_joined }
-  notices = @parties.get_or_insert(hall_name, Party(hall_name, @turn_time)).join(client, name)
+  key = codec.hex(Random.bytes(16))
+  notices = @parties.get_or_insert(hall_name, Party(hall_name, @turn_time)).join(client, name, key)
   @hall_names.put(client, hall_name)
   @deliver(edit tx, notices)
+}
+
+// A wrong key ends the connection, so that guessing is slow.
+fn State.rejoin(edit self, edit tx: Tx, client: ClientId, hall_name: Name, key: Str) {
+  if @hall_names.has(client) { fail Refusal.already_joined }
+  found = if edit @parties.get_to_edit(hall_name) is some(party) {
+    party.rejoin(client, key)
+  } else {
+    none
+  }
+
+  rejoined = found else return @dismiss(edit tx, client, "Sorry, no seat is kept for that key.")
+
+  if rejoined.replaced is some(previous) {
+    @hall_names.remove(previous)
+    @dismiss(edit tx, previous, "You've taken your seat from another connection.")
+  }
+
+  @hall_names.put(client, hall_name)
+  @deliver(edit tx, rejoined.notices)
 }
 
 fn State.hall_name_of(self, client: ClientId) -> Name {
