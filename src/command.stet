@@ -15,7 +15,9 @@ pub type Command =
   | rejoin(hall: Name, key: Text)
   | start
   | play(Play)
+  | rehearse(List<Step>)
   | look
+  | rules
   | help
   | quit
 
@@ -26,12 +28,16 @@ const bad_move = NotUnderstood {
   hint: "give a plate's number and a shelf's letter, as in: move 4 b",
 }
 
+pub const rules: Str = embed "rules.txt"
+
 pub const help = """
   join NAME [HALL]  meet your neighbors in a hall ("main" if you don't name one)
   start             begin a game, once three to six have joined
   stamp, hop, rest  on your turn, add that step to the polka
   move PLATE SHELF  or carry any plate to another shelf, as in: move 4 b
+  try STEP...       see how the shelves would swing with those steps added
   look              see the hall
+  rules             read how to play
   rejoin HALL KEY   take your seat back after losing your connection
   help              see this list
   quit              go home
@@ -39,7 +45,9 @@ pub const help = """
 
 // Returns none for a blank line.
 pub fn parse(line: [u8]) -> Command? fails NotUnderstood {
-  match line.utf8_lossy().lower_ascii().words().list() {
+  text = line.utf8_lossy().lower_ascii()
+  words = text.words().list()
+  match words {
     [] => none
     ["join", name] => :join(parse_name(name), default_hall)
     ["join", name, hall] => :join(parse_name(name), parse_name(hall))
@@ -50,7 +58,9 @@ pub fn parse(line: [u8]) -> Command? fails NotUnderstood {
     [word] if Step.from_name(word) is some(step) => :play(:add(step))
     ["move", plate, shelf] => :play(parse_move(plate, shelf) else fail bad_move)
     ["move", ..] => fail bad_move
+    ["try", ..] => :rehearse(words[1..].map(word => parse_step(word)))
     ["look"] => :look
+    ["rules"] => :rules
     ["help"] => :help
     ["quit"] => :quit
     else => fail NotUnderstood { hint: "that isn't a command. Type help for a list" }
@@ -59,6 +69,10 @@ pub fn parse(line: [u8]) -> Command? fails NotUnderstood {
 
 fn parse_name(word: Str) -> Name fails NotUnderstood {
   Name.of(word) else fail NotUnderstood { hint: "a name is 1 to {max_name_size} letters or digits" }
+}
+
+fn parse_step(word: Str) -> Step fails NotUnderstood {
+  Step.from_name(word) else fail NotUnderstood { hint: "a step is a stamp, a hop or a rest" }
 }
 
 // Players count the plates from 1.

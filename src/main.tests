@@ -269,3 +269,24 @@ test "when several connections use one key at once, one ends up with the seat" w
     expect not receive("bo").contains("stepped outside")
   })
 }
+
+test "a newcomer can read the rules and rehearse" with scenarios {
+  with_server(() => {
+    connect("ann")
+    expect send("ann", "help\n").contains("try STEP...")
+    expect send("ann", "rules\n").starts_with("Shake down everyone's china")
+    expect send("ann", "try stamp rest\n")
+      .contains("336699999999999999999999       +22     +22     +20")
+    expect send("ann", "try waltz\n") == "Sorry, a step is a stamp, a hop or a rest.\n"
+  })
+}
+
+test "a rehearsal is private, and leaves the polka as it was" with scenarios {
+  with_server(() => {
+    _ = start_game()
+    _ = send("ann", "stamp\n")
+    expect send("cy", "try rest hop\n").contains("Rehearsing: [X . o]")
+    expect receive("ann") == ""
+    expect send("bo", "hop\n").contains("bo adds a hop: [X o]")
+  })
+}

@@ -2,6 +2,7 @@
 import sha256
 import ./command { Name }
 import ./game { Game, Play, Seat, Seeds, max_players, min_players }
+import ./polka { Polka }
 import ./show
 
 // How long the others wait for a player whose connection has ended.
@@ -133,6 +134,8 @@ fn Party.end_game(edit self, game: Game) -> List<Notice> {
   @members.retain(member => member.presence is :here(_))
   endings + @tell_all(@roll_call())
 }
+
+pub fn Party.polka(self) -> Polka { @game?.polka else Polka {} }
 
 pub fn Party.look(self, client: ClientId) -> Text {
   if @game is some(game) { full_view(game, @seat_of(client)) } else { @roll_call() }

@@ -95,7 +95,7 @@ pub fn played(game: Game, seat: Seat, play: Play, dance: Dance?) -> Text {
 }
 
 // Each shelf's swing on every beat, and how far that makes each kind of plate creep.
-pub fn swing_chart(polka: Polka) -> Text {
+fn swing_chart(polka: Polka) -> Text {
   danced = List.filled_by(beats_per_dance, beat => polka.step_on(beat).symbol).join("")
   kinds = columns(China.all.map(china => "{china.name}"))
   var lines: List<Text> = ["  shelf interval stiffness  {danced}  {kinds}"]
@@ -110,6 +110,8 @@ pub fn swing_chart(polka: Polka) -> Text {
 
   lines.join("\n")
 }
+
+pub fn rehearsal(polka: Polka) -> Text { "Rehearsing: {pattern(polka)}\n{swing_chart(polka)}" }
 
 // A dance that has just ended, leaving `game` as it is now.
 pub fn danced(game: Game, dance: Dance, viewer: Seat) -> Text {

@@ -6,6 +6,8 @@ import tasks
 import ./command { Command, Name }
 import ./game { Seeds }
 import ./party { ClientId, Notice, Party, Refusal }
+import ./polka { Polka }
+import ./show
 
 // A client that falls further behind than this is disconnected.
 const max_outbox_size = 64 << 10
@@ -62,7 +64,12 @@ pub fn State.run(edit self, edit tx: Tx, client: ClientId, request: Command) {
     :rejoin(hall_name, key) => @rejoin(edit tx, client, hall_name, key)
     :start => @deliver(edit tx, @party_to_edit(client).start(client, random_seeds(), now))
     :play(play) => @deliver(edit tx, @party_to_edit(client).play(client, play, now))
+    :rehearse(steps) => {
+      polka = if @has_joined(client) { @party_of(client).polka() } else { Polka {} }
+      @tell(edit tx, client, show.rehearsal(polka.followed_by(steps)))
+    }
     :look => @tell(edit tx, client, @party_of(client).look(client))
+    :rules => @tell(edit tx, client, command.rules.trim_end())
     :help => @tell(edit tx, client, command.help)
     :quit => @dismiss(edit tx, client, "Good night!")
   }

@@ -20,7 +20,7 @@ pub const options: listener.Options = listener.Options {
   limits: tasks.Limits { cpu: :per_slice(10s), memory: 2 << 20 },
 }
 
-const welcome = "Welcome to The Polka and the Plates! Type join NAME, or help."
+const welcome = "Welcome to The Polka and the Plates! Type join NAME, rules, or help."
 
 // However the connection ends, even in a panic, its Session is dropped, and that runs the cleanup.
 unique type Session { client: ClientId } cleanup disconnect(client)
