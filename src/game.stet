@@ -1,7 +1,7 @@
 // One game: whose turn it is, who owns what, and the scores. `owners` is private, so other modules
 // can learn an owner only from `known_owner`.
 import random
-import ./hall { China, Hall, MoveRefusal, edge }
+import ./hall { China, Hall, MoveRefusal, Plate, edge }
 import ./polka { Polka, Step }
 import ./shelf { Shelf }
 
@@ -82,6 +82,17 @@ pub fn Game.play(edit self, seat: Seat, play: Play) -> Dance? fails TurnRefusal 
     if plate.place is :broken { @hall.plates[index].place is :broken }
   }
 
+  // Only the dance that's shown brings a plate nearer to the edge.
+  claim if succeeds {
+    every index, plate in old @hall.plates {
+      match result {
+        none => is_as_near_the_edge(@hall.plates[index], plate)
+        some(dance) => is_as_near_the_edge(dance.hall.plates[index], plate)
+          and @hall.plates[index] == dance.hall.plates[index].after(dance.polka)
+      }
+    }
+  }
+
   // Only a dance scores, and it scores the survivors.
   claim @players.size == old @players.size
   claim if succeeds {
@@ -104,6 +115,13 @@ pub fn Game.play(edit self, seat: Seat, play: Play) -> Dance? fails TurnRefusal 
 
   @turns_taken += 1
   if @turns_taken < @players.size { none } else { @end_round() }
+}
+
+spec fn is_as_near_the_edge(one: Plate, other: Plate) -> Bool {
+  one.china == other.china and match one.place {
+    :on(_, notch) => other.place is :on(_, other_notch) and other_notch == notch
+    :broken => other.place is :broken
+  }
 }
 
 spec fn survivors(hall: Hall, owners: [Seat], seat: Int) -> Int {
