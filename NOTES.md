@@ -11,7 +11,22 @@ SPEC.md is a short brief. These readings of it are the ones that the owner might
 1. Shelves with the same interval and stiffness respond identically to the same dance.
 2. My plate creeps only when its shelf's swing exceeds its grip, and falls only on passing the edge.
 3. Every plate is always on one shelf or counted as broken, and a broken plate stays broken.
-4. Nobody learns which standing plates are mine until the game is over.
+4. The server tells nobody else which standing plates are mine until the game is over. (They may work it out, from my plays and from what has broken.)
 5. Nobody plays out of turn, and a refused play changes nothing.
 6. After each dance, I score a point for each of my plates that's still standing, and for nothing else.
 7. A neighbor who goes quiet or drops out can't hold up the game.
+
+## Other rules that a player would notice
+src/rules.txt has the rules of play.
+- Three or six players have 6 rounds, four have 8 and five have 5, so that everyone plays last equally often. A game ends early only if every plate is broken.
+- Seats go in order of arrival, and the lead passes one seat along in each round.
+- A player whose plates are all broken keeps taking turns.
+- The plates are dealt evenly over the shelves. A shelf holds one more than the fullest shelf starts with.
+- Players who tie on both points and notches share the win.
+- A player who runs out of time adds a rest. One whose connection has ended, even by `quit`, gets at most 15 seconds for each turn, and keeps their seat until the game ends.
+- Rejoining ends any other connection that holds the seat. A wrong key ends the connection that gave it.
+- A hall closes when its last connection ends, and any game in it is lost.
+- Nobody can join a hall during a game. Afterward, those who are still there can start another.
+- A player's or a hall's name is 1 to 10 ASCII letters or digits. Case is ignored in all input, and the default hall is `main`.
+- A line that's refused gets a reply that begins with "Sorry", and costs neither the turn nor the connection, since people mistype.
+- A connection is closed for a line of over 256 bytes, for 10 minutes of silence before it joins a hall or partway through a line, or for falling 64 KB behind in reading.
