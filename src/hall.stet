@@ -43,24 +43,65 @@ pub fn Plate.after(self, polka: Polka) -> Plate {
 
 // A plate is known by its index in `plates`, which never changes.
 pub type Hall { pub readonly plates: List<Plate>, pub readonly plates_per_shelf: Size }
+  // No shelf is ever overfull.
+  claim every shelf: Shelf { load(@plates, shelf) <= @plates_per_shelf }
+
+// How many plates stand on the shelf.
+spec fn load(plates: [Plate], shelf: Shelf) -> Int {
+  plates.count(plate => plate.place is :on(own, _) and own == shelf)
+}
 
 // Sets out `sets` plates of each kind, evenly over the shelves. They're listed kind by kind.
 pub fn Hall.new(sets: Size, edit rng: Rng) -> Hall {
+  claim result.plates.size == 3 * sets
+  claim every index, plate in result.plates {
+    Int(plate.china) == index / sets and plate.place is :on(_, 0)
+  }
+
+  // A shelf holds one more than its share, so each starts with room.
+  claim result.plates_per_shelf == (3 * sets).ceil_div(6) + 1
+  claim every shelf: Shelf { load(result.plates, shelf) < result.plates_per_shelf }
+
   plate_count = sets * China.all.size
   var shelves = copy Shelf.all[..]
   rng.shuffle(edit shelves)
   var spots = List.filled_by(plate_count, index => shelves[index % shelves.size])
+  prove every shelf: Shelf { spots.count_of(shelf) <= plate_count.ceil_div(6) } by {
+    permutation_count_of(shelves, Shelf.all, shelf)
+    dealt_evenly(spots, shelves, shelf)
+  }
+
   rng.shuffle(edit spots)
 
-  Hall {
-    plates: List.filled_by(plate_count, index => {
-      Plate { china: China.all[index / sets], place: :on(spots[index], 0) }
-    }),
-    plates_per_shelf: plate_count.ceil_div(shelves.size) + 1,
+  plates = List.filled_by(plate_count, index => {
+    Plate { china: China.all[index / sets], place: :on(spots[index], 0) }
+  })
+
+  prove every shelf: Shelf { load(plates, shelf) == spots.count_of(shelf) }
+  Hall { plates, plates_per_shelf: plate_count.ceil_div(shelves.size) + 1 }
+}
+
+// Going round and round the shelves gives none of them more than its share.
+proof fn dealt_evenly(spots: [Shelf], shelves: [Shelf], shelf: Shelf) {
+  require shelves.size == 6, shelves.count_of(shelf) == 1
+  require every index, spot in spots { spot == shelves[index % 6] }
+
+  claim spots.count_of(shelf) <= spots.size.ceil_div(6)
+
+  if spots.size <= 6 {
+    prove spots == shelves[..spots.size]
+    prove shelves == spots + shelves[spots.size..]
+  } else {
+    prove spots == shelves + spots[6..]
+    dealt_evenly(spots[6..], shelves, shelf)
   }
 }
 
-pub fn Hall.count_on(self, shelf: Shelf) -> Size { @plates.count(plate => plate.is_on(shelf)) }
+pub fn Hall.count_on(self, shelf: Shelf) -> Size {
+  claim result == load(@plates, shelf)
+
+  @plates.count(plate => plate.is_on(shelf))
+}
 
 pub fn Hall.broken_count(self) -> Size { @plates.count(plate => plate.place is :broken) }
 
@@ -76,7 +117,7 @@ pub proof fn every_plate_is_counted_once(hall: Hall) {
 }
 
 pub fn Hall.dance(edit self, polka: Polka) {
-  claim @plates.size == old @plates.size
+  claim @plates.size == old @plates.size and @plates_per_shelf == old @plates_per_shelf
   claim every index, plate in old @plates { @plates[index] == plate.after(polka) }
 
   // A plate that keeps its grip all through the dance stays just where it was.
@@ -102,18 +143,25 @@ pub table MoveRefusal | reason: Str {
   shelf_is_full       | "that shelf is full"
 }
 
-// Carries a plate to another shelf, where it's just as far from the edge as it was.
-pub fn Hall.move(edit self, index: Int, shelf: Shelf) fails MoveRefusal {
-  claim if fails { self == old self }
-  claim @plates.size == old @plates.size
-  claim every other, plate in old @plates {
-    if other != index { @plates[other] == plate }
-  }
+// Any standing plate can go to another shelf that has room.
+pub spec fn can_carry(hall: Hall, index: Int, shelf: Shelf) -> Bool {
+  0 <= index < hall.plates.size
+    and hall.plates[index].place is :on(from, _)
+    and from != shelf
+    and load(hall.plates, shelf) < hall.plates_per_shelf
+}
 
-  claim if succeeds {
-    spec plate = (old @plates)[index]
-    plate.place is :on(_, notch) and @plates[index] == Plate { ..plate, place: :on(shelf, notch) }
-  }
+// The plate is on that shelf now, just as far from the edge, and nothing else has changed.
+pub spec fn is_carried(before: Hall, after: Hall, index: Int, shelf: Shelf) -> Bool {
+  after.plates_per_shelf == before.plates_per_shelf
+    and 0 <= index < before.plates.size
+    and before.plates[index] is Plate { china, place: :on(_, notch) }
+    and after.plates == before.plates.with_item_at(index, Plate { china, place: :on(shelf, notch) })
+}
+
+pub fn Hall.move(edit self, index: Int, shelf: Shelf) fails MoveRefusal {
+  claim succeeds == can_carry(old self, index, shelf)
+  claim if succeeds { is_carried(old self, self, index, shelf) } else { self == old self }
 
   plate = @plates.get(index) else fail MoveRefusal.no_such_plate
   :on(from, notch) = plate.place else fail MoveRefusal.plate_is_broken
