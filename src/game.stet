@@ -1,7 +1,7 @@
 // One game: whose turn it is, who owns what, and the scores. `owners` is private, so other modules
 // can learn an owner only from `known_owner`.
 import random
-import ./hall { China, Hall, MoveRefusal, Plate, edge }
+import ./hall { China, Hall, MoveRefusal, Plate, can_carry, edge, is_carried }
 import ./polka { Polka, Step }
 import ./shelf { Shelf }
 
@@ -30,6 +30,12 @@ pub data Seeds { layout: Int, owners: Int }
 // Each player gets one plate of each kind.
 pub fn Game.new(names: [Text], seeds: Seeds) -> Game {
   require min_players <= names.size <= max_players
+  claim result.players.size == names.size
+  claim every seat, player in result.players {
+    player.name == names[seat] and player.score == 0 and player.moves_left == 2
+  }
+
+  claim result.polka.steps.is_empty()
 
   var layout_rng = random.new(seeds.layout), owners_rng = random.new(seeds.owners)
   var owners = List<Seat>()
@@ -73,8 +79,31 @@ pub data Dance { round: Size, polka: Polka, hall: Hall }
 // Takes a turn. If it's the round's last, the polka is danced, and this returns that dance.
 pub fn Game.play(edit self, seat: Seat, play: Play) -> Dance? fails TurnRefusal | MoveRefusal {
   claim if fails { self == old self }
-  claim if succeeds { not old @is_over and seat == (old self).seat_to_play() }
-  claim if play is :add(_) and not old @is_over and seat == (old self).seat_to_play() { succeeds }
+  claim succeeds == is_allowed(old self, seat, play)
+
+  // A play does just what it says, and any dance starts from what it left.
+  claim if succeeds {
+    match result {
+      none => is_made(play, old self, @polka, @hall)
+      some(dance) => is_made(play, old self, dance.polka, dance.hall)
+    }
+  }
+
+  // The band carries the last six steps into the next round.
+  claim if succeeds and result is some(dance) and not @is_over {
+    @polka.steps == dance.polka.steps[max(dance.polka.steps.size - 6, 0)..]
+  }
+
+  // A move costs its player one of their moves, and nothing gives one back.
+  claim if succeeds {
+    every other, player in old @players {
+      @players[other].name == player.name
+        and @players[other].moves_left
+          == player.moves_left - Int(other == seat and play is :move(_, _))
+    }
+  }
+
+  claim @hall.plates_per_shelf == old @hall.plates_per_shelf
 
   // No plate appears, vanishes, changes hands or is mended.
   claim @owners == old @owners and @hall.plates.size == old @hall.plates.size
@@ -115,6 +144,23 @@ pub fn Game.play(edit self, seat: Seat, play: Play) -> Dance? fails TurnRefusal 
 
   @turns_taken += 1
   if @turns_taken < @players.size { none } else { @end_round() }
+}
+
+// The seat whose turn it is can always add a step.
+pub spec fn is_allowed(game: Game, seat: Int, play: Play) -> Bool {
+  not game.is_over and seat == game.seat_to_play() and match play {
+    :add(_) => true
+    :move(plate, shelf) => game.players[seat].moves_left > 0 and can_carry(game.hall, plate, shelf)
+  }
+}
+
+// A step goes on the end of the polka and touches no plate. A move carries one plate and leaves the
+// polka alone.
+spec fn is_made(play: Play, before: Game, polka: Polka, hall: Hall) -> Bool {
+  match play {
+    :add(step) => polka.steps == before.polka.steps + [step] and hall == before.hall
+    :move(plate, shelf) => polka == before.polka and is_carried(before.hall, hall, plate, shelf)
+  }
 }
 
 spec fn is_as_near_the_edge(one: Plate, other: Plate) -> Bool {
