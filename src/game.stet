@@ -22,7 +22,31 @@ pub type Game {
   turns_taken: Size = 0,  // in this round
   owners: List<Seat>,     // for each of the hall's plates
 }
-  claim @owners.size == @hall.plates.size
+  claim min_players <= @players.size <= max_players
+  claim @owners.size == @hall.plates.size and @owners.size == 3 * @players.size
+  claim every owner in @owners { owner < @players.size }
+  claim 1 <= @round <= rounds_for(@players.size) and @turns_taken < @players.size
+
+// Everyone plays last equally often.
+spec fn rounds_for(player_count: Int) -> Int {
+  match player_count {
+    4 => 8
+    5 => 5
+    else => 6
+  }
+}
+
+// The most turns that the game can still take.
+pub spec fn Game.turns_left(self) -> Int {
+  if @is_over { return 0 }
+  (rounds_for(@players.size) - @round + 1) * @players.size - @turns_taken
+}
+
+// Every play uses up a turn, so no game lasts for more than 36 plays.
+pub proof fn every_game_ends(game: Game) {
+  claim 0 <= game.turns_left() <= 36
+  claim game.is_over == (game.turns_left() == 0)
+}
 
 // Everyone sees the layout, so the owners have a seed of their own.
 pub data Seeds { layout: Int, owners: Int }
@@ -36,6 +60,8 @@ pub fn Game.new(names: [Text], seeds: Seeds) -> Game {
   }
 
   claim result.polka.steps.is_empty()
+  claim result.round == 1 and result.turns_taken == 0 and not result.is_over
+  claim result.seat_to_play() == 0
 
   var layout_rng = random.new(seeds.layout), owners_rng = random.new(seeds.owners)
   var owners = List<Seat>()
@@ -50,7 +76,11 @@ pub fn Game.new(names: [Text], seeds: Seeds) -> Game {
 }
 
 // The last word before a dance is worth most, so everyone gets it equally often.
-pub fn Game.last_round(self) -> Int { min_rounds.round_up(@players.size) }
+pub fn Game.last_round(self) -> Int {
+  claim result == rounds_for(@players.size)
+
+  min_rounds.round_up(@players.size)
+}
 
 // The lead passes one seat along in each round.
 pub fn Game.seat_to_play(self) -> Seat { (@round - 1 + @turns_taken) % @players.size }
@@ -88,6 +118,33 @@ pub fn Game.play(edit self, seat: Seat, play: Play) -> Dance? fails TurnRefusal 
       some(dance) => is_made(play, old self, dance.polka, dance.hall)
     }
   }
+
+  // The turn passes to the next seat until everyone has played, and then there's a dance.
+  claim if succeeds {
+    spec seats = @players.size
+    match result {
+      none => @turns_taken == old @turns_taken + 1
+        and @round == old @round
+        and not @is_over
+        and @seat_to_play() == (seat + 1) % seats
+      some(dance) => old @turns_taken + 1 == seats and dance.round == old @round
+    }
+  }
+
+  // The last round's dance ends the game, and so does one that leaves no plate standing. After any
+  // other, the lead passes one seat along.
+  claim if succeeds and result is some(dance) {
+    spec is_all_broken = @hall.plates.all(plate => plate.place is :broken)
+    @is_over == (dance.round == rounds_for(@players.size) or is_all_broken)
+  }
+
+  claim if succeeds and result is some(dance) and not @is_over {
+    @round == dance.round + 1
+      and @turns_taken == 0
+      and @seat_to_play() == (seat + 2) % @players.size
+  }
+
+  claim if succeeds { @turns_left() < (old self).turns_left() }
 
   // The band carries the last six steps into the next round.
   claim if succeeds and result is some(dance) and not @is_over {
@@ -142,8 +199,9 @@ pub fn Game.play(edit self, seat: Seat, play: Play) -> Dance? fails TurnRefusal 
     }
   }
 
+  if @turns_taken + 1 == @players.size { return @end_round() }
   @turns_taken += 1
-  if @turns_taken < @players.size { none } else { @end_round() }
+  none
 }
 
 // The seat whose turn it is can always add a step.
