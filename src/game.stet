@@ -260,17 +260,47 @@ fn Game.standing_count(self, seat: Seat) -> Size {
   count
 }
 
-// The highest score wins. A tie goes to whoever's plates have more room left to creep, in total,
-// and is otherwise shared.
+// How many notches the seat's standing plates have left to creep, in total.
+spec fn notches_left(plates: [Plate], owners: [Seat], seat: Int) -> Int {
+  range_list(0, plates.size).sum(index => {
+    is_own = owners.get(index) is some(owner) and owner == seat
+    if is_own and plates[index].place is :on(_, notch) { 24 - notch } else { 0 }
+  })
+}
+
+// More points beat fewer. A tie goes to whoever's plates have more room left to creep.
+spec fn Game.beats(self, one: Int, other: Int) -> Bool {
+  lead = @players[one].score - @players[other].score
+  if lead != 0 { return lead > 0 }
+  notches_left(@hall.plates, @owners, one) > notches_left(@hall.plates, @owners, other)
+}
+
+// Those whom nobody beats share the win. They're listed in the order of their seats.
 pub fn Game.winners(self) -> List<Seat> {
   require @is_over  // Before that, a tie would give away whose plates are where.
+  claim every seat in 0..@players.size {
+    result.has(seat) == every other in 0..@players.size { not @beats(other, seat) }
+  }
+
+  claim not result.is_empty()
+  claim every index in 1..result.size { result[index - 1] < result[index] }
+
+  // Nobody loses to a player with fewer points.
+  claim every winner in result {
+    winner < @players.size and @players.all(player => player.score <= @players[winner].score)
+  }
 
   var ranks = @players.map(player => (player.score, 0))
   for index, plate in @hall.plates {
+    invariant ranks.size == @players.size
+    invariant every seat, rank in ranks {
+      rank.0 == @players[seat].score
+        and rank.1 == notches_left(@hall.plates[..index], @owners, seat)
+    }
+
     if plate.place is :on(_, notch) { ranks[@owners[index]].1 += edge - notch }
   }
 
-  List<Seat>
-    .filled_by(ranks.size, seat => seat)
-    .filter(seat => ranks.all(rank => rank <= ranks[seat]))
+  best = ranks.max() else panic("a game has players")
+  List<Seat>.filled_by(ranks.size, seat => seat).filter(seat => ranks[seat] == best)
 }
