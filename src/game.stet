@@ -1,5 +1,7 @@
 // One game: whose turn it is, who owns what, and the scores. `owners` is private, so other modules
 // can learn an owner only from `known_owner`.
+part proofs/game
+
 import random
 import ./hall { China, Hall, MoveRefusal, Plate, can_carry, edge, is_carried }
 import ./polka { Polka, Step }
@@ -25,7 +27,26 @@ pub type Game {
   claim min_players <= @players.size <= max_players
   claim @owners.size == @hall.plates.size and @owners.size == 3 * @players.size
   claim every owner in @owners { owner < @players.size }
+
+  // Everyone owns one plate of each kind. The plates are listed kind by kind.
+  claim every index, plate in @hall.plates { Int(plate.china) == index / @players.size }
+  claim is_fair_deal(@owners, @players.size, 3)
+
   claim 1 <= @round <= rounds_for(@players.size) and @turns_taken < @players.size
+  claim every player in @players { player.score <= 3 * (@round - 1 + Int(@is_over)) }
+
+spec fn is_fair_deal(owners: [Seat], seats: Int, kinds: Int) -> Bool {
+  opaque
+  every kind in 0..kinds {
+    every seat in 0..seats { owned_of_kind(owners, seats, kind, seat) == 1 }
+  }
+}
+
+spec fn owned_of_kind(owners: [Seat], seats: Int, kind: Int, seat: Int) -> Int {
+  start = kind * seats
+  if not (0 <= start <= start + seats <= owners.size) { return 0 }
+  owners[start..start + seats].count(owner => owner == seat)
+}
 
 // Everyone plays last equally often.
 spec fn rounds_for(player_count: Int) -> Int {
@@ -51,7 +72,6 @@ pub proof fn every_game_ends(game: Game) {
 // Everyone sees the layout, so the owners have a seed of their own.
 pub data Seeds { layout: Int, owners: Int }
 
-// Each player gets one plate of each kind.
 pub fn Game.new(names: [Text], seeds: Seeds) -> Game {
   require min_players <= names.size <= max_players
   claim result.players.size == names.size
@@ -59,20 +79,37 @@ pub fn Game.new(names: [Text], seeds: Seeds) -> Game {
     player.name == names[seat] and player.score == 0 and player.moves_left == 2
   }
 
-  claim result.polka.steps.is_empty()
+  claim result.polka.steps.is_empty() and result.hall.plates.all(plate => plate.place is :on(_, 0))
   claim result.round == 1 and result.turns_taken == 0 and not result.is_over
   claim result.seat_to_play() == 0
 
-  var layout_rng = random.new(seeds.layout), owners_rng = random.new(seeds.owners)
-  var owners = List<Seat>()
-  for _ in China.all {
-    var seats = List<Seat>.filled_by(names.size, seat => seat)
-    owners_rng.shuffle(edit seats)
+  var layout_rng = random.new(seeds.layout)
+  Game {
+    players: names.map(name => Player { name }),
+    hall: Hall.new(names.size, edit layout_rng),
+    owners: deal(names.size, seeds.owners),
+  }
+}
+
+fn deal(player_count: Size, seed: Int) -> List<Seat> {
+  proved require player_count > 0
+  claim result.size == 3 * player_count and is_fair_deal(result, player_count, 3)
+  claim every owner in result { owner < player_count }
+
+  var rng = random.new(seed), owners = List<Seat>()
+  for kind, _ in China.all {
+    invariant owners.size == kind * player_count
+    invariant is_fair_deal(owners, player_count, kind)
+    invariant every owner in owners { owner < player_count }
+
+    var seats = List<Seat>.filled_by(player_count, seat => seat)
+    prove every seat in 0..player_count { seats.count(owner => owner == seat) == 1 }
+    rng.shuffle(edit seats)
+    prove every seat in 0..player_count { seats.count(owner => owner == seat) == 1 }
     owners.extend(seats)
   }
 
-  players = names.map(name => Player { name })
-  Game { players, hall: Hall.new(names.size, edit layout_rng), owners }
+  owners
 }
 
 // The last word before a dance is worth most, so everyone gets it equally often.
@@ -108,6 +145,7 @@ pub data Dance { round: Size, polka: Polka, hall: Hall }
 
 // Takes a turn. If it's the round's last, the polka is danced, and this returns that dance.
 pub fn Game.play(edit self, seat: Seat, play: Play) -> Dance? fails TurnRefusal | MoveRefusal {
+  claim never panics
   claim if fails { self == old self }
   claim succeeds == is_allowed(old self, seat, play)
 
@@ -235,12 +273,36 @@ spec fn survivors(hall: Hall, owners: [Seat], seat: Int) -> Int {
 }
 
 fn Game.end_round(edit self) -> Dance {
+  proved require not @is_over
+  claim never panics
+  claim result == Dance { round: old @round, polka: old @polka, hall: old @hall }
+  claim @owners == old @owners and @hall.plates_per_shelf == old @hall.plates_per_shelf
+  claim every index, plate in old @hall.plates { @hall.plates[index] == plate.after(old @polka) }
+  claim @players.size == old @players.size
+  claim every seat, player in old @players {
+    @players[seat].name == player.name
+      and @players[seat].moves_left == player.moves_left
+      and @players[seat].score == player.score + survivors(@hall, @owners, seat)
+  }
+
+  claim @is_over
+    == (old @round == rounds_for(@players.size)
+      or @hall.plates.all(plate => plate.place is :broken))
+  claim if not @is_over {
+    @round == old @round + 1 and @turns_taken == 0 and @polka == (old @polka).remembered()
+  }
+
   dance = Dance { round: @round, polka: @polka, hall: @hall }
+  is_last_round = @round == @last_round()
   @hall.dance(@polka)
-  for seat in 0..@players.size { @players[seat].score += @standing_count(seat) }
+  prove every seat in 0..@players.size { survivors(@hall, @owners, seat) <= 3 } by {
+    everyone_has_three_plates(self, seat)
+  }
+
+  score_survivors(edit @players, @hall, @owners)
 
   @turns_taken = 0
-  @is_over = @round == @last_round() or @hall.broken_count() == @hall.plates.size
+  @is_over = is_last_round or @hall.broken_count() == @hall.plates.size
   if not @is_over {
     @round += 1
     @polka = @polka.remembered()
@@ -249,12 +311,22 @@ fn Game.end_round(edit self) -> Dance {
   dance
 }
 
-fn Game.standing_count(self, seat: Seat) -> Size {
-  claim result == survivors(@hall, @owners, seat)
+fn score_survivors(edit players: [Player], hall: Hall, owners: [Seat]) {
+  claim every seat, player in old players {
+    players[seat].name == player.name
+      and players[seat].moves_left == player.moves_left
+      and players[seat].score == player.score + survivors(hall, owners, seat)
+  }
+
+  for seat in 0..players.size { players[seat].score += standing_count(hall, owners, seat) }
+}
+
+fn standing_count(hall: Hall, owners: [Seat], seat: Seat) -> Size {
+  claim result == survivors(hall, owners, seat)
 
   var count = 0
-  for index, plate in @hall.plates {
-    if @owners[index] == seat and plate.is_standing() { count += 1 }
+  for index, plate in hall.plates {
+    if owners[index] == seat and plate.is_standing() { count += 1 }
   }
 
   count
