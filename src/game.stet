@@ -1,5 +1,5 @@
 // One game: whose turn it is, who owns what, and the scores. `owners` is private, so other modules
-// can learn an owner only from `known_owner`.
+// can learn an owner only from `seen_by`.
 part proofs/game
 
 import random
@@ -113,7 +113,7 @@ fn deal(player_count: Size, seed: Int) -> List<Seat> {
 }
 
 // The last word before a dance is worth most, so everyone gets it equally often.
-pub fn Game.last_round(self) -> Int {
+fn Game.last_round(self) -> Int {
   claim result == rounds_for(@players.size)
 
   min_rounds.round_up(@players.size)
@@ -123,13 +123,51 @@ pub fn Game.last_round(self) -> Int {
 pub fn Game.seat_to_play(self) -> Seat { (@round - 1 + @turns_taken) % @players.size }
 
 // Who owns the plate, if `viewer` may know.
-pub fn Game.known_owner(self, plate: Size, viewer: Seat) -> Seat? {
+fn Game.known_owner(self, plate: Size, viewer: Seat) -> Seat? {
   claim if result is some(owner) { owner == @owners[plate] }
   claim (result is not none)
     == (@owners[plate] == viewer or @hall.plates[plate].place is :broken or @is_over)
 
   owner = @owners[plate]
   if owner == viewer or @is_over or not @hall.plates[plate].is_standing() { owner } else { none }
+}
+
+// All that one seat may know of a game. Every screen is drawn from a View, so no screen can give
+// away more than this.
+pub data View {
+  viewer: Seat,
+  players: List<Player>,
+  hall: Hall,
+  polka: Polka,
+  round: Size,
+  last_round: Int,
+  seat_to_play: Seat,
+  owners: List<Seat?>,  // none for a plate whose owner is a secret
+  winners: List<Seat>,  // empty until the game is over
+}
+
+pub fn Game.seen_by(self, viewer: Seat) -> View {
+  claim result.viewer == viewer and result.players == @players and result.hall == @hall
+  claim result.polka == @polka and result.round == @round and result.seat_to_play == @seat_to_play()
+  claim result.owners.size == @owners.size
+  claim every plate, owner in @owners {
+    spec is_known = owner == viewer or @hall.plates[plate].place is :broken or @is_over
+    result.owners[plate] == if is_known { owner } else { none }
+  }
+
+  claim if @is_over { result.winners == @winners() } else { result.winners.is_empty() }
+
+  View {
+    viewer,
+    players: @players,
+    hall: @hall,
+    polka: @polka,
+    round: @round,
+    last_round: @last_round(),
+    seat_to_play: @seat_to_play(),
+    owners: List.filled_by(@owners.size, plate => @known_owner(plate, viewer)),
+    winners: if @is_over { @winners() } else { [] },
+  }
 }
 
 pub type Play = add(Step) | move(plate: Int, shelf: Shelf)
@@ -348,7 +386,7 @@ spec fn Game.beats(self, one: Int, other: Int) -> Bool {
 }
 
 // Those whom nobody beats share the win. They're listed in the order of their seats.
-pub fn Game.winners(self) -> List<Seat> {
+fn Game.winners(self) -> List<Seat> {
   require @is_over  // Before that, a tie would give away whose plates are where.
   claim every seat in 0..@players.size {
     result.has(seat) == every other in 0..@players.size { not @beats(other, seat) }

@@ -1,7 +1,7 @@
 // The people in one hall. Nothing here waits or sends: each method returns what to tell whom.
 import sha256
 import ./command { Name }
-import ./game { Game, Play, Seat, Seeds, max_players, min_players }
+import ./game { Game, Play, Seat, Seeds, View, max_players, min_players }
 import ./polka { Polka }
 import ./show
 
@@ -82,7 +82,7 @@ pub fn Party.start(edit self, client: ClientId, seeds: Seeds, now: MonotonicTime
   opening = "{@members[@seat_of(client)].name} starts the game, with {@turn_time} for each turn. "
     + "Only you know your plates."
   keys = @tell_each(seat => "If you're cut off, type: rejoin {@hall_name} {@members[seat].key}")
-  @tell_all(opening) + keys + @tell_each(seat => full_view(game, seat))
+  @tell_all(opening) + keys + @tell_each(seat => full_view(game.seen_by(seat)))
 }
 
 pub fn Party.play(edit self, client: ClientId, play: Play, now: MonotonicTime) -> List<Notice> {
@@ -111,9 +111,9 @@ fn Party.take_turn(edit self, seat: Seat, play: Play, now: MonotonicTime) -> Lis
   game = copy playing
   @turn_began = now
 
-  var notices = @tell_all(show.played(game, seat, play, dance))
+  var notices = @tell_each(viewer => show.played(game.seen_by(viewer), seat, play, dance))
   if dance is some(danced) {
-    notices += @tell_each(viewer => show.danced(game, danced, viewer))
+    notices += @tell_each(viewer => show.danced(game.seen_by(viewer), danced))
   }
 
   notices + if game.is_over { @end_game(game) } else { @announce_turn(game) }
@@ -122,13 +122,14 @@ fn Party.take_turn(edit self, seat: Seat, play: Play, now: MonotonicTime) -> Lis
 // Only the player whose turn it is needs the whole picture again.
 fn Party.announce_turn(self, game: Game) -> List<Notice> {
   @tell_each(seat => {
-    if seat == game.seat_to_play() { full_view(game, seat) } else { show.turn(game, seat) }
+    view = game.seen_by(seat)
+    if seat == view.seat_to_play { full_view(view) } else { show.turn(view) }
   })
 }
 
 // Those who are still here stay in the hall, for another game.
 fn Party.end_game(edit self, game: Game) -> List<Notice> {
-  endings = @tell_each(seat => show.ending(game, seat))
+  endings = @tell_each(seat => show.ending(game.seen_by(seat)))
   @game = none
   @turn_began = none
   @members.retain(member => member.presence is :here(_))
@@ -138,11 +139,11 @@ fn Party.end_game(edit self, game: Game) -> List<Notice> {
 pub fn Party.polka(self) -> Polka { @game?.polka else Polka {} }
 
 pub fn Party.look(self, client: ClientId) -> Text {
-  if @game is some(game) { full_view(game, @seat_of(client)) } else { @roll_call() }
+  if @game is some(game) { full_view(game.seen_by(@seat_of(client))) } else { @roll_call() }
 }
 
-fn full_view(game: Game, viewer: Seat) -> Text {
-  "\n{show.shelves(game, viewer)}\n{show.scores(game)}\n{show.turn(game, viewer)}"
+fn full_view(view: View) -> Text {
+  "\n{show.shelves(view)}\n{show.scores(view)}\n{show.turn(view)}"
 }
 
 fn Party.roll_call(self) -> Text {

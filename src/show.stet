@@ -1,12 +1,12 @@
 // What the players see, as plain ASCII in 80 columns. No text here ends with a newline.
-import ./game { Dance, Game, Play, Seat }
+import ./game { Dance, Play, Seat, View }
 import ./hall { China, Hall, Plate, edge }
 import ./polka { Polka, Step, beats_per_dance }
 import ./shelf { Shelf }
 
 // Players count the plates from 1.
-fn plate_name(game: Game, index: Size) -> Text {
-  "{game.hall.plates[index].china.name} {index + 1}"
+fn plate_name(view: View, index: Size) -> Text {
+  "{view.hall.plates[index].china.name} {index + 1}"
 }
 
 fn pattern(polka: Polka) -> Text {
@@ -14,13 +14,13 @@ fn pattern(polka: Polka) -> Text {
   "[{polka.steps.map(step => step.symbol).join(" ")}]"
 }
 
-fn owner_label(game: Game, index: Size, viewer: Seat) -> Text {
-  owner = game.known_owner(index, viewer) else return ""
-  if owner == viewer { "yours" } else { "{game.players[owner].name}'s" }
+fn owner_label(view: View, index: Size) -> Text {
+  owner = view.owners[index] else return ""
+  if owner == view.viewer { "yours" } else { "{view.players[owner].name}'s" }
 }
 
-fn plate_label(game: Game, index: Size, viewer: Seat) -> Text {
-  "{plate_name(game, index).pad_end(11)}{owner_label(game, index, viewer).pad_end(13)}"
+fn plate_label(view: View, index: Size) -> Text {
+  "{plate_name(view, index).pad_end(11)}{owner_label(view, index).pad_end(13)}"
 }
 
 // The index and the notch of each plate on the shelf.
@@ -53,44 +53,44 @@ fn outcome(from: Int, to: Plate) -> Text {
 }
 
 // The shelves and their plates, with what each step would do to them if the dance came next.
-pub fn shelves(game: Game, viewer: Seat) -> Text {
+pub fn shelves(view: View) -> Text {
   var lines: List<Text> = [
-    "Round {game.round} of {game.last_round()}. The polka: {pattern(game.polka)}",
+    "Round {view.round} of {view.last_round}. The polka: {pattern(view.polka)}",
     "if danced with one more".pad_start(78),
     "{"wall".pad_start(32)}{"edge".pad_start(22)}{columns(Step.all.map(step => "{step.name}"))}",
   ]
 
   for shelf in Shelf.all {
-    room = game.hall.plates_per_shelf - game.hall.count_on(shelf)
+    room = view.hall.plates_per_shelf - view.hall.count_on(shelf)
     lines.push(
       "Shelf {shelf.letter()}: interval {shelf.interval}, stiffness {shelf.stiffness}, "
         + if room == 0 { "full" } else { "room for {room}" }
     )
 
-    for (index, notch) in plates_on(game.hall, shelf) {
-      plate = game.hall.plates[index]
-      forecast = Step.all.map(step => outcome(notch, plate.after(game.polka.followed_by([step]))))
-      lines.push("    {plate_label(game, index, viewer)}{track(notch, plate)}{columns(forecast)}")
+    for (index, notch) in plates_on(view.hall, shelf) {
+      plate = view.hall.plates[index]
+      forecast = Step.all.map(step => outcome(notch, plate.after(view.polka.followed_by([step]))))
+      lines.push("    {plate_label(view, index)}{track(notch, plate)}{columns(forecast)}")
     }
   }
 
-  lines.push("Broken: {game.hall.broken_count()} of {game.hall.plates.size} plates.")
+  lines.push("Broken: {view.hall.broken_count()} of {view.hall.plates.size} plates.")
   lines.join("\n")
 }
 
-pub fn turn(game: Game, viewer: Seat) -> Text {
-  player = game.players[game.seat_to_play()]
-  if viewer != game.seat_to_play() { return "It's {player.name}'s turn." }
+pub fn turn(view: View) -> Text {
+  player = view.players[view.seat_to_play]
+  if view.viewer != view.seat_to_play { return "It's {player.name}'s turn." }
   if player.moves_left == 0 { return "Your turn: stamp, hop or rest." }
   "Your turn: stamp, hop, rest, or move PLATE SHELF ({player.moves_left} left)."
 }
 
 // A play that has just been made, and that may have led to a dance.
-pub fn played(game: Game, seat: Seat, play: Play, dance: Dance?) -> Text {
-  name = game.players[seat].name
+pub fn played(view: View, seat: Seat, play: Play, dance: Dance?) -> Text {
+  name = view.players[seat].name
   match play {
-    :add(step) => "{name} adds a {step.name}: {pattern(dance?.polka else game.polka)}"
-    :move(plate, shelf) => "{name} carries {plate_name(game, plate)} to shelf {shelf.letter()}."
+    :add(step) => "{name} adds a {step.name}: {pattern(dance?.polka else view.polka)}"
+    :move(plate, shelf) => "{name} carries {plate_name(view, plate)} to shelf {shelf.letter()}."
   }
 }
 
@@ -113,14 +113,14 @@ fn swing_chart(polka: Polka) -> Text {
 
 pub fn rehearsal(polka: Polka) -> Text { "Rehearsing: {pattern(polka)}\n{swing_chart(polka)}" }
 
-// A dance that has just ended, leaving `game` as it is now.
-pub fn danced(game: Game, dance: Dance, viewer: Seat) -> Text {
+// A dance that has just ended, leaving the game as `view` shows it.
+pub fn danced(view: View, dance: Dance) -> Text {
   var trails = List<Text>()
   for shelf in Shelf.all {
     for (index, from) in plates_on(dance.hall, shelf) {
-      plate = game.hall.plates[index]
+      plate = view.hall.plates[index]
       if plate == dance.hall.plates[index] { continue }
-      label = plate_label(game, index, viewer)
+      label = plate_label(view, index)
       trails.push("  {shelf.letter()} {label}{track(from, plate)} {outcome(from, plate)}")
     }
   }
@@ -129,31 +129,31 @@ pub fn danced(game: Game, dance: Dance, viewer: Seat) -> Text {
     "\nThe band strikes up for round {dance.round}: {pattern(dance.polka)}",
     swing_chart(dance.polka),
     if trails.is_empty() { "Not a plate stirs." } else { "The china creeps:\n{trails.join("\n")}" },
-    scores(game),
+    scores(view),
   ].join("\n")
 }
 
-pub fn scores(game: Game) -> Text {
-  "Scores: {game.players.map(player => "{player.name} {player.score}").join(", ")}"
+pub fn scores(view: View) -> Text {
+  "Scores: {view.players.map(player => "{player.name} {player.score}").join(", ")}"
 }
 
 // Names the owners of the survivors, and the winners.
-pub fn ending(game: Game, viewer: Seat) -> Text {
+pub fn ending(view: View) -> Text {
   var lines: List<Text> = ["\nThe ball is over."]
   for shelf in Shelf.all {
-    for (index, notch) in plates_on(game.hall, shelf) {
-      label = plate_label(game, index, viewer)
-      lines.push("  {shelf.letter()} {label}{track(notch, game.hall.plates[index])}")
+    for (index, notch) in plates_on(view.hall, shelf) {
+      label = plate_label(view, index)
+      lines.push("  {shelf.letter()} {label}{track(notch, view.hall.plates[index])}")
     }
   }
 
-  winners = game.winners().map(seat => game.players[seat])
+  winners = view.winners.map(seat => view.players[seat])
   points = Int(winners[0].score).with_noun("point", "points")
   names = winners.map(player => player.name).join(" and ")
   lines.push(
     if winners.size > 1 {
       "{names} share the win with {points}!"
-    } else if game.players.count(player => player.score == winners[0].score) > 1 {
+    } else if view.players.count(player => player.score == winners[0].score) > 1 {
       "{names} wins with {points}, and the china furthest from the edge!"
     } else {
       "{names} wins with {points}!"

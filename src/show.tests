@@ -1,4 +1,4 @@
-import ./game { Seeds }
+import ./game { Game, Seeds }
 
 fn new_game(owners: Int = 2) -> Game { Game.new(["ann", "bo", "cy"], Seeds { layout: 1, owners }) }
 
@@ -11,7 +11,7 @@ fn add_steps(edit game: Game, steps: [Step]) -> Dance? {
 test "the shelves show where the plates are, and what each step would do" {
   var game = new_game()
   _ = add_steps(edit game, [:stamp, :rest, :hop])
-  expect shelves(game, 0) == """
+  expect shelves(game.seen_by(0)) == """
     Round 2 of 6. The polka: [X . o]
                                                            if danced with one more
                                 wall                  edge   stamp     hop    rest
@@ -37,7 +37,7 @@ test "the shelves show where the plates are, and what each step would do" {
 test "a dance shows the swings, the creeping and whose china broke, and the end names the rest" {
   var game = new_game()
   dance = add_steps(edit game, [:stamp, :rest, :hop, :stamp, :hop, :rest]) else panic("no dance")
-  expect danced(game, dance, 0) == """
+  expect danced(game.seen_by(0), dance) == """
 
     The band strikes up for round 2: [X . o X o .]
       shelf interval stiffness  X.oXo.X.oXo.X.oXo.X.oXo.    saucer    dish platter
@@ -58,7 +58,7 @@ test "a dance shows the swings, the creeping and whose china broke, and the end 
     """
 
   while not game.is_over { _ = add_steps(edit game, [:rest]) }
-  expect ending(game, 0) == """
+  expect ending(game.seen_by(0)) == """
 
     The ball is over.
       A dish 5     bo's         ...O.....................|
@@ -73,11 +73,11 @@ test "a dance shows the swings, the creeping and whose china broke, and the end 
 test "the ending says how a tie was settled" {
   var still = new_game()
   while not still.is_over { _ = add_steps(edit still, [:rest]) }
-  expect ending(still, 0).ends_with("ann and bo and cy share the win with 18 points!")
+  expect ending(still.seen_by(0)).ends_with("ann and bo and cy share the win with 18 points!")
 
   var stirred = new_game()
   _ = add_steps(edit stirred, List.filled(15, Step.rest) + [Step.stamp, :rest, :stamp])
-  expect ending(stirred, 0)
+  expect ending(stirred.seen_by(0))
     .ends_with("ann wins with 18 points, and the china furthest from the edge!")
 }
 
@@ -86,9 +86,9 @@ test "until something breaks, a player's screens depend only on which plates are
   var screens = Map<List<Bool>, Text>()
   for owners in 0..100 {
     var game = new_game(owners)
-    own_plates = List.filled_by(9, index => game.known_owner(index, viewer) == viewer)
+    own_plates = List.filled_by(9, index => game.seen_by(viewer).owners[index] == viewer)
     dance = add_steps(edit game, [:stamp, :rest, :hop]) else panic("no dance")
-    screen = danced(game, dance, viewer) + shelves(game, viewer)
+    screen = danced(game.seen_by(viewer), dance) + shelves(game.seen_by(viewer))
     expect screens.get_or_insert(own_plates, screen) == screen
   }
 
