@@ -280,6 +280,16 @@ pub fn Game.play(edit self, seat: Seat, play: Play) -> Dance? fails TurnRefusal 
   none
 }
 
+// The game that a play would leave, or none if it would be refused. Claims use this, since they
+// can't call a method that edits.
+pub fn Game.after(self, seat: Seat, play: Play) -> Game? {
+  claim never panics
+
+  var game = copy self
+  _ = game.play(seat, play) catch _ { return none }
+  game
+}
+
 // The seat whose turn it is can always add a step.
 pub spec fn is_allowed(game: Game, seat: Int, play: Play) -> Bool {
   not game.is_over and seat == game.seat_to_play() and match play {

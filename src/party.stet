@@ -1,7 +1,7 @@
 // The people in one hall. Nothing here waits or sends: each method returns what to tell whom.
 import sha256
 import ./command { Name }
-import ./game { Game, Play, Seat, Seeds, View, max_players, min_players }
+import ./game { Game, Play, Seat, Seeds, View, is_allowed, max_players, min_players }
 import ./polka { Polka }
 import ./show
 
@@ -35,8 +35,51 @@ pub type Party {
   game: Game? = none,
   turn_began: MonotonicTime? = none,  // set during a game
 }
+  claim @members.size <= max_players
+  claim if @game is some(game) { not game.is_over and game.players.size == @members.size }
 
-pub fn Party.new(hall_name: Name, turn_time: Duration) -> Party { Party { hall_name, turn_time } }
+  // A turn's clock is always running, and only the end of that turn starts it again.
+  claim (@game is none) == (@turn_began is none)
+  claim every method {
+    old @game is none
+      or (@game == old @game and @turn_began == old @turn_began)
+      or @turns_left() < (old self).turns_left()
+  }
+
+  claim every method { @turn_time == old @turn_time }
+
+spec fn Party.turns_left(self) -> Int {
+  if @game is some(game) { game.turns_left() } else { 0 }
+}
+
+// The player has had their whole turn, or has been away for 15 seconds of it.
+spec fn Party.is_overdue(self, now: MonotonicTime) -> Bool {
+  game = @game else return false
+  began = @turn_began else return false
+  now - began >= @turn_time
+    or (@members[game.seat_to_play()].presence is :away(since)
+      and now - since >= 15s
+      and now - began >= 15s)
+}
+
+// That seat has made the play and no other, and the next turn has all of its time.
+spec fn has_played(
+  before: Party,
+  after: Party,
+  seat: Seat,
+  play: Play,
+  now: MonotonicTime,
+) -> Bool {
+  game = before.game else return false
+  next = game.after(seat, play) else return false
+  if next.is_over { after.game is none } else { after.game == next and after.turn_began == now }
+}
+
+pub fn Party.new(hall_name: Name, turn_time: Duration) -> Party {
+  claim result.turn_time == turn_time
+
+  Party { hall_name, turn_time }
+}
 
 pub fn Party.is_deserted(self) -> Bool { @members.all(member => member.presence is :away(_)) }
 
@@ -49,6 +92,8 @@ pub fn Party.join(edit self, client: ClientId, name: Name, key: Str) -> List<Not
 }
 
 pub fn Party.leave(edit self, client: ClientId, now: MonotonicTime) -> List<Notice> {
+  claim if old @game is not none { @members[(old self).seat_of(client)].presence == :away(now) }
+
   seat = @seat_of(client)
   if @game is none {
     member = @members.remove(seat)
@@ -73,6 +118,9 @@ pub fn Party.rejoin(edit self, client: ClientId, key: Str) -> Rejoined? {
 }
 
 pub fn Party.start(edit self, client: ClientId, seeds: Seeds, now: MonotonicTime) -> List<Notice> {
+  claim succeeds == (old @game is none and old @members.size >= 3)
+  claim if succeeds { @turn_began == now }
+
   if @game is not none { fail Refusal.already_started }
   if @members.size < min_players { fail Refusal.too_few_players }
   game = Game.new(@members.map(member => Text(member.name)), seeds)
@@ -86,11 +134,19 @@ pub fn Party.start(edit self, client: ClientId, seeds: Seeds, now: MonotonicTime
 }
 
 pub fn Party.play(edit self, client: ClientId, play: Play, now: MonotonicTime) -> List<Notice> {
+  claim if fails { self == old self }
+  claim succeeds == (old @game is some(game) and is_allowed(game, (old self).seat_of(client), play))
+  claim if succeeds {
+    has_played(old self, self, (old self).seat_of(client), play, now)
+  }
+
   @take_turn(@seat_of(client), play, now)
 }
 
 // The seat whose time has run out, if any.
 pub fn Party.late_seat(self, now: MonotonicTime) -> Seat? {
+  claim (result is not none) == @is_overdue(now)
+
   seat = try @game?.seat_to_play()
   began = try @turn_began
   is_gone = @members[seat].presence is :away(since) and min(now - began, now - since) >= away_time
@@ -99,6 +155,14 @@ pub fn Party.late_seat(self, now: MonotonicTime) -> Seat? {
 
 // Adds a rest for a player whose time has run out.
 pub fn Party.hurry(edit self, now: MonotonicTime) -> List<Notice> {
+  claim if (old self).is_overdue(now) {
+    old @game is some(game)
+      and has_played(old self, self, game.seat_to_play(), :add(:rest), now)
+      and @turns_left() < (old self).turns_left()
+  } else {
+    self == old self
+  }
+
   seat = @late_seat(now) else return []
   warning = @tell_all("The band can't wait for {@members[seat].name}.")
   warning
@@ -106,17 +170,26 @@ pub fn Party.hurry(edit self, now: MonotonicTime) -> List<Notice> {
 }
 
 fn Party.take_turn(edit self, seat: Seat, play: Play, now: MonotonicTime) -> List<Notice> {
-  edit playing = @game else fail Refusal.not_started
-  dance = playing.play(seat, play)
-  game = copy playing
-  @turn_began = now
+  claim succeeds == (old @game is some(game) and is_allowed(game, seat, play))
+  claim if succeeds {
+    has_played(old self, self, seat, play, now) and @turns_left() < (old self).turns_left()
+  } else {
+    self == old self
+  }
+
+  var game = copy (@game else fail Refusal.not_started)
+  dance = game.play(seat, play)
 
   var notices = @tell_each(viewer => show.played(game.seen_by(viewer), seat, play, dance))
   if dance is some(danced) {
     notices += @tell_each(viewer => show.danced(game.seen_by(viewer), danced))
   }
 
-  notices + if game.is_over { @end_game(game) } else { @announce_turn(game) }
+  if game.is_over { return notices + @end_game(game) }
+  notices += @announce_turn(game)
+  @game = game
+  @turn_began = now
+  notices
 }
 
 // Only the player whose turn it is needs the whole picture again.
@@ -153,6 +226,8 @@ fn Party.roll_call(self) -> Text {
 }
 
 fn Party.seat_of(self, client: ClientId) -> Seat {
+  claim result < @members.size and @members[result].presence == :here(client)
+
   @members.find_where(member => member.presence == :here(client))
     else panic("the client isn't in this hall")
 }
