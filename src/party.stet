@@ -155,6 +155,7 @@ pub fn Party.late_seat(self, now: MonotonicTime) -> Seat? {
 
 // Adds a rest for a player whose time has run out.
 pub fn Party.hurry(edit self, now: MonotonicTime) -> List<Notice> {
+  claim never panics  // A panic would undo the rest, and leave the game stuck on this turn.
   claim if (old self).is_overdue(now) {
     old @game is some(game)
       and has_played(old self, self, game.seat_to_play(), :add(:rest), now)

@@ -4,7 +4,7 @@ import ./polka { Polka, Step, beats_per_dance }
 pub const max_swing = 9  // Here the shelf knocks against the wall.
 
 pub type Swing = Int where 0 <= it <= max_swing
-pub type Interval = Int where it >= 2
+pub type Interval = Size where it >= 2
 
 // A shelf rocks once in every `interval` beats, and loses `stiffness` from its swing each time.
 // These were tuned by simulated games, so that no shelf is a safe place for a whole game.

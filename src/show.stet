@@ -1,6 +1,6 @@
 // What the players see, as plain ASCII in 80 columns. No text here ends with a newline.
 import ./game { Dance, Play, Seat, View }
-import ./hall { China, Hall, Plate, edge }
+import ./hall { China, Hall, Notch, Plate, edge }
 import ./polka { Polka, Step, beats_per_dance }
 import ./shelf { Shelf }
 
@@ -24,8 +24,8 @@ fn plate_label(view: View, index: Size) -> Text {
 }
 
 // The index and the notch of each plate on the shelf.
-fn plates_on(hall: Hall, shelf: Shelf) -> List<(Size, Int)> {
-  var found = List<(Size, Int)>()
+fn plates_on(hall: Hall, shelf: Shelf) -> List<(Size, Notch)> {
+  var found = List<(Size, Notch)>()
   for index, plate in hall.plates {
     if plate.place is :on(own, notch) and own == shelf { found.push((index, notch)) }
   }
@@ -34,7 +34,7 @@ fn plates_on(hall: Hall, shelf: Shelf) -> List<(Size, Int)> {
 }
 
 // A shelf from its wall to its edge, with the trail that a plate left between two notches.
-fn track(from: Int, to: Plate) -> Text {
+fn track(from: Notch, to: Plate) -> Text {
   behind = ".".repeat(from)
   match to.place {
     :on(_, notch) => "{behind}{">".repeat(notch - from)}O{".".repeat(edge - notch)}|"
@@ -48,7 +48,7 @@ fn notches(count: Int) -> Text {
   if count == 0 { "-" } else { "+{count}" }
 }
 
-fn outcome(from: Int, to: Plate) -> Text {
+fn outcome(from: Notch, to: Plate) -> Text {
   if to.place is :on(_, notch) { notches(notch - from) } else { "CRASH" }
 }
 
@@ -139,6 +139,8 @@ pub fn scores(view: View) -> Text {
 
 // Names the owners of the survivors, and the winners.
 pub fn ending(view: View) -> Text {
+  require not view.winners.is_empty(), view.winners.all(seat => seat < view.players.size)
+
   var lines: List<Text> = ["\nThe ball is over."]
   for shelf in Shelf.all {
     for (index, notch) in plates_on(view.hall, shelf) {
