@@ -38,6 +38,22 @@ pub type Party {
   claim @members.size <= max_players
   claim if @game is some(game) { not game.is_over and game.players.size == @members.size }
 
+  // No connection holds two seats.
+  claim every seat, member in @members {
+    every other in 0..seat {
+      member.presence is :away(_) or member.presence != @members[other].presence
+    }
+  }
+
+  // During a game, each seat keeps its name and its key.
+  claim every method {
+    if old @game is not none and @game is not none {
+      @members.size == old @members.size and every seat, member in old @members {
+        @members[seat].name == member.name and @members[seat].key == member.key
+      }
+    }
+  }
+
   // A turn's clock is always running, and only the end of that turn starts it again.
   claim (@game is none) == (@turn_began is none)
   claim every method {
@@ -83,7 +99,13 @@ pub fn Party.new(hall_name: Name, turn_time: Duration) -> Party {
 
 pub fn Party.is_deserted(self) -> Bool { @members.all(member => member.presence is :away(_)) }
 
+fn Party.has(self, client: ClientId) -> Bool {
+  @members.any(member => member.presence == :here(client))
+}
+
 pub fn Party.join(edit self, client: ClientId, name: Name, key: Str) -> List<Notice> fails Refusal {
+  require not @has(client)
+
   if @game is not none { fail Refusal.hall_busy }
   if @members.size >= max_players { fail Refusal.hall_full }
   if @members.any(member => member.name == name) { fail Refusal.name_taken }
@@ -109,6 +131,15 @@ pub data Rejoined { notices: List<Notice>, replaced: ClientId? }
 
 // Returns none if the key isn't any member's.
 pub fn Party.rejoin(edit self, client: ClientId, key: Str) -> Rejoined? {
+  require not @has(client)
+  claim (result is not none) == (old @members).any(member => member.key == key)
+  claim (result is not none) == @has(client)
+
+  // No seat changes hands but the one whose key was given.
+  claim every seat, member in old @members {
+    if member.key != key { @members[seat] == member }
+  }
+
   seat = try @members.find_where(member => sha256.constant_time_eq(member.key, key))
   presence = replace(edit @members[seat].presence, :here(client))
   Rejoined {
@@ -233,10 +264,30 @@ fn Party.seat_of(self, client: ClientId) -> Seat {
     else panic("the client isn't in this hall")
 }
 
+spec fn heard_by(client: ClientId, notices: [Notice]) -> [Text] {
+  notices.filter(notice => notice.client == client).map(notice => notice.text)
+}
+
 // Anything that depends on who is looking goes through here, so that it reaches only that seat.
 fn Party.tell_each(self, text_for: fn(Seat) -> Text) -> List<Notice> {
+  claim every notice in result { @has(notice.client) }
+  claim every seat, member in @members {
+    if member.presence is :here(client) { heard_by(client, result) == [text_for(seat)] }
+  }
+
   var notices = List<Notice>()
   for seat, member in @members {
+    invariant every notice in notices { @has(notice.client) }
+    invariant every other, listener in @members {
+      if listener.presence is :here(client) {
+        if other < seat {
+          heard_by(client, notices) == [text_for(other)]
+        } else {
+          heard_by(client, notices).is_empty()
+        }
+      }
+    }
+
     if member.presence is :here(client) { notices.push(Notice { client, text: text_for(seat) }) }
   }
 
