@@ -1,6 +1,6 @@
 // One game: whose turn it is, who owns what, and the scores. `owners` is private, so other modules
 // can learn an owner only from `seen_by`.
-part proofs/game
+part proofs/game, game_secrecy
 
 import random
 import ./hall { China, Hall, MoveRefusal, Plate, can_carry, edge, is_carried }
