@@ -146,6 +146,8 @@ pub data View {
   winners: List<Seat>,  // empty until the game is over
 }
 
+pub fn View.is_over(self) -> Bool { not @winners.is_empty() }
+
 pub fn Game.seen_by(self, viewer: Seat) -> View {
   claim result.viewer == viewer and result.players == @players and result.hall == @hall
   claim result.polka == @polka and result.round == @round and result.seat_to_play == @seat_to_play()

@@ -1,7 +1,9 @@
 // The people in one hall. Nothing here waits or sends: each method returns what to tell whom.
+part party_secrecy, proofs/party
+
 import sha256
 import ./command { Name }
-import ./game { Game, Play, Seat, Seeds, View, is_allowed, max_players, min_players }
+import ./game { Dance, Game, Play, Seat, Seeds, View, is_allowed, max_players, min_players }
 import ./polka { Polka }
 import ./show
 
@@ -62,7 +64,9 @@ pub type Party {
       or @turns_left() < (old self).turns_left()
   }
 
-  claim every method { @turn_time == old @turn_time }
+  claim every method {
+    @hall_name == old @hall_name and @turn_time == old @turn_time
+  }
 
 spec fn Party.turns_left(self) -> Int {
   if @game is some(game) { game.turns_left() } else { 0 }
@@ -115,6 +119,7 @@ pub fn Party.join(edit self, client: ClientId, name: Name, key: Str) -> List<Not
 
 pub fn Party.leave(edit self, client: ClientId, now: MonotonicTime) -> List<Notice> {
   claim if old @game is not none { @members[(old self).seat_of(client)].presence == :away(now) }
+  claim @stays_inside(result)
 
   seat = @seat_of(client)
   if @game is none {
@@ -134,6 +139,7 @@ pub fn Party.rejoin(edit self, client: ClientId, key: Str) -> Rejoined? {
   require not @has(client)
   claim (result is not none) == (old @members).any(member => member.key == key)
   claim (result is not none) == @has(client)
+  claim if result is some(rejoined) { @stays_inside(rejoined.notices) }
 
   // No seat changes hands but the one whose key was given.
   claim every seat, member in old @members {
@@ -148,20 +154,41 @@ pub fn Party.rejoin(edit self, client: ClientId, key: Str) -> Rejoined? {
   }
 }
 
+fn names_of(members: [Member]) -> List<Text> { members.map(member => Text(member.name)) }
+
 pub fn Party.start(edit self, client: ClientId, seeds: Seeds, now: MonotonicTime) -> List<Notice> {
   claim succeeds == (old @game is none and old @members.size >= 3)
-  claim if succeeds { @turn_began == now }
+  claim if succeeds {
+    @members == old @members and @game == Game.new(names_of(@members), seeds) and @turn_began == now
+  } else {
+    self == old self
+  }
+
+  // Each player hears one opening, which is drawn from their own view.
+  claim if succeeds and @game is some(game) {
+    spec starter = @members[@seat_of(client)].name
+    every seat, member in @members {
+      if member.presence is :here(holder) {
+        heard_by(holder, result) == [@opening(starter, game.seen_by(seat))]
+      }
+    }
+  }
+
+  claim if succeeds { @stays_inside(result) }
 
   if @game is not none { fail Refusal.already_started }
   if @members.size < min_players { fail Refusal.too_few_players }
-  game = Game.new(@members.map(member => Text(member.name)), seeds)
+  game = Game.new(names_of(@members), seeds)
   @game = game
   @turn_began = now
+  starter = @members[@seat_of(client)].name
+  @tell_each(seat => @opening(starter, game.seen_by(seat)))
+}
 
-  opening = "{@members[@seat_of(client)].name} starts the game, with {@turn_time} for each turn. "
-    + "Only you know your plates."
-  keys = @tell_each(seat => "If you're cut off, type: rejoin {@hall_name} {@members[seat].key}")
-  @tell_all(opening) + keys + @tell_each(seat => full_view(game.seen_by(seat)))
+fn Party.opening(self, starter: Name, view: View) -> Text {
+  "{starter} starts the game, with {@turn_time} for each turn. Only you know your plates.\n"
+    + "If you're cut off, type: rejoin {@hall_name} {@members[view.viewer].key}\n"
+    + full_view(view)
 }
 
 pub fn Party.play(edit self, client: ClientId, play: Play, now: MonotonicTime) -> List<Notice> {
@@ -170,6 +197,8 @@ pub fn Party.play(edit self, client: ClientId, play: Play, now: MonotonicTime) -
   claim if succeeds {
     has_played(old self, self, (old self).seat_of(client), play, now)
   }
+
+  claim if succeeds { (old self).stays_inside(result) }
 
   @take_turn(@seat_of(client), play, now)
 }
@@ -187,6 +216,7 @@ pub fn Party.late_seat(self, now: MonotonicTime) -> Seat? {
 // Adds a rest for a player whose time has run out.
 pub fn Party.hurry(edit self, now: MonotonicTime) -> List<Notice> {
   claim never panics  // A panic would undo the rest, and leave the game stuck on this turn.
+  claim (old self).stays_inside(result)
   claim if (old self).is_overdue(now) {
     old @game is some(game)
       and has_played(old self, self, game.seat_to_play(), :add(:rest), now)
@@ -209,36 +239,45 @@ fn Party.take_turn(edit self, seat: Seat, play: Play, now: MonotonicTime) -> Lis
     self == old self
   }
 
-  var game = copy (@game else fail Refusal.not_started)
-  dance = game.play(seat, play)
-
-  var notices = @tell_each(viewer => show.played(game.seen_by(viewer), seat, play, dance))
-  if dance is some(danced) {
-    notices += @tell_each(viewer => show.danced(game.seen_by(viewer), danced))
+  // While the game goes on, each player hears one report, which is drawn from their own view.
+  claim if succeeds and @game is some(game) {
+    @members == old @members
+      and old @game is some(before)
+      and before.reply_to(seat, play) is :played(dance)
+      and every viewer, member in @members {
+        if member.presence is :here(client) {
+          heard_by(client, result) == [turn_report(game.seen_by(viewer), seat, play, dance)]
+        }
+      }
   }
 
-  if game.is_over { return notices + @end_game(game) }
-  notices += @announce_turn(game)
+  claim if succeeds { (old self).stays_inside(result) }
+
+  var game = copy (@game else fail Refusal.not_started)
+  dance = game.play(seat, play)
+  reports = @tell_each(viewer => turn_report(game.seen_by(viewer), seat, play, dance))
+  if game.is_over { return reports + @end_game() }
+
   @game = game
   @turn_began = now
-  notices
+  reports
 }
 
-// Only the player whose turn it is needs the whole picture again.
-fn Party.announce_turn(self, game: Game) -> List<Notice> {
-  @tell_each(seat => {
-    view = game.seen_by(seat)
-    if seat == view.seat_to_play { full_view(view) } else { show.turn(view) }
-  })
+// Only the player whose turn is next needs the whole picture again.
+fn turn_report(view: View, seat: Seat, play: Play, dance: Dance?) -> Text {
+  var report = show.played(view, seat, play, dance)
+  if dance is some(danced) { report.add("\n{show.danced(view, danced)}") }
+  if view.is_over() { return "{report}\n{show.ending(view)}" }
+  next = if view.viewer == view.seat_to_play { full_view(view) } else { show.turn(view) }
+  "{report}\n{next}"
 }
 
 // Those who are still here stay in the hall, for another game.
-fn Party.end_game(edit self, game: Game) -> List<Notice> {
-  endings = @tell_each(seat => show.ending(game.seen_by(seat)))
+fn Party.end_game(edit self) -> List<Notice> {
   @game = none
   @turn_began = none
   @members.retain(member => member.presence is :here(_))
-  endings + @tell_all(@roll_call())
+  @tell_all(@roll_call())
 }
 
 pub fn Party.polka(self) -> Polka { @game?.polka else Polka {} }
@@ -264,20 +303,25 @@ fn Party.seat_of(self, client: ClientId) -> Seat {
     else panic("the client isn't in this hall")
 }
 
+// Nothing is addressed to a connection that isn't in this hall.
+spec fn Party.stays_inside(self, notices: [Notice]) -> Bool {
+  every notice in notices { @has(notice.client) }
+}
+
 spec fn heard_by(client: ClientId, notices: [Notice]) -> [Text] {
   notices.filter(notice => notice.client == client).map(notice => notice.text)
 }
 
 // Anything that depends on who is looking goes through here, so that it reaches only that seat.
 fn Party.tell_each(self, text_for: fn(Seat) -> Text) -> List<Notice> {
-  claim every notice in result { @has(notice.client) }
+  claim @stays_inside(result)
   claim every seat, member in @members {
     if member.presence is :here(client) { heard_by(client, result) == [text_for(seat)] }
   }
 
   var notices = List<Notice>()
   for seat, member in @members {
-    invariant every notice in notices { @has(notice.client) }
+    invariant @stays_inside(notices)
     invariant every other, listener in @members {
       if listener.presence is :here(client) {
         if other < seat {

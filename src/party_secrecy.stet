@@ -1,0 +1,187 @@
+// Proves that nothing which a hall tells a player depends on who else owns the standing plates.
+// Each function has the same thing happen in two halls that differ only in that, and compares what
+// the player is told. No code calls this. Add a function here for each new method of Party.
+part of party
+
+import ./game {
+  TurnRefusal, a_deal_keeps_secrets, a_play_keeps_secrets, a_view_keeps_secrets,
+  differ_only_in_secrets, reveal_the_same,
+}
+
+// The halls are the same, apart from owners that are a secret from the viewer.
+spec fn look_alike(one: Party, other: Party, viewer: Seat) -> Bool {
+  one.hall_name == other.hall_name
+    and one.turn_time == other.turn_time
+    and one.members == other.members
+    and one.turn_began == other.turn_began
+    and match one.game {
+      none => other.game is none
+      some(game) =>
+        other.game is some(other_game) and differ_only_in_secrets(game, other_game, viewer)
+    }
+}
+
+// The halls differ in an owner that the viewer is entitled to know.
+spec fn differ_openly(one: Party, other: Party, viewer: Seat) -> Bool {
+  one.game is some(game)
+    and other.game is some(other_game)
+    and not reveal_the_same(game, other_game, viewer)
+}
+
+// Whoever holds the viewer's seat hears the same text, and the halls still look alike.
+spec fn tell_the_same(
+  one: Party,
+  other: Party,
+  viewer: Seat,
+  first: [Notice],
+  second: [Notice],
+) -> Bool {
+  look_alike(one, other, viewer)
+    and if viewer < one.members.size and one.members[viewer].presence is :here(client) {
+      heard_by(client, first) == heard_by(client, second)
+    }
+}
+
+type Outcome<E> = told(List<Notice>) | refused(E)
+
+fn outcome<E>(event: fn() -> List<Notice> fails E) -> Outcome<E> {
+  :told(event() catch refusal { return :refused(refusal) })
+}
+
+pub proof fn looking_keeps_secrets(one: Party, other: Party, viewer: Seat, client: ClientId) {
+  require look_alike(one, other, viewer)
+  require viewer < one.members.size, one.members[viewer].presence == :here(client)
+
+  claim if one.look(client) returns first and other.look(client) returns second { first == second }
+  claim one.polka() == other.polka()  // This is all that a rehearsal uses.
+
+  views_agree(one, other, viewer)
+}
+
+pub fn joining_keeps_secrets(
+  edit one: Party,
+  edit other: Party,
+  viewer: Seat,
+  client: ClientId,
+  name: Name,
+  key: Str,
+) -> ProofOnly<Bool> fails nothing {
+  proved require look_alike(one, other, viewer)
+  claim result
+
+  first = outcome(() => one.join(client, name, key))
+  second = outcome(() => other.join(client, name, key))
+  proof_only(look_alike(one, other, viewer) and first == second)
+}
+
+pub fn leaving_keeps_secrets(
+  edit one: Party,
+  edit other: Party,
+  viewer: Seat,
+  client: ClientId,
+  now: MonotonicTime,
+) -> ProofOnly<Bool> fails nothing {
+  proved require look_alike(one, other, viewer)
+  claim result
+
+  first = one.leave(client, now)
+  second = other.leave(client, now)
+  proof_only(tell_the_same(one, other, viewer, first, second))
+}
+
+pub fn rejoining_keeps_secrets(
+  edit one: Party,
+  edit other: Party,
+  viewer: Seat,
+  client: ClientId,
+  key: Str,
+) -> ProofOnly<Bool> fails nothing {
+  proved require look_alike(one, other, viewer)
+  claim result
+
+  first = one.rejoin(client, key)
+  second = other.rejoin(client, key)
+  proof views_agree(one, other, viewer)
+  proof_only(
+    match (first, second) {
+      (some(rejoined), some(other_rejoined)) => rejoined.replaced == other_rejoined.replaced
+        and tell_the_same(one, other, viewer, rejoined.notices, other_rejoined.notices)
+      else => look_alike(one, other, viewer) and first == second
+    }
+  )
+}
+
+// The two halls are dealt the same layout, and any owners at all.
+pub fn starting_keeps_secrets(
+  edit one: Party,
+  edit other: Party,
+  viewer: Seat,
+  client: ClientId,
+  seeds: Seeds,
+  other_seeds: Seeds,
+  now: MonotonicTime,
+) -> ProofOnly<Bool> fails nothing {
+  proved require look_alike(one, other, viewer), seeds.layout == other_seeds.layout
+  claim result
+
+  first = outcome(() => one.start(client, seeds, now))
+  second = outcome(() => other.start(client, other_seeds, now))
+  proof if first is :told(_) and not differ_openly(one, other, viewer) {
+    a_deal_keeps_secrets(names_of(one.members), seeds, other_seeds, viewer)
+    views_agree(one, other, viewer)
+  }
+
+  proof_only(
+    match (first, second) {
+      (:told(notices), :told(other_notices)) => differ_openly(one, other, viewer)
+        or tell_the_same(one, other, viewer, notices, other_notices)
+      else => look_alike(one, other, viewer) and first == second
+    }
+  )
+}
+
+// The play that ends a game names all the owners.
+pub fn playing_keeps_secrets(
+  edit one: Party,
+  edit other: Party,
+  viewer: Seat,
+  client: ClientId,
+  play: Play,
+  now: MonotonicTime,
+) -> ProofOnly<Bool> fails nothing {
+  proved require look_alike(one, other, viewer)
+  claim result
+
+  proof plays_agree(one, other, viewer, one.seat_of(client), play)
+  first = outcome(() => one.play(client, play, now))
+  second = outcome(() => other.play(client, play, now))
+  spec is_revealed = (one.game is none and other.game is none) or differ_openly(one, other, viewer)
+  proof if not is_revealed { views_agree(one, other, viewer) }
+  proof_only(
+    match (first, second) {
+      (:told(notices), :told(other_notices)) =>
+        is_revealed or tell_the_same(one, other, viewer, notices, other_notices)
+      else => look_alike(one, other, viewer) and identical(first, second)
+    }
+  )
+}
+
+pub fn hurrying_keeps_secrets(
+  edit one: Party,
+  edit other: Party,
+  viewer: Seat,
+  now: MonotonicTime,
+) -> ProofOnly<Bool> fails nothing {
+  proved require look_alike(one, other, viewer)
+  claim result
+
+  proof if one.game is some(game) {
+    plays_agree(one, other, viewer, game.seat_to_play(), :add(:rest))
+  }
+
+  first = one.hurry(now)
+  second = other.hurry(now)
+  spec is_revealed = (one.game is none and other.game is none) or differ_openly(one, other, viewer)
+  proof if not is_revealed { views_agree(one, other, viewer) }
+  proof_only(is_revealed or tell_the_same(one, other, viewer, first, second))
+}

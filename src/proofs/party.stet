@@ -1,0 +1,32 @@
+// Lemmas for party_secrecy.stet.
+part of party
+
+proof fn views_agree(one: Party, other: Party, viewer: Seat) {
+  require look_alike(one, other, viewer)
+
+  claim if one.game is some(game) and other.game is some(other_game) {
+    game.seen_by(viewer) == other_game.seen_by(viewer)
+  }
+
+  if one.game is some(game) and other.game is some(other_game) {
+    a_view_keeps_secrets(game, other_game, viewer)
+  }
+}
+
+proof fn plays_agree(one: Party, other: Party, viewer: Seat, seat: Seat, play: Play) {
+  require look_alike(one, other, viewer)
+
+  claim if one.game is some(game) and other.game is some(other_game) {
+    game.reply_to(seat, play) == other_game.reply_to(seat, play)
+      and if game.after(seat, play) is some(next) {
+        other_game.after(seat, play) is some(other_next)
+          and next.is_over == other_next.is_over
+          and differ_only_in_secrets(next, other_next, viewer)
+            == reveal_the_same(next, other_next, viewer)
+      }
+  }
+
+  if one.game is some(game) and other.game is some(other_game) {
+    a_play_keeps_secrets(game, other_game, viewer, seat, play)
+  }
+}
