@@ -1,0 +1,167 @@
+// party_secrecy.stet proves that a hall keeps its secrets. This tests the rest of the way, from the
+// line that's typed to each client's outbox, by playing one evening with every possible deal.
+import ./game { Game, Seeds }
+
+// The layout and the keys are always the same, so only the owners vary.
+shared type RiggedRandom { owners_seed: Int, numbers_drawn: Int = 0, keys_drawn: u8 = 0 }
+
+RiggedRandom is Random {
+  fn below(edit self, _limit: Int) -> Int {
+    @numbers_drawn += 1
+    if @numbers_drawn == 2 { @owners_seed } else { 1 }
+  }
+
+  fn bytes(edit self, count: Int) -> List<u8> {
+    @keys_drawn += 1
+    List.filled(count, @keys_drawn)
+  }
+}
+
+// The first three have seats, in this order. di is in another hall, and ed is in none.
+type Guest = ann | bo | cy | di | ed
+type Event = types(Guest, Text) | reconnects(Guest) | time_runs_out
+
+// Everything that can be asked without taking a turn, by everyone but the player whose turn it is.
+fn prying(playing: Guest) -> List<Event> {
+  lines = List.filled_by(10, plate => "move {plate + 1} f")
+    + ["look", "try", "try stamp hop", "hop", "start", "join zed", "rules", "help"]
+  Guest.all
+    .filter(guest => guest != playing)
+    .flat_map(guest => lines.map(line => Event.types(guest, line)))
+}
+
+fn rejoining(guest: Guest) -> List<Event> {
+  [:reconnects(guest), :types(guest, "rejoin main {"0{Int(guest) + 1}".repeat(16)}")]
+}
+
+fn evening() -> List<Event> {
+  gathering: List<Event> = [
+    :types(:ann, "join ann"),
+    :types(:bo, "join bo"),
+    :types(:cy, "join cy"),
+    :types(:di, "join di barn"),
+    :types(:ann, "start"),
+  ]
+
+  // The second dance breaks plates 2, 3 and 7.
+  two_rounds: List<Event> = [
+    :types(:ann, "stamp"),
+    :time_runs_out,
+    :types(:cy, "hop"),
+    :types(:bo, "stamp"),
+    :types(:cy, "hop"),
+    :time_runs_out,
+  ]
+
+  // These meet every refusal of a move. Plate 1 breaks on its new shelf.
+  moves: List<Event> = [
+    :types(:cy, "move 2 a"),
+    :types(:cy, "move 1 d"),
+    :types(:cy, "move 10 a"),
+    :types(:cy, "move 1 a"),
+    :types(:ann, "move 4 a"),
+    :types(:ann, "move 4 b"),
+    :types(:bo, "move 9 e"),
+    :types(:ann, "move 4 f"),
+    :types(:bo, "rest"),
+    :types(:cy, "rest"),
+    :types(:bo, "rest"),
+    :types(:cy, "rest"),
+    :types(:ann, "move 6 b"),
+  ]
+
+  [
+    gathering,
+    prying(:ann),
+    rejoining(:bo),
+    two_rounds,
+    prying(:cy),
+    rejoining(:ann),
+    rejoining(:cy),
+    moves,
+  ].flat_map(events => events)
+}
+
+// For each event, what each guest was sent.
+fn play_out(events: [Event], owners_seed: Int) -> List<List<Text>> {
+  with Random = RiggedRandom { owners_seed }, Shared = state.new(2s) {
+    var clients = Guest.all.map(_ => shared_state.change(Shared, (state, _) => state.connect()))
+    var heard = List<List<Text>>()
+    for event in events {
+      match event {
+        :types(guest, line) => run_line(clients[Int(guest)], line)
+        :reconnects(guest) => {
+          disconnect(clients[Int(guest)])
+          clients[Int(guest)] = shared_state.change(Shared, (state, _) => state.connect())
+        }
+        :time_runs_out => _ = tasks.within(2500ms, () => state.watch_turn_times())
+      }
+
+      heard.push(clients.map(client => {
+        shared_state.change(Shared, (state, _) => state.take_output(client)).text
+      }))
+    }
+
+    heard
+  }
+}
+
+// The numbers of the plates on the lines that have this mark.
+fn plates_marked(screen: Str, mark: Str) -> List<Int> {
+  screen.lines()
+    .filter(line => line.contains(mark))
+    .filter_map(line => line.words().filter_map(word => word.to_int()).first())
+}
+
+// One seed for each of the 216 ways to deal to three players.
+fn every_deal() -> List<Int> {
+  var seeds = Map<List<Bool>, Int>(), seed = 0
+  while seeds.size < 216 {
+    game = Game.new(["ann", "bo", "cy"], Seeds { layout: 1, owners: seed })
+    seeds[[0, 1].flat_map(seat => game.seen_by(seat).owners.map(owner => owner == seat))] = seed
+    seed += 1
+    expect seed < 10_000
+  }
+
+  seeds.values()
+}
+
+test "what a guest is sent depends only on their own plates, and on whose have broken" {
+  events = evening()
+  var texts = Map<(Int, Int, List<Int>), Text>(), deals = Set<List<Int>>()
+  for seed in every_deal() {
+    var owners = List.filled(9, -1), broken = List<Int>()
+    for at, heard in play_out(events, seed) {
+      if events[at] == :types(:ann, "start") and owners.has(-1) {
+        for seat in 0..3 {
+          for number in plates_marked(heard[seat], "yours") { owners[number - 1] = seat }
+        }
+      }
+
+      broken.extend(plates_marked(heard[0], ">| CRASH"))
+      for guest, text in heard {
+        known = List.filled_by(9, plate => {
+          may_know = owners[plate] == guest or (guest < 3 and broken.has(plate + 1))
+          if may_know { owners[plate] } else { -1 }
+        })
+
+        expect texts.get_or_insert((at, guest, known), text) == text
+      }
+    }
+
+    deals.add(owners)
+  }
+
+  expect deals.size == 216
+}
+
+test "that evening has each kind of reply, and leaves secrets to keep" {
+  heard = play_out(evening(), 2).flat_map(texts => texts).join("")
+  expect Set.of(plates_marked(heard, ">| CRASH")) == Set.of([1, 2, 3, 7])
+  for refusal in MoveRefusal.all { expect heard.contains(refusal.reason) }
+  for words in [
+    "no moves left", "isn't your turn", "carries", "Rehearsing", "is back", "can't wait",
+  ] {
+    expect heard.contains(words)
+  }
+}
