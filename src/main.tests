@@ -239,6 +239,67 @@ test "a player's key gives back their seat, their plates and their time" with sc
   })
 }
 
+test "dropping out and rejoining doesn't stretch a turn" with scenarios {
+  with_server(() => {
+    line = rejoin_line(start_game()[0])
+    for _ in 0..8 {
+      close("ann")
+      wait(10s)
+      connect("ann")
+      expect send("ann", line).contains("Your turn")
+    }
+
+    expect not receive("cy").contains("can't wait")
+    wait(10s)
+    expect receive("cy") == "The band can't wait for ann.\nann adds a rest: [.]\nIt's bo's turn.\n"
+  })
+}
+
+test "every hall's late turn is ended, on its own clock" with scenarios {
+  with_server(() => {
+    for hall in ["barn", "inn", "mill"] {
+      for name in trio {
+        connect("{name} {hall}")
+        _ = send("{name} {hall}", "join {name} {hall}\n")
+      }
+    }
+
+    for hall in ["barn", "inn"] { _ = send("cy {hall}", "start\n") }
+    wait(30s)
+    _ = send("cy mill", "start\n")
+
+    rested = "The band can't wait for ann.\nann adds a rest: [.]\nIt's bo's turn.\n"
+    wait(61s)
+    for hall in ["barn", "inn"] {
+      expect send("ann {hall}", "hop\n").ends_with("{rested}Sorry, it isn't your turn.\n")
+    }
+
+    expect receive("cy mill") == ""
+    wait(30s)
+    expect receive("cy mill") == rested
+  })
+}
+
+test "a player who stops partway through a line holds nobody up" with scenarios {
+  with_server(() => {
+    _ = start_game()
+    expect send("ann", "sta") == ""
+    wait(90s)
+    expect send("bo", "hop\n").contains("bo adds a hop: [. o]")
+    expect send("ann", "mp\n").ends_with("Sorry, it isn't your turn.\n")
+  })
+}
+
+test "a player who stops reading holds nobody up" with scenarios {
+  with_server(() => {
+    _ = start_game()
+    _ = write_bytes("bo", "look\n".repeat(500), 0s)
+    expect send("ann", "hop\n") == "ann adds a hop: [o]\nIt's bo's turn.\n"
+    wait(80s)
+    expect receive("cy").contains("bo has stepped outside.\nThe band can't wait for bo.\n")
+  })
+}
+
 test "a seat can't be taken without its key" with scenarios {
   with_server(() => {
     line = rejoin_line(start_game()[0])
