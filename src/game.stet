@@ -33,6 +33,7 @@ pub type Game {
   claim is_fair_deal(@owners, @players.size, 3)
 
   claim 1 <= @round <= rounds_for(@players.size) and @turns_taken < @players.size
+  claim @is_over or @polka.steps.size <= 6 + @turns_taken
   claim every player in @players { player.score <= 3 * (@round - 1 + Int(@is_over)) }
 
 spec fn is_fair_deal(owners: [Seat], seats: Int, kinds: Int) -> Bool {
@@ -105,7 +106,6 @@ fn deal(player_count: Size, seed: Int) -> List<Seat> {
     var seats = List<Seat>.filled_by(player_count, seat => seat)
     prove every seat in 0..player_count { seats.count(owner => owner == seat) == 1 }
     rng.shuffle(edit seats)
-    prove every seat in 0..player_count { seats.count(owner => owner == seat) == 1 }
     owners.extend(seats)
   }
 
@@ -268,8 +268,9 @@ pub fn Game.play(edit self, seat: Seat, play: Play) -> Dance? fails TurnRefusal 
 
   if @is_over { fail TurnRefusal.game_over }
   if seat != @seat_to_play() { fail TurnRefusal.not_your_turn }
+  var polka = copy @polka
   match play {
-    :add(step) => @polka.steps.push(step)
+    :add(step) => polka.steps.push(step)
     :move(plate, shelf) => {
       if @players[seat].moves_left == 0 { fail TurnRefusal.no_moves_left }
       @hall.move(plate, shelf)
@@ -277,7 +278,8 @@ pub fn Game.play(edit self, seat: Seat, play: Play) -> Dance? fails TurnRefusal 
     }
   }
 
-  if @turns_taken + 1 == @players.size { return @end_round() }
+  if @turns_taken + 1 == @players.size { return @end_round(polka) }
+  @polka = polka
   @turns_taken += 1
   none
 }
@@ -322,12 +324,12 @@ spec fn survivors(hall: Hall, owners: [Seat], seat: Int) -> Int {
   })
 }
 
-fn Game.end_round(edit self) -> Dance {
+fn Game.end_round(edit self, polka: Polka) -> Dance {
   proved require not @is_over
   claim never panics
-  claim result == Dance { round: old @round, polka: old @polka, hall: old @hall }
+  claim result == Dance { round: old @round, polka, hall: old @hall }
   claim @owners == old @owners and @hall.plates_per_shelf == old @hall.plates_per_shelf
-  claim every index, plate in old @hall.plates { @hall.plates[index] == plate.after(old @polka) }
+  claim every index, plate in old @hall.plates { @hall.plates[index] == plate.after(polka) }
   claim @players.size == old @players.size
   claim every seat, player in old @players {
     @players[seat].name == player.name
@@ -339,12 +341,12 @@ fn Game.end_round(edit self) -> Dance {
     == (old @round == rounds_for(@players.size)
       or @hall.plates.all(plate => plate.place is :broken))
   claim if not @is_over {
-    @round == old @round + 1 and @turns_taken == 0 and @polka == (old @polka).remembered()
+    @round == old @round + 1 and @turns_taken == 0 and @polka == polka.remembered()
   }
 
-  dance = Dance { round: @round, polka: @polka, hall: @hall }
+  dance = Dance { round: @round, polka, hall: @hall }
   is_last_round = @round == @last_round()
-  @hall.dance(@polka)
+  @hall.dance(polka)
   prove every seat in 0..@players.size { survivors(@hall, @owners, seat) <= 3 } by {
     everyone_has_three_plates(self, seat)
   }
@@ -353,11 +355,8 @@ fn Game.end_round(edit self) -> Dance {
 
   @turns_taken = 0
   @is_over = is_last_round or @hall.broken_count() == @hall.plates.size
-  if not @is_over {
-    @round += 1
-    @polka = @polka.remembered()
-  }
-
+  @polka = if @is_over { polka } else { polka.remembered() }
+  if not @is_over { @round += 1 }
   dance
 }
 
@@ -414,7 +413,6 @@ fn Game.winners(self) -> List<Seat> {
 
   var ranks = @players.map(player => (player.score, 0))
   for index, plate in @hall.plates {
-    invariant ranks.size == @players.size
     invariant every seat, rank in ranks {
       rank.0 == @players[seat].score
         and rank.1 == notches_left(@hall.plates[..index], @owners, seat)

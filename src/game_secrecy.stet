@@ -34,9 +34,6 @@ pub proof fn a_view_keeps_secrets(one: Game, other: Game, viewer: Seat) {
   require differ_only_in_secrets(one, other, viewer)
 
   claim one.seen_by(viewer) == other.seen_by(viewer)
-
-  prove if one.is_over { one == other }
-  prove one.seen_by(viewer).owners == other.seen_by(viewer).owners
 }
 
 pub type Reply = played(Dance?) | turn_refused(TurnRefusal) | move_refused(MoveRefusal)
@@ -86,6 +83,5 @@ proof fn scores_keep_secrets(one: Game, other: Game, viewer: Seat) {
   } by {
     everyone_has_three_plates(one, seat)
     everyone_has_three_plates(other, seat)
-    prove casualties(one.hall, one.owners, seat) == casualties(other.hall, other.owners, seat)
   }
 }

@@ -88,13 +88,7 @@ proof fn dealt_evenly(spots: [Shelf], shelves: [Shelf], shelf: Shelf) {
 
   claim spots.count_of(shelf) <= spots.size.ceil_div(6)
 
-  if spots.size <= 6 {
-    prove spots == shelves[..spots.size]
-    prove shelves == spots + shelves[spots.size..]
-  } else {
-    prove spots == shelves + spots[6..]
-    dealt_evenly(spots[6..], shelves, shelf)
-  }
+  if spots.size > 6 { dealt_evenly(spots[6..], shelves, shelf) }
 }
 
 pub fn Hall.count_on(self, shelf: Shelf) -> Size {

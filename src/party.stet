@@ -217,6 +217,7 @@ pub fn Party.late_seat(self, now: MonotonicTime) -> Seat? {
 pub fn Party.hurry(edit self, now: MonotonicTime) -> List<Notice> {
   claim never panics  // A panic would undo the rest, and leave the game stuck on this turn.
   claim (old self).stays_inside(result)
+  claim if @game is not none { @members == old @members }
   claim if (old self).is_overdue(now) {
     old @game is some(game)
       and has_played(old self, self, game.seat_to_play(), :add(:rest), now)

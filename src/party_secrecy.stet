@@ -3,10 +3,7 @@
 // the player is told. No code calls this. Add a function here for each new method of Party.
 part of party
 
-import ./game {
-  TurnRefusal, a_deal_keeps_secrets, a_play_keeps_secrets, a_view_keeps_secrets,
-  differ_only_in_secrets, reveal_the_same,
-}
+import ./game { a_play_keeps_secrets, differ_only_in_secrets, reveal_the_same }
 
 // The halls are the same, apart from owners that are a secret from the viewer.
 spec fn look_alike(one: Party, other: Party, viewer: Seat) -> Bool {
@@ -127,7 +124,6 @@ pub fn starting_keeps_secrets(
   first = outcome(() => one.start(client, seeds, now))
   second = outcome(() => other.start(client, other_seeds, now))
   proof if first is :told(_) and not differ_openly(one, other, viewer) {
-    a_deal_keeps_secrets(names_of(one.members), seeds, other_seeds, viewer)
     views_agree(one, other, viewer)
   }
 
@@ -153,8 +149,14 @@ pub fn playing_keeps_secrets(
   claim result
 
   proof plays_agree(one, other, viewer, one.seat_of(client), play)
+  spec before = one
+  spec other_before = other
   first = outcome(() => one.play(client, play, now))
   second = outcome(() => other.play(client, play, now))
+  proof if first is :told(_) and second is :told(_) {
+    turns_agree(before, other_before, one, other, viewer, before.seat_of(client), play, now)
+  }
+
   spec is_revealed = (one.game is none and other.game is none) or differ_openly(one, other, viewer)
   proof if not is_revealed { views_agree(one, other, viewer) }
   proof_only(
@@ -175,13 +177,16 @@ pub fn hurrying_keeps_secrets(
   proved require look_alike(one, other, viewer)
   claim result
 
-  proof if one.game is some(game) {
-    plays_agree(one, other, viewer, game.seat_to_play(), :add(:rest))
-  }
-
+  spec before = one
+  spec other_before = other
+  prove one.is_overdue(now) == other.is_overdue(now)
   first = one.hurry(now)
   second = other.hurry(now)
   spec is_revealed = (one.game is none and other.game is none) or differ_openly(one, other, viewer)
+  proof if before.is_overdue(now) and before.game is some(game) {
+    turns_agree(before, other_before, one, other, viewer, game.seat_to_play(), :add(:rest), now)
+  }
+
   proof if not is_revealed { views_agree(one, other, viewer) }
   proof_only(is_revealed or tell_the_same(one, other, viewer, first, second))
 }

@@ -52,6 +52,8 @@ pub fn Shelf.swings(self, polka: Polka) -> List<Swing> {
 fn swings_with(interval: Interval, stiffness: Size, polka: Polka) -> List<Swing> {
   var motion = Motion {}, swings = List<Swing>()
   for beat in 0..beats_per_dance {
+    invariant swings.size == beat  // This shows that the list can't fill up, so the call returns.
+
     motion = motion.after(polka.step_on(beat), interval, stiffness)
     swings.push(motion.swing)
   }

@@ -14,12 +14,9 @@ proof fn everyone_has_three_plates(game: Game, seat: Seat) {
 
   spec seats = game.players.size
   spec owners = game.owners
-  prove owners
-    == owners[0 * seats..1 * seats] + owners[1 * seats..2 * seats] + owners[2 * seats..3 * seats]
   prove owned_of_kind(owners, seats, 0, seat) == 1
   prove owned_of_kind(owners, seats, 1, seat) == 1
   prove owned_of_kind(owners, seats, 2, seat) == 1
-  prove owners.count(owner => owner == seat) == 3
   owned_plates_stand_or_break(game.hall, owners, seat, owners.size)
 }
 

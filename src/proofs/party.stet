@@ -7,10 +7,6 @@ proof fn views_agree(one: Party, other: Party, viewer: Seat) {
   claim if one.game is some(game) and other.game is some(other_game) {
     game.seen_by(viewer) == other_game.seen_by(viewer)
   }
-
-  if one.game is some(game) and other.game is some(other_game) {
-    a_view_keeps_secrets(game, other_game, viewer)
-  }
 }
 
 proof fn plays_agree(one: Party, other: Party, viewer: Seat, seat: Seat, play: Play) {
@@ -29,4 +25,25 @@ proof fn plays_agree(one: Party, other: Party, viewer: Seat, seat: Seat, play: P
   if one.game is some(game) and other.game is some(other_game) {
     a_play_keeps_secrets(game, other_game, viewer, seat, play)
   }
+}
+
+proof fn turns_agree(
+  before: Party,
+  other_before: Party,
+  one: Party,
+  other: Party,
+  viewer: Seat,
+  seat: Seat,
+  play: Play,
+  now: MonotonicTime,
+) {
+  require look_alike(before, other_before, viewer)
+  require has_played(before, one, seat, play, now), has_played(other_before, other, seat, play, now)
+
+  claim (one.game is none) == (other.game is none) and one.turn_began == other.turn_began
+  claim if one.game is some(game) and other.game is some(other_game) {
+    differ_only_in_secrets(game, other_game, viewer) == reveal_the_same(game, other_game, viewer)
+  }
+
+  plays_agree(before, other_before, viewer, seat, play)
 }
