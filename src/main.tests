@@ -300,6 +300,24 @@ test "a player who stops reading holds nobody up" with scenarios {
   })
 }
 
+test "in a full hall, each player is told their own key and no other" with scenarios {
+  scenarios.run(main, settings: ["--listen", "127.0.0.1:8090", "--turn-time", "1s"], () => {
+    names = List.filled_by(6, seat => "p{seat}")
+    var heard = names.map(name => send(name, "join {name}\n"))
+    heard[0].add(send("p0", "start\n"))
+    wait(75s)
+    for seat, name in names { heard[seat].add(receive(name)) }
+
+    for seat, name in names {
+      expect heard[seat].contains("The ball is over.")
+      line = rejoin_line(heard[seat])
+      key = line.words().last() else panic("no key")
+      expect key.size == 32 and heard.count(text => text.contains(key)) == 1
+      expect send("{name} again", line).contains("{name} is back.")
+    }
+  })
+}
+
 test "a seat can't be taken without its key" with scenarios {
   with_server(() => {
     line = rejoin_line(start_game()[0])

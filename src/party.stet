@@ -143,7 +143,8 @@ pub fn Party.rejoin(edit self, client: ClientId, key: Str) -> Rejoined? {
 
   // No seat changes hands but the one whose key was given.
   claim every seat, member in old @members {
-    if member.key != key { @members[seat] == member }
+    spec is_taken = (old @members).find_where(holder => holder.key == key) == seat
+    @members[seat] == if is_taken { Member { ..member, presence: :here(client) } } else { member }
   }
 
   seat = try @members.find_where(member => sha256.constant_time_eq(member.key, key))
@@ -294,7 +295,7 @@ fn full_view(view: View) -> Text {
 fn Party.roll_call(self) -> Text {
   missing = min_players - @members.size
   next = if missing > 0 { "Waiting for {missing} more." } else { "Type start to dance." }
-  "In hall {@hall_name}: {@members.map(member => "{member.name}").join(", ")}. {next}"
+  "In hall {@hall_name}: {names_of(@members).join(", ")}. {next}"
 }
 
 fn Party.seat_of(self, client: ClientId) -> Seat {

@@ -1,21 +1,30 @@
-// Proves that nothing which a hall tells a player depends on who else owns the standing plates.
-// Each function has the same thing happen in two halls that differ only in that, and compares what
-// the player is told. No code calls this. Add a function here for each new method of Party.
+// Proves that nothing which a hall tells a player depends on who else owns the standing plates, or
+// on another seat's key, which would show its plates. Each function has the same thing happen in
+// two halls that differ only in those, and compares what the player is told. No code calls this.
+// Add a function here for each new method of Party.
 part of party
 
 import ./game { a_play_keeps_secrets, differ_only_in_secrets, reveal_the_same }
 
-// The halls are the same, apart from owners that are a secret from the viewer.
+// The halls are the same, apart from owners and keys that are a secret from the viewer.
 spec fn look_alike(one: Party, other: Party, viewer: Seat) -> Bool {
   one.hall_name == other.hall_name
     and one.turn_time == other.turn_time
-    and one.members == other.members
+    and differ_only_in_keys(one.members, other.members, viewer)
     and one.turn_began == other.turn_began
     and match one.game {
       none => other.game is none
       some(game) =>
         other.game is some(other_game) and differ_only_in_secrets(game, other_game, viewer)
     }
+}
+
+spec fn differ_only_in_keys(members: [Member], others: [Member], viewer: Seat) -> Bool {
+  members.size == others.size and every seat, member in members {
+    member.name == others[seat].name
+      and member.presence == others[seat].presence
+      and (seat != viewer or member.key == others[seat].key)
+  }
 }
 
 // The halls differ in an owner that the viewer is entitled to know.
@@ -62,13 +71,21 @@ pub fn joining_keeps_secrets(
   client: ClientId,
   name: Name,
   key: Str,
+  other_key: Str,
 ) -> ProofOnly<Bool> fails nothing {
-  proved require look_alike(one, other, viewer)
+  proved require look_alike(one, other, viewer), viewer != one.members.size or key == other_key
   claim result
 
   first = outcome(() => one.join(client, name, key))
-  second = outcome(() => other.join(client, name, key))
-  proof_only(look_alike(one, other, viewer) and first == second)
+  second = outcome(() => other.join(client, name, other_key))
+  proof views_agree(one, other, viewer)
+  proof_only(
+    match (first, second) {
+      (:told(notices), :told(other_notices)) =>
+        tell_the_same(one, other, viewer, notices, other_notices)
+      else => look_alike(one, other, viewer) and first == second
+    }
+  )
 }
 
 pub fn leaving_keeps_secrets(
@@ -81,11 +98,19 @@ pub fn leaving_keeps_secrets(
   proved require look_alike(one, other, viewer)
   claim result
 
+  leaver = one.seat_of(client)
+  prove leaver == other.seat_of(client)
   first = one.leave(client, now)
   second = other.leave(client, now)
-  proof_only(tell_the_same(one, other, viewer, first, second))
+
+  // Between games, the leaver's seat goes, and the later ones close up.
+  if one.game is none and leaver == viewer { return proof_only(true) }
+  seat = if one.game is none and leaver < viewer { viewer - 1 } else { viewer }
+  proof views_agree(one, other, seat)
+  proof_only(tell_the_same(one, other, seat, first, second))
 }
 
+// A client does learn whether the key that it tried was right.
 pub fn rejoining_keeps_secrets(
   edit one: Party,
   edit other: Party,
@@ -94,7 +119,15 @@ pub fn rejoining_keeps_secrets(
   key: Str,
 ) -> ProofOnly<Bool> fails nothing {
   proved require look_alike(one, other, viewer)
+  proved require every seat, member in one.members {
+    (member.key == key) == (other.members[seat].key == key)
+  }
+
   claim result
+
+  // The key finds the same seat in both halls.
+  prove one.members.find_where(member => member.key == key)
+    == other.members.find_where(member => member.key == key)
 
   first = one.rejoin(client, key)
   second = other.rejoin(client, key)
@@ -121,6 +154,7 @@ pub fn starting_keeps_secrets(
   proved require look_alike(one, other, viewer), seeds.layout == other_seeds.layout
   claim result
 
+  proof views_agree(one, other, viewer)
   first = outcome(() => one.start(client, seeds, now))
   second = outcome(() => other.start(client, other_seeds, now))
   proof if first is :told(_) and not differ_openly(one, other, viewer) {

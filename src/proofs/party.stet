@@ -4,6 +4,7 @@ part of party
 proof fn views_agree(one: Party, other: Party, viewer: Seat) {
   require look_alike(one, other, viewer)
 
+  claim names_of(one.members) == names_of(other.members)
   claim if one.game is some(game) and other.game is some(other_game) {
     game.seen_by(viewer) == other_game.seen_by(viewer)
   }
