@@ -81,6 +81,7 @@ pub fn Game.new(names: [Text], seeds: Seeds) -> Game {
   }
 
   claim result.polka.steps.is_empty() and result.hall.plates.all(plate => plate.place is :on(_, 0))
+  claim result.hall.plates_per_shelf == if names.size <= 4 { 3 } else { 4 }
   claim result.round == 1 and result.turns_taken == 0 and not result.is_over
   claim result.seat_to_play() == 0
 
@@ -151,6 +152,7 @@ pub fn View.is_over(self) -> Bool { not @winners.is_empty() }
 pub fn Game.seen_by(self, viewer: Seat) -> View {
   claim result.viewer == viewer and result.players == @players and result.hall == @hall
   claim result.polka == @polka and result.round == @round and result.seat_to_play == @seat_to_play()
+  claim result.last_round == rounds_for(@players.size) and result.is_over() == @is_over
   claim result.owners.size == @owners.size
   claim every plate, owner in @owners {
     spec is_known = owner == viewer or @hall.plates[plate].place is :broken or @is_over

@@ -162,6 +162,36 @@ test "owners are secret until the end, and then another game can start" with sce
   })
 }
 
+test "everyone hears whose plates break, and who has won" with scenarios {
+  with_server(() => {
+    var heard = start_game()
+    owned = heard.map(screen => plates_marked(screen, "yours").sorted())
+    steps: List<Text> = ["stamp", "rest", "rest"]  // This brings down all that's on B and C.
+    for turn in 0..18 {
+      seat = (turn / 3 + turn) % 3
+      heard[seat].add(send(trio[seat], "{steps[turn % 3]}\n"))
+    }
+
+    for seat, name in trio {
+      (during, after) = (heard[seat] + receive(name)).cut_text("The ball is over.")
+      ending = after else panic("the game didn't end")
+      crashes = during.split_text("The band strikes up").map(dance => {
+        dance.lines().filter(line => line.ends_with(">| CRASH")).join("\n")
+      })
+
+      scores = List.filled_by(3, owner => {
+        label = if owner == seat { "yours" } else { "{trio[owner]}'s" }
+        broken = List.filled_by(6, round => plates_marked(crashes[..round + 2].join("\n"), label))
+        expect (broken[5] + plates_marked(ending, label)).sorted() == owned[owner]
+        broken.sum(plates => 3 - plates.size)
+      })
+
+      winner = scores.find_max_by(score => score) else panic("no players")
+      expect ending.contains("\n{trio[winner]} wins with {scores[winner]} points!\n")
+    }
+  })
+}
+
 test "players who all play at once take their turns in order, or are refused" with scenarios {
   with_server(() => {
     _ = start_game()

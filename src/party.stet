@@ -29,6 +29,10 @@ type Presence = here(ClientId) | away(since: MonotonicTime)
 // Whoever holds a seat sees its plates, so taking it back needs `key` and not just the name.
 data Member { name: Name, key: Text, presence: Presence }
 
+fn Member.client(self) -> ClientId? {
+  if @presence is :here(client) { client } else { none }
+}
+
 // During a game, a member's index is their seat, and one who leaves is only marked as away.
 pub type Party {
   hall_name: Name,
@@ -147,13 +151,26 @@ pub fn Party.rejoin(edit self, client: ClientId, key: Str) -> Rejoined? {
     @members[seat] == if is_taken { Member { ..member, presence: :here(client) } } else { member }
   }
 
-  seat = try @members.find_where(member => sha256.constant_time_eq(member.key, key))
-  presence = replace(edit @members[seat].presence, :here(client))
-  Rejoined {
-    notices: @tell_all("{@members[seat].name} is back.") + [Notice { client, text: @look(client) }],
-    replaced: if presence is :here(previous) { previous } else { none },
+  // Everyone hears who is back, and only that player is shown the hall.
+  claim if result is some(rejoined)
+      and (old @members).find_where(holder => holder.key == key) is some(taken) {
+    spec news = return_of(@members[taken].name)
+    rejoined.replaced == (old @members)[taken].client() and every seat, member in @members {
+      if member.presence is :here(holder) {
+        heard_by(holder, rejoined.notices)
+          == if seat == taken { [news, @look(client)] } else { [news] }
+      }
+    }
   }
+
+  seat = try @members.find_where(member => sha256.constant_time_eq(member.key, key))
+  replaced = @members[seat].client()
+  @members[seat].presence = :here(client)
+  news = @tell_all(return_of(@members[seat].name))
+  Rejoined { notices: news + [Notice { client, text: @look(client) }], replaced }
 }
+
+fn return_of(name: Name) -> Text { "{name} is back." }
 
 fn names_of(members: [Member]) -> List<Text> { members.map(member => Text(member.name)) }
 

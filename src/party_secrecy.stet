@@ -131,7 +131,11 @@ pub fn rejoining_keeps_secrets(
 
   first = one.rejoin(client, key)
   second = other.rejoin(client, key)
-  proof views_agree(one, other, viewer)
+  prove look_alike(one, other, viewer)
+  proof if viewer < one.members.size and one.members[viewer].presence == :here(client) {
+    looking_keeps_secrets(one, other, viewer, client)
+  }
+
   proof_only(
     match (first, second) {
       (some(rejoined), some(other_rejoined)) => rejoined.replaced == other_rejoined.replaced
