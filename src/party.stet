@@ -113,6 +113,11 @@ fn Party.has(self, client: ClientId) -> Bool {
 
 pub fn Party.join(edit self, client: ClientId, name: Name, key: Str) -> List<Notice> fails Refusal {
   require not @has(client)
+  claim succeeds
+    == (old @game is none
+      and old @members.size < 6
+      and (old @members).all(member => member.name != name))
+  claim if succeeds { @has(client) and @stays_inside(result) } else { self == old self }
 
   if @game is not none { fail Refusal.hall_busy }
   if @members.size >= max_players { fail Refusal.hall_full }
