@@ -11,7 +11,7 @@ SPEC.md is a short brief. These readings of it are the ones that the owner might
 1. Shelves with the same interval and stiffness respond identically to the same dance.
 2. My plate creeps only when its shelf's swing exceeds its grip, and falls only on passing the edge.
 3. Every plate is always on one shelf or counted as broken, and a broken plate stays broken.
-4. The server tells nobody else which standing plates are mine until the game is over. (They may work it out, from my plays and from what has broken.)
+4. The server tells nobody else which standing plates are mine until the game is over, and never tells them my key. (They may work out my plates, from my plays and from what has broken.)
 5. Nobody plays out of turn, and a refused play changes nothing.
 6. After each dance, I score a point for each of my plates that's still standing, and for nothing else.
 7. A neighbor who goes quiet or drops out can't hold up the game.

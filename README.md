@@ -39,15 +39,33 @@ Each player connects with any line-by-line client, such as `nc 127.0.0.1 7777`, 
 The digits are each shelf's swing, beat by beat. A stamp on every third beat has set B and C rocking, while E hardly moves.
 
 ## What's proved
+**Shelves and plates**
 - Shelves with the same interval and stiffness swing identically to the same polka.
-- A stamp that's on time builds a shelf's swing, up to its limit, and any other stamp calms it. Which beats are on time, and the amounts, are only tested, against a plain model.
-- In a dance, a plate creeps one notch for each beat on which its shelf's swing exceeds its grip, and breaks exactly when that takes it past the edge. No other play brings it nearer to the edge.
+- A stamp that's on time builds a shelf's swing, up to its limit, and any other stamp calms it. Which step falls on each beat, which beats are on time, and the amounts, are only tested, against a plain model.
+- In a dance, a plate stays on its shelf, creeps one notch for each beat on which that shelf's swing exceeds its grip, and breaks exactly when that takes it past the edge. No other play brings it nearer to the edge.
 - Every plate is on one shelf or counted as broken. No play adds, loses or mends a plate, or changes its owner.
-- Only the seat whose turn it is can play, it can always add a step, and a refused play changes nothing. The order of the turns, and that each round ends in a dance, are only tested.
-- A dance gives each player a point for each of their standing plates, and nothing else scores.
-- Asked who owns a plate, the game tells only its owner, until it breaks or the game is over. That the screens give nothing else away, and reach the right connection, is only tested.
+- Each player owns one plate of each kind. That the deal varies is only tested.
+- No shelf ever holds more than three plates, or four in a game for five or six.
 
-The rest is tested: the deal, the limits on moves, the winners, the screens, halls, turn times, rejoining, and players who act at once. test/run.stet plays 40 full games at once on real sockets. That a game has three to six players is also checked as it starts.
+**Plays and turns**
+- Only the seat whose turn it is can play, and a refused play changes nothing. That seat can always add a step. It can move any standing plate to another shelf with room, twice in a game and no more.
+- A step goes on the end of the polka and touches no plate. A move carries just that plate, and leaves the polka alone. The polka that's danced is the last six steps of the previous one, followed by this round's steps.
+- The turn passes seat by seat, and there's a dance once everyone has played. The lead then passes one seat along. The game ends exactly after its last round or when every plate is broken, which is within 36 plays.
+- A dance gives each player a point for each of their standing plates, and nothing else scores. The winners are exactly those whom nobody beats on points, and then on notches left. There's always at least one.
+- When a hall is checked for a late turn, a rest is played exactly if the player has had their whole turn, or has been away for 15 seconds of it. That can't panic, and nothing but the end of a turn restarts the clock. That the server keeps making this check, in every hall, is only tested.
+
+**Secrets**
+- Nothing that a hall tells you depends on which of the others owns which standing plate, or on another seat's key. That covers the start, a look, anyone's step or move, a refusal, a dance and its scores, a late turn, joining, leaving, rejoining, and the polka that a rehearsal starts from. You do learn whose plate has broken, and whether a key that you try is right.
+- A hall addresses nothing to a connection outside it, and nobody can join it during a game. Rejoining takes only the seat whose key was given.
+- These proofs leave out the report of a game's last play, which names every owner, and say nothing about timing. They stop where a hall hands over its text. That the server passes on the right caller, draws the owners apart from the layout, adds nothing, and delivers to the right connection is only tested, by playing one evening with all 216 deals for three players.
+
+Only a play's rules and the ending of a late turn are proved not to panic. The other proofs are about calls that return.
+
+## What's checked as it runs
+A connection that joins or rejoins a hall doesn't already hold a seat there.
+
+## What's only tested
+Besides what's named above: the parser, what the screens say, which reason a refusal gives, opening and closing halls, that keys differ, the limits on a connection, and players who act at once. test/run.stet plays 40 full games at once on real sockets.
 
 ## The code
-The rules are in src/polka.stet, shelf.stet, hall.stet and game.stet, and show.stet draws them. party.stet has the people in one hall, state.stet all the halls and outboxes, command.stet the parser, and talk.stet one connection.
+The rules are in src/polka.stet, shelf.stet, hall.stet and game.stet, and show.stet draws one seat's view of them. party.stet has the people in one hall, state.stet all the halls and outboxes, command.stet the parser, and talk.stet one connection. game_secrecy.stet and party_secrecy.stet state what's proved about secrets, and src/proofs/ has lemmas.
