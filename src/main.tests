@@ -379,6 +379,21 @@ test "when several connections use one key at once, one ends up with the seat" w
   })
 }
 
+test "when two connections keep trying one key, one gets the seat and the game lives"
+    with scenarios {
+  with_server(() => {
+    line = rejoin_line(start_game()[0])
+    for name in ["bo", "cy"] { close(name) }
+    rivals: List<Text> = ["x", "y"]
+    for rival in rivals { connect(rival) }
+    replies = simulate(only: [], () => tasks.map(rivals, rival => send(rival, line.repeat(2))))
+    expect replies.count(reply => reply.contains("from another connection")) == 1
+
+    holder = if replies[0].contains("from another connection") { "y" } else { "x" }
+    expect send(holder, "hop\n").contains("ann adds a hop")
+  })
+}
+
 test "a newcomer can read the rules and rehearse" with scenarios {
   with_server(() => {
     connect("ann")
