@@ -58,6 +58,9 @@ pub fn State.disconnect(edit self, edit tx: Tx, client: ClientId) {
 }
 
 pub fn State.run(edit self, edit tx: Tx, client: ClientId, request: Command) {
+  // A client that has been sent its last line can do nothing more, to anyone.
+  claim if (old self).is_dismissed(client) { identical(self, old self) }
+
   now = Clock.monotonic()
   match request {
     :join(name, hall_name) => @join(edit tx, client, name, hall_name)
@@ -145,6 +148,8 @@ fn State.party_to_edit(edit self, client: ClientId) -> edit Party fails Refusal 
 pub fn State.has_joined(self, client: ClientId) -> Bool { @hall_names.has(client) }
 
 pub fn State.has_output(self, client: ClientId) -> Bool { @outboxes.at(client).text != "" }
+
+fn State.is_dismissed(self, client: ClientId) -> Bool { @outboxes.at(client).is_last }
 
 pub fn State.take_output(edit self, client: ClientId) -> Outbox {
   replace(edit @outboxes.at_to_edit(client), Outbox {})
