@@ -24,7 +24,7 @@ src/rules.txt has the rules of play.
 - The plates are dealt evenly over the shelves. A shelf holds one more than the fullest shelf starts with.
 - Players who tie on both points and notches share the win.
 - A player who runs out of time adds a rest. One whose connection has ended, even by `quit`, gets at most 15 seconds for each turn, and keeps their seat until the game ends.
-- Rejoining ends any other connection that holds the seat. A wrong key ends the connection that gave it.
+- Rejoining ends any other connection that holds the seat, and anything more that it has sent is ignored. A wrong key ends the connection that gave it.
 - A hall closes when its last connection ends, and any game in it is lost.
 - Nobody can join a hall during a game. Afterward, those who are still there can start another.
 - A player's or a hall's name is 1 to 10 ASCII letters or digits. Case is ignored in all input, and the default hall is `main`.

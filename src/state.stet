@@ -58,8 +58,11 @@ pub fn State.disconnect(edit self, edit tx: Tx, client: ClientId) {
 }
 
 pub fn State.run(edit self, edit tx: Tx, client: ClientId, request: Command) {
-  // A client that has been sent its last line can do nothing more, to anyone.
+  // A client that has been dismissed can do nothing more, to anyone.
   claim if (old self).is_dismissed(client) { identical(self, old self) }
+
+  // Its connection may read one more line before it sees its outbox.
+  if @is_dismissed(client) { return }
 
   now = Clock.monotonic()
   match request {
