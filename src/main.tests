@@ -269,6 +269,36 @@ test "a player's key gives back their seat, their plates and their time" with sc
   })
 }
 
+test "a player who missed a crash learns whose plates broke, then and at the end" with scenarios {
+  with_server(() => {
+    screens = start_game()
+    owners = ["yours", "bo's", "cy's"]
+    labels = List
+      .filled_by(3, seat => {
+        plates_marked(screens[seat], "yours").map(plate => "{plate.pad_end(11)}{owners[seat]}")
+      })
+      .flat_map(own => own)
+
+    // The band adds a rest for ann, which brings down all that's on B and C.
+    for turn, name in ["ann", "bo", "cy", "bo", "cy"] {
+      _ = send(name, if turn % 3 == 0 { "stamp\n" } else { "rest\n" })
+    }
+
+    close("ann")
+    wait(17s)
+    crashes = receive("bo").lines().filter(line => line.ends_with(">| CRASH")).join("\n")
+    broken = labels.filter(label => crashes.contains(label[..11]))
+    back = send("ann", rejoin_line(screens[0]))
+    expect broken.size >= 2
+    expect broken.filter(label => not back.contains(label)) == []
+
+    for turn in 6..18 { _ = send(trio[(turn / 3 + turn) % 3], "rest\n") }
+    heard = receive("ann")
+    ending = heard.cut_text("The ball is over.").1 else panic("the game didn't end")
+    expect labels.filter(label => not ending.contains(label)) == []
+  })
+}
+
 test "dropping out and rejoining doesn't stretch a turn" with scenarios {
   with_server(() => {
     line = rejoin_line(start_game()[0])
