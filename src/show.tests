@@ -94,3 +94,41 @@ test "until something breaks, a player's screens depend only on which plates are
 
   expect 1 < screens.size <= 27
 }
+
+type PlayerCount = Int where 3 <= it <= 6
+
+// The number of each plate that the screen lists, and the owner that it gives, if any.
+fn plates_listed(screen: Str) -> List<(Int, Text)> {
+  screen.lines().filter_map(line => {
+    words = line.words().list()
+    at = try words.find_where(word => China.from_name(word) is not none)
+    owner = words.first_where(word => word == "yours" or word.ends_with("'s")) else ""
+    (try words[at + 1].to_int(), Text(owner))
+  })
+}
+
+test "a look or an ending lists every plate once, with just the owners that its reader may know" (
+  player_count: PlayerCount,
+  seeds: Seeds,
+  tune: Polka,
+) {
+  var game = Game.new(List.filled_by(player_count, seat => "p{seat}"), seeds), turn = 0
+  while not game.is_over {
+    dance = add_steps(edit game, [tune.step_on(turn)])
+    turn += 1
+    if dance is none { continue }
+
+    views = List.filled_by(player_count, seat => game.seen_by(seat))
+    for viewer, view in views {
+      expected = List.filled_by(3 * player_count, index => {
+        owner = views.find_where(own => own.owners[index] == own.viewer) else panic("no owner")
+        is_named = game.is_over or game.hall.plates[index].place is :broken
+        label: Text = if owner == viewer { "yours" } else if is_named { "p{owner}'s" } else { "" }
+        (index + 1, label)
+      })
+
+      screen = if game.is_over { ending(view) } else { shelves(view) }
+      expect plates_listed(screen).sorted() == expected
+    }
+  }
+}
