@@ -22,6 +22,7 @@ src/rules.txt has the rules of play.
 - Seats go in order of arrival, and the lead passes one seat along in each round.
 - A player whose plates are all broken keeps taking turns.
 - The plates are dealt evenly over the shelves. A shelf holds one more than the fullest shelf starts with.
+- A look, a rejoin and the end of a game list the broken plates, and whose they were.
 - Players who tie on both points and notches share the win.
 - A player who runs out of time adds a rest. One whose connection has ended, even by `quit`, gets at most 15 seconds for each turn, and keeps their seat until the game ends.
 - Rejoining ends any other connection that holds the seat, and anything more that it has sent is ignored. A wrong key ends the connection that gave it.

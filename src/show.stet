@@ -74,7 +74,17 @@ pub fn shelves(view: View) -> Text {
     }
   }
 
-  lines.push("Broken: {view.hall.broken_count()} of {view.hall.plates.size} plates.")
+  lines.push(broken_plates(view))
+  lines.join("\n")
+}
+
+// A player who was away from the dance has no other way to learn whose these were.
+fn broken_plates(view: View) -> Text {
+  var lines: List<Text> = ["Broken: {view.hall.broken_count()} of {view.hall.plates.size} plates."]
+  for index, plate in view.hall.plates {
+    if not plate.is_standing() { lines.push("    {plate_label(view, index).trim_end()}") }
+  }
+
   lines.join("\n")
 }
 
@@ -137,7 +147,7 @@ pub fn scores(view: View) -> Text {
   "Scores: {view.players.map(player => "{player.name} {player.score}").join(", ")}"
 }
 
-// Names the owners of the survivors, and the winners.
+// Names every plate's owner, and the winners.
 pub fn ending(view: View) -> Text {
   require not view.winners.is_empty(), view.winners.all(seat => seat < view.players.size)
 
@@ -148,6 +158,8 @@ pub fn ending(view: View) -> Text {
       lines.push("  {shelf.letter()} {label}{track(notch, view.hall.plates[index])}")
     }
   }
+
+  lines.push(broken_plates(view))
 
   winners = view.winners.map(seat => view.players[seat])
   points = Int(winners[0].score).with_noun("point", "points")

@@ -34,7 +34,7 @@ test "the shelves show where the plates are, and what each step would do" {
     """
 }
 
-test "a dance shows the swings, the creeping and whose china broke, and the end names the rest" {
+test "a dance shows the swings, the creeping and whose china broke, and the end names them all" {
   var game = new_game()
   dance = add_steps(edit game, [:stamp, :rest, :hop, :stamp, :hop, :rest]) else panic("no dance")
   expect danced(game.seen_by(0), dance) == """
@@ -66,6 +66,11 @@ test "a dance shows the swings, the creeping and whose china broke, and the end 
       D platter 9  cy's         ..........O..............|
       E dish 6     yours        O........................|
       F dish 4     cy's         ...O.....................|
+    Broken: 4 of 9 plates.
+        saucer 1   cy's
+        saucer 2   bo's
+        saucer 3   yours
+        platter 7  bo's
     cy wins with 14 points!
     """
 }
