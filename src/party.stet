@@ -99,6 +99,15 @@ spec fn has_played(
   if next.is_over { after.game is none } else { after.game == next and after.turn_began == now }
 }
 
+// Everyone keeps their seat, except that the end of a game frees the seats of those who are away.
+spec fn keeps_seats(before: Party, after: Party) -> Bool {
+  if before.game is not none and after.game is none {
+    after.members == before.members.filter(member => member.presence is :here(_))
+  } else {
+    after.members == before.members
+  }
+}
+
 pub fn Party.new(hall_name: Name, turn_time: Duration) -> Party {
   claim result.turn_time == turn_time
 
@@ -119,6 +128,11 @@ pub fn Party.join(edit self, client: ClientId, name: Name, key: Str) -> List<Not
       and (old @members).all(member => member.name != name))
   claim if succeeds { @has(client) and @stays_inside(result) } else { self == old self }
 
+  // The newcomer gets the next seat and the key that was drawn for them, and nobody else moves.
+  claim if succeeds {
+    @members == old @members + [Member { name, key, presence: :here(client) }] and @game is none
+  }
+
   if @game is not none { fail Refusal.hall_busy }
   if @members.size >= max_players { fail Refusal.hall_full }
   if @members.any(member => member.name == name) { fail Refusal.name_taken }
@@ -127,8 +141,16 @@ pub fn Party.join(edit self, client: ClientId, name: Name, key: Str) -> List<Not
 }
 
 pub fn Party.leave(edit self, client: ClientId, now: MonotonicTime) -> List<Notice> {
-  claim if old @game is not none { @members[(old self).seat_of(client)].presence == :away(now) }
-  claim @stays_inside(result)
+  claim @game == old @game and @stays_inside(result)
+
+  // During a game the leaver's seat is kept, and otherwise it goes. Nobody else loses theirs.
+  spec before = old @members
+  spec leaver = (old self).seat_of(client)
+  claim if @game is none {
+    @members == before[..leaver] + before[leaver + 1..]
+  } else {
+    @members == before.with_item_at(leaver, Member { ..before[leaver], presence: :away(now) })
+  }
 
   seat = @seat_of(client)
   if @game is none {
@@ -148,6 +170,7 @@ pub fn Party.rejoin(edit self, client: ClientId, key: Str) -> Rejoined? {
   require not @has(client)
   claim (result is not none) == (old @members).any(member => member.key == key)
   claim (result is not none) == @has(client)
+  claim @game == old @game and @members.size == old @members.size
   claim if result is some(rejoined) { @stays_inside(rejoined.notices) }
 
   // No seat changes hands but the one whose key was given.
@@ -222,6 +245,7 @@ pub fn Party.play(edit self, client: ClientId, play: Play, now: MonotonicTime) -
   }
 
   claim if succeeds { (old self).stays_inside(result) }
+  claim keeps_seats(old self, self)
 
   @take_turn(@seat_of(client), play, now)
 }
@@ -240,7 +264,7 @@ pub fn Party.late_seat(self, now: MonotonicTime) -> Seat? {
 pub fn Party.hurry(edit self, now: MonotonicTime) -> List<Notice> {
   claim never panics  // A panic would undo the rest, and leave the game stuck on this turn.
   claim (old self).stays_inside(result)
-  claim if @game is not none { @members == old @members }
+  claim keeps_seats(old self, self)
   claim if (old self).is_overdue(now) {
     old @game is some(game)
       and has_played(old self, self, game.seat_to_play(), :add(:rest), now)
@@ -276,6 +300,7 @@ fn Party.take_turn(edit self, seat: Seat, play: Play, now: MonotonicTime) -> Lis
   }
 
   claim if succeeds { (old self).stays_inside(result) }
+  claim keeps_seats(old self, self)
 
   var game = copy (@game else fail Refusal.not_started)
   dance = game.play(seat, play)
