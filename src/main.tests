@@ -350,6 +350,17 @@ test "a player who stops partway through a line holds nobody up" with scenarios 
   })
 }
 
+test "ten minutes partway through a line closes a connection, even in a game" with scenarios {
+  with_server(() => {
+    _ = start_game()
+    _ = send("ann", "sta")
+    wait(9m, jumps: 10)
+    expect not receive("ann").contains("Good night!")
+    wait(2m, jumps: 10)
+    expect receive("ann").ends_with("You've been quiet for too long. Good night!\n")
+  })
+}
+
 test "a player who stops reading holds nobody up" with scenarios {
   with_server(() => {
     _ = start_game()
