@@ -17,7 +17,7 @@ Each player connects with any line-by-line client, such as `nc 127.0.0.1 7777`, 
 | `rejoin HALL KEY` | take your seat back, with the key that you got at the start |
 | `look`, `rules`, `help`, `quit` | |
 
-[The rules](src/rules.txt) fit on one screen. On your turn you see what each step would do to each plate. After each round, the polka is danced:
+[The rules](src/rules.txt) fit on one screen. On your turn you see what each step would do to each plate, if the dance came next. After each round, the polka is danced:
 
     The band strikes up for round 2: [X . o X o .]
       shelf interval stiffness  X.oXo.X.oXo.X.oXo.X.oXo.    saucer    dish platter
@@ -53,6 +53,10 @@ The digits are each shelf's swing, beat by beat. A stamp on every third beat has
 - The turn passes seat by seat, and there's a dance once everyone has played. The lead then passes one seat along. The game ends exactly after its last round or when every plate is broken, which is within 36 plays.
 - A dance gives each player a point for each of their standing plates, and nothing else scores. The winners are exactly those whom nobody beats on points, and then on notches left. There's always at least one.
 - When a hall is checked for a late turn, a rest is played exactly if the player has had their whole turn, or has been away for 15 seconds of it. That can't panic, and nothing but the end of a turn restarts the clock. That the server keeps making this check, in every hall, is only tested.
+
+**Seats**
+- Joining, leaving and rejoining never change a game, or take anyone else's seat. The end of a game frees just the seats of those who are away.
+- While a connection's last message is waiting to be sent, its commands change nothing. That it then closes is only tested.
 
 **Secrets**
 - Nothing that a hall tells you depends on which of the others owns which standing plate, or on another seat's key. That covers the start, a look, anyone's step or move, a refusal, a dance and its scores, a late turn, joining, leaving, rejoining, and the polka that a rehearsal starts from. You do learn whose plate has broken, and whether a key that you try is right.
