@@ -8,7 +8,7 @@ SPEC.md is a short brief. These readings of it are the ones that the owner might
 - Does the polka grow without end? Here the band keeps only the last six steps from one round to the next, so that every new step still matters.
 - Should a game wait when everyone is cut off at once? Here it's lost with its last connection, and the keys stop working. An empty hall could be kept for a few minutes instead, with a limit on how many are kept.
 - Should a hall keep strangers out? Here anyone who knows its name can take a seat, start the game before the others arrive, or sit there for good, and nobody can remove them. Players can only pick another hall. A hall could have a host or a password instead.
-- Should a quiet player keep their connection forever? Here they do once they've joined a hall, so idle ones can fill the server, and then a player who's cut off can't rejoin. A full server could drop those who aren't in a game instead.
+- Should a quiet player keep their connection forever? Here they do once they've joined a hall, so idle ones can fill the server, which then turns away even a player who comes to rejoin. A full server could drop those who aren't in a game instead.
 
 ## Rules that must always hold
 1. Shelves with the same interval and stiffness respond identically to the same dance.

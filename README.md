@@ -55,7 +55,7 @@ The digits are each shelf's swing, beat by beat. A stamp on every third beat has
 - When a hall is checked for a late turn, a rest is played exactly if the player has had their whole turn, or has been away for 15 seconds of it. That can't panic, and nothing but the end of a turn restarts the clock. That the server keeps making this check, in every hall, is only tested.
 
 **Seats**
-- Joining, leaving and rejoining never change a game, or take anyone else's seat. The end of a game frees just the seats of those who are away.
+- Joining or leaving costs nobody else their seat. While a hall stays open, no leaving or rejoining changes its game. The end of a game frees just the seats of those who are away.
 - While a connection's last message is waiting to be sent, its commands change nothing. That it then closes is only tested.
 
 **Secrets**
