@@ -1,14 +1,7 @@
 # Notes
 
 ## Open questions
-SPEC.md is a short brief. These readings of it are the ones that the owner might want changed.
-- Whose is "its grip"? It's taken to be the plate's, since shelves with the same interval and stiffness have to respond identically.
-- Players may move a plate, yet a plate "moves only when its shelf's swing exceeds its grip". So a plate that a player moves changes shelf and keeps its distance from the edge. Only the dance brings it closer.
-- Does a secret outlive its plate? Here a plate's owner is named when it breaks, since the scores would give that away, and all owners are named at the end.
-- Does the polka grow without end? Here the band keeps only the last six steps from one round to the next, so that every new step still matters.
-- Should a game wait when everyone is cut off at once? Here it's lost with its last connection, and the keys stop working. An empty hall could be kept for a few minutes instead, with a limit on how many are kept.
-- Should a hall keep strangers out? Here anyone who knows its name can take a seat, start the game before the others arrive, or sit there for good, and nobody can remove them. Players can only pick another hall. A hall could have a host or a password instead.
-- Should a quiet player keep their connection forever? Here they do once they've joined a hall, so idle ones can fill the server, which then turns away even a player who comes to rejoin. A full server could drop those who aren't in a game instead.
+- Should a game also wait through an outage that the server can't see? A wait begins when the last connection ends. If a network just goes silent, its players look quiet until TCP gives up on them, and the band adds rests meanwhile. Telling the two apart would take a heartbeat, which a plain client doesn't send.
 
 ## Rules that must always hold
 1. Shelves with the same interval and stiffness respond identically to the same dance.
@@ -17,7 +10,10 @@ SPEC.md is a short brief. These readings of it are the ones that the owner might
 4. The server tells nobody else which standing plates are mine until the game is over, and never tells them my key. (They may work out my plates, from my plays and from what has broken.)
 5. Nobody plays out of turn, and a refused play changes nothing.
 6. After each dance, I score a point for each of my plates that's still standing, and for nothing else.
-7. A neighbor who goes quiet or drops out can't hold up the game.
+7. A neighbor who goes quiet or drops out can't hold up the game for anyone who's connected.
+8. If we're all cut off and I'm back with my key within 5 minutes, our game is as we left it, unless the limit of 1,000 waiting halls closed it.
+9. Nobody loses their seat in a game for being quiet between lines.
+10. Halls that nobody returns to never pile up.
 
 ## Other rules that a player would notice
 src/rules.txt has the rules of play.
@@ -26,12 +22,17 @@ src/rules.txt has the rules of play.
 - A player whose plates are all broken keeps taking turns.
 - The plates are dealt evenly over the shelves. A shelf holds one more than the fullest shelf starts with.
 - A look, a rejoin and the end of a game list the broken plates, and whose they were.
-- Players who tie on both points and notches share the win.
-- A player who runs out of time adds a rest. One whose connection has ended, even by `quit`, runs out after 15 seconds away in each turn, and keeps their seat until the game ends. Time is checked once a second, so a turn may last up to a second longer.
+- A tie on points goes to the player whose standing plates have the most notches left in all, and the ending says so. Players who tie on both share the win.
+- A player who runs out of time adds a rest. One whose connection has ended, even by `quit`, runs out after 15 seconds away in each turn, and keeps their seat until the game ends.
+- Time is checked once a second, so a turn, a hall's wait or a silence may last up to a second longer.
 - Rejoining ends any other connection that holds the seat, and anything more that it has sent is ignored. A wrong key ends the connection that gave it.
 - A key stays the same from one game to the next, until its player's seat is given up.
-- A hall closes when its last connection ends, and any game in it is lost.
-- Nobody can join a hall during a game. Afterward, those who are still there can start another.
+- When a hall's last connection ends during a game, the hall waits for 5 minutes, and no turn is played or timed out. It gets a new 5 minutes each time that it empties. A `join` or a wrong key neither ends nor lengthens the wait.
+- Any seat's key ends the wait, even that of a player who quit. The turn in progress starts afresh: its player has a whole turn, or 15 seconds of it if they're still away. No other rejoining restarts a turn's clock.
+- A hall closes when its wait runs out, or with its last connection if no game is on or every player's latest departure was by `quit`. Its keys then stop working, and its name is free.
+- At most 1,000 halls wait at once. When one more begins, the one that has waited longest closes.
+- Nobody can join a hall during a game, even one that's waiting. Afterward, those who are still there can start another.
+- A player in a hall with no game on is closed after 15 minutes of silence, and the others see them leave. That's counted from their own last whole line, even a blank or refused one, or from the end of the hall's last game, whichever is later.
 - A player's or a hall's name is 1 to 10 ASCII letters or digits. Case is ignored in all input, and the default hall is `main`.
 - A line that's refused gets a reply that begins with "Sorry", and costs neither the turn nor the connection, since people mistype.
 - A connection is closed for a line of over 256 bytes, for 10 minutes of silence before it joins a hall or partway through a line, or for falling 64 KB behind in reading, or leaving a write blocked for a minute.
