@@ -1,3 +1,5 @@
+import ./show
+
 type PlayerCount = Int where min_players <= it <= max_players
 type PlateIndex = Int where -1 <= it <= 18
 type Try = add(Step) | move(PlateIndex, Shelf)
@@ -115,4 +117,30 @@ test "any game keeps to the rules" (player_count: PlayerCount, seed: Int, tries:
   }
 
   expect game.winners().size > 0 and game.winners().all(seat => scores[seat] == scores.max())
+}
+
+test "a tie goes to the most notches in all, and not to the plate that's furthest from the edge" {
+  // ann's standing plates have 10 and 10 notches left, and bo's have 15 and 2.
+  notches_left: List<Int?> = [10, 15, 24, 10, 2, none, none, none, none]
+  plates = List.filled_by(9, index => {
+    Plate {
+      china: China.all[index / 3],
+      place: if notches_left[index] is some(left) {
+        :on(Shelf.all[index], edge - left)
+      } else {
+        :broken
+      },
+    }
+  })
+
+  game = Game {
+    players: [("ann", 12), ("bo", 12), ("cy", 9)].map(((name, score)) => Player { name, score }),
+    hall: hall.hall_with(plates),
+    round: 6,
+    is_over: true,
+    owners: [0, 1, 2, 0, 1, 2, 0, 1, 2],
+  }
+
+  expect show.ending(game.seen_by(0))
+    .ends_with("\nann wins with 12 points, and the most notches left in all!")
 }

@@ -48,3 +48,6 @@ test "a standing plate can be moved to another shelf that has room" {
   expect hall.move(3, :a) fails :plate_is_broken
   expect hall.move(each(-1, 4), :a) fails :no_such_plate
 }
+
+// A hall for other modules' tests, with each plate just where it's given.
+pub fn hall_with(plates: List<Plate>) -> Hall { Hall { plates, plates_per_shelf: 3 } }

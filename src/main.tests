@@ -439,7 +439,8 @@ test "a newcomer can read the rules and rehearse" with scenarios {
   with_server(() => {
     connect("ann")
     expect send("ann", "help\n").contains("try STEP...")
-    expect send("ann", "rules\n").starts_with("Shake down everyone's china")
+    rules = send("ann", "rules\n")
+    expect rules.starts_with("Shake down everyone's china") and rules.contains("are added up")
     expect send("ann", "try stamp rest\n")
       .contains("336699999999999999999999       +22     +22     +20")
     expect send("ann", "try waltz\n") == "Sorry, a step is a stamp, a hop or a rest.\n"

@@ -15,6 +15,7 @@ GRIP    A saucer's grip is 4, a dish's 5 and a platter's 6. On each beat when
         the swing exceeds its grip, a plate creeps one notch. The edge is 24
         notches from the wall, and a plate that passes it breaks.
 SCORE   After each dance, you get a point for each plate of yours that stands.
-        Most points wins. A tie goes to the china with the most notches left.
+        Most points wins. In a tie, the notches that your standing plates have
+        left are added up, and the highest total wins.
 
 To get the feel of it, compare "try stamp rest" with "try stamp rest rest".

@@ -168,7 +168,7 @@ pub fn ending(view: View) -> Text {
     if winners.size > 1 {
       "{names} share the win with {points}!"
     } else if view.players.count(player => player.score == winners[0].score) > 1 {
-      "{names} wins with {points}, and the china furthest from the edge!"
+      "{names} wins with {points}, and the most notches left in all!"
     } else {
       "{names} wins with {points}!"
     }

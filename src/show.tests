@@ -83,7 +83,7 @@ test "the ending says how a tie was settled" {
   var stirred = new_game()
   _ = add_steps(edit stirred, List.filled(15, Step.rest) + [Step.stamp, :rest, :stamp])
   expect ending(stirred.seen_by(0))
-    .ends_with("ann wins with 18 points, and the china furthest from the edge!")
+    .ends_with("ann wins with 18 points, and the most notches left in all!")
 }
 
 test "until something breaks, a player's screens depend only on which plates are theirs" {
