@@ -10,6 +10,9 @@ import ./show
 // How long the others wait for a player whose connection has ended.
 const away_time = 15s
 
+// How long a game is kept once its last connection has ended.
+const wait_time = 5m
+
 pub type ClientId = Int
 pub data Notice { client: ClientId, text: Text }
 
@@ -24,7 +27,9 @@ pub table Refusal | reason: Str {
   not_started     | "the game hasn't started. Type start once everyone is here"
 }
 
-type Presence = here(ClientId) | away(since: MonotonicTime)
+pub type Departure = quit | cut_off
+
+type Presence = here(ClientId) | away(since: MonotonicTime, departure: Departure)
 
 // Whoever holds a seat sees its plates, so taking it back needs `key` and not just the name.
 data Member { name: Name, key: Text, presence: Presence }
@@ -47,7 +52,7 @@ pub type Party {
   // No connection holds two seats.
   claim every seat, member in @members {
     every other in 0..seat {
-      member.presence is :away(_) or member.presence != @members[other].presence
+      member.presence is :away(_, _) or member.presence != @members[other].presence
     }
   }
 
@@ -60,12 +65,13 @@ pub type Party {
     }
   }
 
-  // A turn's clock is always running, and only the end of that turn starts it again.
+  // Only the end of a turn starts its clock again, or a return to a hall that was deserted.
   claim (@game is none) == (@turn_began is none)
   claim every method {
     old @game is none
       or (@game == old @game and @turn_began == old @turn_began)
       or @turns_left() < (old self).turns_left()
+      or (@game == old @game and not (old self).has_anyone() and @has_anyone())
   }
 
   claim every method {
@@ -76,12 +82,15 @@ spec fn Party.turns_left(self) -> Int {
   if @game is some(game) { game.turns_left() } else { 0 }
 }
 
-// The player has had their whole turn, or has been away for 15 seconds of it.
+spec fn Party.has_anyone(self) -> Bool { @members.any(member => member.presence is :here(_)) }
+
+// Somebody is waiting, and the player has had their whole turn or been away for 15 seconds of it.
 spec fn Party.is_overdue(self, now: MonotonicTime) -> Bool {
+  if not @has_anyone() { return false }
   game = @game else return false
   began = @turn_began else return false
   now - began >= @turn_time
-    or (@members[game.seat_to_play()].presence is :away(since)
+    or (@members[game.seat_to_play()].presence is :away(since, _)
       and now - since >= 15s
       and now - began >= 15s)
 }
@@ -114,7 +123,13 @@ pub fn Party.new(hall_name: Name, turn_time: Duration) -> Party {
   Party { hall_name, turn_time }
 }
 
-pub fn Party.is_deserted(self) -> Bool { @members.all(member => member.presence is :away(_)) }
+pub fn Party.is_deserted(self) -> Bool { @members.all(member => member.presence is :away(_, _)) }
+
+// Nobody is expected back, so the hall can close. A hall with no members is abandoned too.
+pub fn Party.is_abandoned(self, now: MonotonicTime) -> Bool {
+  @members.all(member => member.presence is :away(_, :quit))
+    or @members.all(member => member.presence is :away(since, _) and now - since >= wait_time)
+}
 
 fn Party.has(self, client: ClientId) -> Bool {
   @members.any(member => member.presence == :here(client))
@@ -140,7 +155,12 @@ pub fn Party.join(edit self, client: ClientId, name: Name, key: Str) -> List<Not
   @tell_all("{name} arrives. {@roll_call()}")
 }
 
-pub fn Party.leave(edit self, client: ClientId, now: MonotonicTime) -> List<Notice> {
+pub fn Party.leave(
+  edit self,
+  client: ClientId,
+  departure: Departure,
+  now: MonotonicTime,
+) -> List<Notice> {
   claim @game == old @game and @stays_inside(result)
 
   // During a game the leaver's seat is kept, and otherwise it goes. Nobody else loses theirs.
@@ -149,7 +169,8 @@ pub fn Party.leave(edit self, client: ClientId, now: MonotonicTime) -> List<Noti
   claim if @game is none {
     @members == before[..leaver] + before[leaver + 1..]
   } else {
-    @members == before.with_item_at(leaver, Member { ..before[leaver], presence: :away(now) })
+    @members
+      == before.with_item_at(leaver, Member { ..before[leaver], presence: :away(now, departure) })
   }
 
   seat = @seat_of(client)
@@ -158,7 +179,7 @@ pub fn Party.leave(edit self, client: ClientId, now: MonotonicTime) -> List<Noti
     return @tell_all("{member.name} leaves. {@roll_call()}")
   }
 
-  @members[seat].presence = :away(now)
+  @members[seat].presence = :away(now, departure)
   @tell_all("{@members[seat].name} has stepped outside.")
 }
 
@@ -166,7 +187,7 @@ pub fn Party.leave(edit self, client: ClientId, now: MonotonicTime) -> List<Noti
 pub data Rejoined { notices: List<Notice>, replaced: ClientId? }
 
 // Returns none if the key isn't any member's.
-pub fn Party.rejoin(edit self, client: ClientId, key: Str) -> Rejoined? {
+pub fn Party.rejoin(edit self, client: ClientId, key: Str, now: MonotonicTime) -> Rejoined? {
   require not @has(client)
   claim (result is not none) == (old @members).any(member => member.key == key)
   claim (result is not none) == @has(client)
@@ -193,6 +214,7 @@ pub fn Party.rejoin(edit self, client: ClientId, key: Str) -> Rejoined? {
 
   seat = try @members.find_where(member => sha256.constant_time_eq(member.key, key))
   replaced = @members[seat].client()
+  if @game is not none and @is_deserted() { @turn_began = now }
   @members[seat].presence = :here(client)
   news = @tell_all(return_of(@members[seat].name))
   Rejoined { notices: news + [Notice { client, text: @look(client) }], replaced }
@@ -250,13 +272,15 @@ pub fn Party.play(edit self, client: ClientId, play: Play, now: MonotonicTime) -
   @take_turn(@seat_of(client), play, now)
 }
 
-// The seat whose time has run out, if any.
+// The seat whose time has run out, if any. Nobody is late while the hall is deserted.
 pub fn Party.late_seat(self, now: MonotonicTime) -> Seat? {
   claim (result is not none) == @is_overdue(now)
 
+  if @is_deserted() { return none }
   seat = try @game?.seat_to_play()
   began = try @turn_began
-  is_gone = @members[seat].presence is :away(since) and min(now - began, now - since) >= away_time
+  is_gone =
+    @members[seat].presence is :away(since, _) and min(now - began, now - since) >= away_time
   if is_gone or now - began >= @turn_time { seat } else { none }
 }
 

@@ -93,6 +93,7 @@ pub fn leaving_keeps_secrets(
   edit other: Party,
   viewer: Seat,
   client: ClientId,
+  departure: Departure,
   now: MonotonicTime,
 ) -> ProofOnly<Bool> fails nothing {
   proved require look_alike(one, other, viewer)
@@ -100,8 +101,8 @@ pub fn leaving_keeps_secrets(
 
   leaver = one.seat_of(client)
   prove leaver == other.seat_of(client)
-  first = one.leave(client, now)
-  second = other.leave(client, now)
+  first = one.leave(client, departure, now)
+  second = other.leave(client, departure, now)
 
   // Between games, the leaver's seat goes, and the later ones close up.
   if one.game is none and leaver == viewer { return proof_only(true) }
@@ -117,6 +118,7 @@ pub fn rejoining_keeps_secrets(
   viewer: Seat,
   client: ClientId,
   key: Str,
+  now: MonotonicTime,
 ) -> ProofOnly<Bool> fails nothing {
   proved require look_alike(one, other, viewer)
   proved require every seat, member in one.members {
@@ -129,8 +131,8 @@ pub fn rejoining_keeps_secrets(
   prove one.members.find_where(member => member.key == key)
     == other.members.find_where(member => member.key == key)
 
-  first = one.rejoin(client, key)
-  second = other.rejoin(client, key)
+  first = one.rejoin(client, key, now)
+  second = other.rejoin(client, key, now)
   prove look_alike(one, other, viewer)
   proof if viewer < one.members.size and one.members[viewer].presence == :here(client) {
     looking_keeps_secrets(one, other, viewer, client)

@@ -5,7 +5,7 @@ import shared_state { SharedState, Table, Tx, Visitor }
 import tasks
 import ./command { Command, Name }
 import ./game { Seeds }
-import ./party { ClientId, Notice, Party, Refusal }
+import ./party { ClientId, Departure, Notice, Party, Refusal }
 import ./polka { Polka }
 import ./show
 
@@ -24,7 +24,7 @@ pub type State {
   next_client: ClientId = 0,
   hall_names: Table<ClientId, Name> = Table(),  // for each client that has joined a hall
 
-  // A hall exists only while a client is in it, so the limit on connections bounds these too.
+  // A hall exists only while a client is in it, or while its game waits for someone to come back.
   parties: Table<Name, Party> = Table(),
 }
 
@@ -51,10 +51,16 @@ pub fn State.connect(edit self) -> ClientId {
 // This is safe to repeat.
 pub fn State.disconnect(edit self, edit tx: Tx, client: ClientId) {
   @outboxes.remove(client)
+  @leave(edit tx, client, :cut_off)
+}
+
+// Takes the client out of its hall, if it's in one.
+fn State.leave(edit self, edit tx: Tx, client: ClientId, departure: Departure) {
   hall_name = copy (@hall_names.get(client) else return)
+  now = Clock.monotonic()
   @hall_names.remove(client)
-  @deliver(edit tx, @parties.at_to_edit(hall_name).leave(client, Clock.monotonic()))
-  if @parties.at(hall_name).is_deserted() { @parties.remove(hall_name) }
+  @deliver(edit tx, @parties.at_to_edit(hall_name).leave(client, departure, now))
+  if @parties.at(hall_name).is_abandoned(now) { @parties.remove(hall_name) }
 }
 
 pub fn State.run(edit self, edit tx: Tx, client: ClientId, request: Command) {
@@ -77,32 +83,37 @@ pub fn State.run(edit self, edit tx: Tx, client: ClientId, request: Command) {
     :look => @tell(edit tx, client, @party_of(client).look(client))
     :rules => @tell(edit tx, client, command.rules.trim_end())
     :help => @tell(edit tx, client, command.help)
-    :quit => @dismiss(edit tx, client, "Good night!")
+    :quit => {
+      @dismiss(edit tx, client, "Good night!")
+      @leave(edit tx, client, :quit)
+    }
   }
 }
 
-// Keeps every game moving, until the server stops.
-pub fn watch_turn_times() {
+// Enforces the halls' time limits, until the server stops.
+pub fn keep_time() {
   while tasks.sleep(1s) is :woke {
     now = Clock.monotonic()
-    late_halls = shared_state.read(Shared, state => {
-      state.parties.keys_where((_, party) => party.late_seat(now) is not none)
-    })
-
-    for hall_name in late_halls {
+    for hall_name in shared_state.read(Shared, state => state.halls_to_tend(now)) {
       tasks.isolated(
-        () => shared_state.change(Shared, (state, tx) => state.hurry(edit tx, hall_name))
+        () => shared_state.change(Shared, (state, tx) => state.tend(edit tx, hall_name))
       ) catch why {
-        Log.line("couldn't end a late turn: {why}")
+        Log.line("couldn't enforce a hall's time limits: {why}")
       }
     }
   }
 }
 
-// The player may have played, or everyone left, since the hall was found to be late.
-fn State.hurry(edit self, edit tx: Tx, hall_name: Name) {
+fn State.halls_to_tend(self, now: MonotonicTime) -> List<Name> {
+  @parties.keys_where((_, party) => party.late_seat(now) is not none or party.is_abandoned(now))
+}
+
+// Anyone may have played, left or come back since the hall was found to need this.
+fn State.tend(edit self, edit tx: Tx, hall_name: Name) {
+  now = Clock.monotonic()
   edit party = @parties.get_to_edit(hall_name) else return
-  notices = party.hurry(Clock.monotonic())
+  if party.is_abandoned(now) { return @parties.remove(hall_name) }
+  notices = party.hurry(now)
   @deliver(edit tx, notices)
 }
 
@@ -122,7 +133,7 @@ fn State.join(edit self, edit tx: Tx, client: ClientId, name: Name, hall_name: N
 fn State.rejoin(edit self, edit tx: Tx, client: ClientId, hall_name: Name, key: Str) {
   if @hall_names.has(client) { fail Refusal.already_joined }
   found = if edit @parties.get_to_edit(hall_name) is some(party) {
-    party.rejoin(client, key)
+    party.rejoin(client, key, Clock.monotonic())
   } else {
     none
   }

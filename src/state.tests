@@ -1,5 +1,9 @@
 import ./game { Play }
 
+fn State.tend_all(edit self, edit tx: Tx) {
+  for hall_name in @halls_to_tend(Clock.monotonic()) { @tend(edit tx, hall_name) }
+}
+
 test "a client that stops reading is dismissed, and its outbox stops growing" {
   var state = State { turn_time: 90s }, tx = Tx.for_test()
   slow = state.connect()
@@ -44,7 +48,7 @@ test "no order of events panics, or leaves anything behind" (actions: List<(Gues
       :time_passes(rounds) => {
         for _ in 0..=rounds * 10 {
           _ = tasks.sleep(90s)
-          state.hurry(edit tx, "main")
+          state.tend_all(edit tx)
         }
 
         continue
@@ -57,5 +61,7 @@ test "no order of events panics, or leaves anything behind" (actions: List<(Gues
   }
 
   for client in clients { state.disconnect(edit tx, client) }
+  _ = tasks.sleep(5m)
+  state.tend_all(edit tx)
   expect state.outboxes.is_empty() and state.hall_names.is_empty() and state.parties.is_empty()
 }

@@ -94,7 +94,7 @@ fn play_out(events: [Event], owners_seed: Int) -> List<List<Text>> {
           disconnect(clients[Int(guest)])
           clients[Int(guest)] = shared_state.change(Shared, (state, _) => state.connect())
         }
-        :time_runs_out => _ = tasks.within(2500ms, () => state.watch_turn_times())
+        :time_runs_out => _ = tasks.within(2500ms, () => state.keep_time())
       }
 
       heard.push(clients.map(client => {
