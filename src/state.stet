@@ -1,7 +1,7 @@
 // The state that all connections share. A change runs on a draft, so if it fails or panics, the
 // state stays as it was and the other connections carry on.
 import codec
-import shared_state { SharedState, Table, Tx, Visitor }
+import shared_state { KeyQueue, SharedState, Table, Tx, Visitor }
 import tasks
 import ./command { Command, Name }
 import ./game { Seeds }
@@ -20,18 +20,21 @@ pub shared port Shared = SharedState<State>
 
 pub type State {
   turn_time: Duration,
+  max_waiting_halls: Size = 1000,
   outboxes: Table<ClientId, Outbox> = Table(),
   next_client: ClientId = 0,
   hall_names: Table<ClientId, Name> = Table(),  // for each client that has joined a hall
 
   // A hall exists only while a client is in it, or while its game waits for someone to come back.
   parties: Table<Name, Party> = Table(),
+  waiting_halls: KeyQueue<Name> = KeyQueue(),  // the deserted ones, longest wait first
 }
 
 fn State.visit_tables(edit self, edit visitor: Visitor) {
   @outboxes.visit(edit visitor)
   @hall_names.visit(edit visitor)
   @parties.visit(edit visitor)
+  @waiting_halls.visit(edit visitor)
 }
 
 pub fn new(turn_time: Duration) -> SharedState<State> {
@@ -60,7 +63,23 @@ fn State.leave(edit self, edit tx: Tx, client: ClientId, departure: Departure) {
   now = Clock.monotonic()
   @hall_names.remove(client)
   @deliver(edit tx, @parties.at_to_edit(hall_name).leave(client, departure, now))
-  if @parties.at(hall_name).is_abandoned(now) { @parties.remove(hall_name) }
+  if @parties.at(hall_name).is_abandoned(now) {
+    @close_hall(hall_name)
+  } else if @parties.at(hall_name).is_deserted() {
+    @begin_wait(hall_name)
+  }
+}
+
+fn State.begin_wait(edit self, hall_name: Name) {
+  @waiting_halls.push_back(hall_name)
+  if @waiting_halls.size() > @max_waiting_halls and @waiting_halls.first() is some(longest) {
+    @close_hall(longest)
+  }
+}
+
+fn State.close_hall(edit self, hall_name: Name) {
+  @parties.remove(hall_name)
+  @waiting_halls.remove(hall_name)
 }
 
 pub fn State.run(edit self, edit tx: Tx, client: ClientId, request: Command) {
@@ -112,7 +131,7 @@ fn State.halls_to_tend(self, now: MonotonicTime) -> List<Name> {
 fn State.tend(edit self, edit tx: Tx, hall_name: Name) {
   now = Clock.monotonic()
   edit party = @parties.get_to_edit(hall_name) else return
-  if party.is_abandoned(now) { return @parties.remove(hall_name) }
+  if party.is_abandoned(now) { return @close_hall(hall_name) }
   notices = party.hurry(now)
   @deliver(edit tx, notices)
 }
@@ -145,6 +164,7 @@ fn State.rejoin(edit self, edit tx: Tx, client: ClientId, hall_name: Name, key: 
     @dismiss(edit tx, previous, "You've taken your seat from another connection.")
   }
 
+  @waiting_halls.remove(hall_name)
   @hall_names.put(client, hall_name)
   @deliver(edit tx, rejoined.notices)
 }

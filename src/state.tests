@@ -4,6 +4,12 @@ fn State.tend_all(edit self, edit tx: Tx) {
   for hall_name in @halls_to_tend(Clock.monotonic()) { @tend(edit tx, hall_name) }
 }
 
+// The key that the client was given as its game began.
+fn State.read_key(edit self, client: ClientId) -> Text {
+  line = @take_output(client).text.lines().first_where(line => line.contains("rejoin"))
+  Text(line?.words().last() else panic("no key"))
+}
+
 test "a client that stops reading is dismissed, and its outbox stops growing" {
   var state = State { turn_time: 90s }, tx = Tx.for_test()
   slow = state.connect()
@@ -28,10 +34,7 @@ test "no order of events panics, or leaves anything behind" (actions: List<(Gues
   var clients = List.filled_by(4, _ => state.connect())
   for guest, client in clients { state.run(edit tx, client, :join("p{guest}", "main")) }
   state.run(edit tx, clients[0], :start)
-  keys = clients.map(client => {
-    line = state.take_output(client).text.lines().first_where(line => line.contains("rejoin"))
-    Text(line?.words().last() else panic("no key"))
-  })
+  keys = clients.map(client => state.read_key(client))
 
   for (guest, action) in actions {
     request: Command = match action {
@@ -64,4 +67,48 @@ test "no order of events panics, or leaves anything behind" (actions: List<(Gues
   _ = tasks.sleep(5m)
   state.tend_all(edit tx)
   expect state.outboxes.is_empty() and state.hall_names.is_empty() and state.parties.is_empty()
+  expect state.waiting_halls.is_empty()
+}
+
+// Three players start a game and are cut off. Returns the first one's key.
+fn State.desert_a_game(edit self, edit tx: Tx, hall_name: Name) -> Text {
+  clients = List.filled_by(3, _ => @connect())
+  for seat, client in clients { @run(edit tx, client, :join("p{seat}", hall_name)) }
+  @run(edit tx, clients[0], :start)
+  key = @read_key(clients[0])
+  for client in clients { @disconnect(edit tx, client) }
+  key
+}
+
+// Returns whether the key gave a new client a seat. That client then stays.
+fn State.try_key(edit self, edit tx: Tx, hall_name: Name, key: Str) -> Bool {
+  client = @connect()
+  @run(edit tx, client, :rejoin(hall_name, key))
+  @has_joined(client)
+}
+
+test "1,000 halls can wait, and one more closes the one that has waited longest" {
+  var state = State { turn_time: 90s }, tx = Tx.for_test()
+  den_key = state.desert_a_game(edit tx, "den")
+  keys = List.filled_by(each(999, 1000), hall => state.desert_a_game(edit tx, "hall{hall}"))
+
+  expect state.parties.size() == 1000
+  expect state.try_key(edit tx, "den", den_key) == (keys.size == 999)
+  for hall, key in keys { expect state.try_key(edit tx, "hall{hall}", key) }
+}
+
+test "a hall that's back in use isn't counted as waiting, and waits last if it empties again" {
+  var state = State { turn_time: 90s, max_waiting_halls: 2 }, tx = Tx.for_test()
+  den_key = state.desert_a_game(edit tx, "den")
+  client = state.connect()
+  state.run(edit tx, client, :rejoin("den", den_key))
+  barn_key = state.desert_a_game(edit tx, "barn")
+  _ = state.desert_a_game(edit tx, "inn")
+  expect state.parties.keys().sorted() == ["barn", "den", "inn"]
+
+  expect not state.try_key(edit tx, "barn", "not {barn_key}")
+  state.disconnect(edit tx, client)
+  expect state.parties.keys().sorted() == ["den", "inn"]
+  _ = state.desert_a_game(edit tx, "mill")
+  expect state.parties.keys().sorted() == ["den", "mill"]
 }
