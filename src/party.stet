@@ -13,6 +13,9 @@ const away_time = 15s
 // How long a game is kept once its last connection has ended.
 const wait_time = 5m
 
+// How long a player may say nothing between games.
+const quiet_time = 15m
+
 pub type ClientId = Int
 pub data Notice { client: ClientId, text: Text }
 
@@ -45,6 +48,7 @@ pub type Party {
   members: List<Member> = [],
   game: Game? = none,
   turn_began: MonotonicTime? = none,  // set during a game
+  last_game_ended: MonotonicTime? = none,
 }
   claim @members.size <= max_players
   claim if @game is some(game) { not game.is_over and game.players.size == @members.size }
@@ -329,7 +333,7 @@ fn Party.take_turn(edit self, seat: Seat, play: Play, now: MonotonicTime) -> Lis
   var game = copy (@game else fail Refusal.not_started)
   dance = game.play(seat, play)
   reports = @tell_each(viewer => turn_report(game.seen_by(viewer), seat, play, dance))
-  if game.is_over { return reports + @end_game() }
+  if game.is_over { return reports + @end_game(now) }
 
   @game = game
   @turn_began = now
@@ -346,11 +350,25 @@ fn turn_report(view: View, seat: Seat, play: Play, dance: Dance?) -> Text {
 }
 
 // Those who are still here stay in the hall, for another game.
-fn Party.end_game(edit self) -> List<Notice> {
+fn Party.end_game(edit self, now: MonotonicTime) -> List<Notice> {
   @game = none
   @turn_began = none
+  @last_game_ended = now
   @members.retain(member => member.presence is :here(_))
   @tell_all(@roll_call())
+}
+
+// Those who have said nothing for too long between games. `last_line` is when a client last spoke.
+pub fn Party.quiet_clients(
+  self,
+  now: MonotonicTime,
+  last_line: fn(ClientId) -> MonotonicTime,
+) -> List<ClientId> {
+  if @game is not none { return [] }
+  if @last_game_ended is some(ended) and now - ended < quiet_time { return [] }
+  @members
+    .filter_map(member => member.client())
+    .filter(client => now - last_line(client) >= quiet_time)
 }
 
 pub fn Party.polka(self) -> Polka { @game?.polka else Polka {} }

@@ -13,6 +13,8 @@ import ./show
 const max_outbox_size = 64 << 10
 const output_added = tasks.Notify.new()
 
+pub const too_quiet = "You've been quiet for too long. Good night!"
+
 // What a client has yet to be sent. If `is_last` is set, its connection ends after that.
 pub data Outbox { text: Text = "", is_last: Bool = false }
 
@@ -22,6 +24,7 @@ pub type State {
   turn_time: Duration,
   max_waiting_halls: Size = 1000,
   outboxes: Table<ClientId, Outbox> = Table(),
+  last_lines: Table<ClientId, MonotonicTime> = Table(),  // when each client last sent a whole line
   next_client: ClientId = 0,
   hall_names: Table<ClientId, Name> = Table(),  // for each client that has joined a hall
 
@@ -32,6 +35,7 @@ pub type State {
 
 fn State.visit_tables(edit self, edit visitor: Visitor) {
   @outboxes.visit(edit visitor)
+  @last_lines.visit(edit visitor)
   @hall_names.visit(edit visitor)
   @parties.visit(edit visitor)
   @waiting_halls.visit(edit visitor)
@@ -48,12 +52,16 @@ pub fn State.connect(edit self) -> ClientId {
   client = @next_client
   @next_client += 1
   @outboxes.put(client, Outbox {})
+  @hear_from(client)
   client
 }
+
+pub fn State.hear_from(edit self, client: ClientId) { @last_lines.put(client, Clock.monotonic()) }
 
 // This is safe to repeat.
 pub fn State.disconnect(edit self, edit tx: Tx, client: ClientId) {
   @outboxes.remove(client)
+  @last_lines.remove(client)
   @leave(edit tx, client, :cut_off)
 }
 
@@ -124,16 +132,29 @@ pub fn keep_time() {
 }
 
 fn State.halls_to_tend(self, now: MonotonicTime) -> List<Name> {
-  @parties.keys_where((_, party) => party.late_seat(now) is not none or party.is_abandoned(now))
+  @parties.keys_where((_, party) => {
+    party.late_seat(now) is not none
+      or party.is_abandoned(now)
+      or not @quiet_clients(party, now).is_empty()
+  })
 }
 
-// Anyone may have played, left or come back since the hall was found to need this.
+fn State.quiet_clients(self, party: Party, now: MonotonicTime) -> List<ClientId> {
+  party.quiet_clients(now, client => @last_lines.at(client))
+}
+
+// Anyone may have spoken, left or come back since the hall was found to need this.
 fn State.tend(edit self, edit tx: Tx, hall_name: Name) {
   now = Clock.monotonic()
   edit party = @parties.get_to_edit(hall_name) else return
   if party.is_abandoned(now) { return @close_hall(hall_name) }
   notices = party.hurry(now)
   @deliver(edit tx, notices)
+
+  // They leave now, and not as their connections end, so that no game can deal them in meanwhile.
+  quiet = @quiet_clients(@parties.at(hall_name), now)
+  for client in quiet { @dismiss(edit tx, client, too_quiet) }
+  for client in quiet { @leave(edit tx, client, :cut_off) }
 }
 
 fn random_seeds() -> Seeds {

@@ -67,7 +67,7 @@ test "no order of events panics, or leaves anything behind" (actions: List<(Gues
   _ = tasks.sleep(5m)
   state.tend_all(edit tx)
   expect state.outboxes.is_empty() and state.hall_names.is_empty() and state.parties.is_empty()
-  expect state.waiting_halls.is_empty()
+  expect state.waiting_halls.is_empty() and state.last_lines.is_empty()
 }
 
 // Three players start a game and are cut off. Returns the first one's key.
@@ -111,4 +111,29 @@ test "a hall that's back in use isn't counted as waiting, and waits last if it e
   expect state.parties.keys().sorted() == ["den", "inn"]
   _ = state.desert_a_game(edit tx, "mill")
   expect state.parties.keys().sorted() == ["den", "mill"]
+}
+
+test "a player who is sent home isn't dealt in while their connection is closing" {
+  var state = State { turn_time: 90s }, tx = Tx.for_test()
+  clients = List.filled_by(4, _ => state.connect())
+  for guest, client in clients { state.run(edit tx, client, :join("p{guest}", "main")) }
+  _ = tasks.sleep(15m)
+  for client in clients[1..] { state.hear_from(client) }
+  state.tend_all(edit tx)
+
+  state.run(edit tx, clients[1], :start)
+  expect state.take_output(clients[0]).text.ends_with("\n{too_quiet}\n")
+  expect state.take_output(clients[1]).text.contains("Scores: p1 0, p2 0, p3 0\n")
+}
+
+test "a start that comes just before the timer saves a quiet player" {
+  var state = State { turn_time: 90s }, tx = Tx.for_test()
+  clients = List.filled_by(3, _ => state.connect())
+  for guest, client in clients { state.run(edit tx, client, :join("p{guest}", "main")) }
+  _ = tasks.sleep(15m)
+  expect state.halls_to_tend(Clock.monotonic()) == ["main"]
+
+  state.run(edit tx, clients[0], :start)
+  state.tend(edit tx, "main")
+  expect clients.all(client => state.has_joined(client) and not state.is_dismissed(client))
 }

@@ -47,7 +47,8 @@ pub fn handle_connection(edit connection: listener.Connection) {
 
     run_line(client, line)
 
-    // A player may only listen for a long time. TCP keepalive drops a dead one.
+    // A player may only listen for a whole game, and TCP keepalive drops a dead one. Between games,
+    // the hall limits their silence.
     if shared_state.read(Shared, state => state.has_joined(client)) {
       connection.idle_timeout = forever
     }
@@ -55,6 +56,9 @@ pub fn handle_connection(edit connection: listener.Connection) {
 }
 
 fn run_line(client: ClientId, line: [u8]) {
+  // This is a change of its own, since a refusal would undo it.
+  shared_state.change(Shared, (state, _) => state.hear_from(client))
+
   parsed = command.parse(line) catch e { return refuse(client, e.hint) }
   request = parsed else return
   shared_state.change(Shared, (state, tx) => state.run(edit tx, client, request)) catch e {
@@ -75,7 +79,7 @@ pub fn send_goodbye(socket: net.Conn, reason: listener.EndReason) {
   goodbye = match reason {
     :full => "The server is full. Try again later.\n"
     :draining => "The server is shutting down. Good night!\n"
-    :idle => "You've been quiet for too long. Good night!\n"
+    :idle => "{state.too_quiet}\n"
     :too_long => "That line is too long. Good night!\n"
     :stopped(_) | :closed | :aborted => return
   }
