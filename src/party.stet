@@ -53,6 +53,9 @@ pub type Party {
   claim @members.size <= max_players
   claim if @game is some(game) { not game.is_over and game.players.size == @members.size }
 
+  // No seat is kept for an absent player between games.
+  claim @game is not none or @members.all(member => member.presence is :here(_))
+
   // No connection holds two seats.
   claim every seat, member in @members {
     every other in 0..seat {
@@ -76,6 +79,11 @@ pub type Party {
       or (@game == old @game and @turn_began == old @turn_began)
       or @turns_left() < (old self).turns_left()
       or (@game == old @game and not (old self).has_anyone() and @has_anyone())
+  }
+
+  // Only the end of a game gives everyone a new 15 minutes.
+  claim every method {
+    @last_game_ended == old @last_game_ended or (old @game is not none and @game is none)
   }
 
   claim every method {
@@ -109,7 +117,8 @@ spec fn has_played(
 ) -> Bool {
   game = before.game else return false
   next = game.after(seat, play) else return false
-  if next.is_over { after.game is none } else { after.game == next and after.turn_began == now }
+  if next.is_over { return after.game is none and after.last_game_ended == now }
+  after.game == next and after.turn_began == now
 }
 
 // Everyone keeps their seat, except that the end of a game frees the seats of those who are away.
@@ -127,10 +136,19 @@ pub fn Party.new(hall_name: Name, turn_time: Duration) -> Party {
   Party { hall_name, turn_time }
 }
 
-pub fn Party.is_deserted(self) -> Bool { @members.all(member => member.presence is :away(_, _)) }
+pub fn Party.is_deserted(self) -> Bool {
+  claim result == not @has_anyone()
+
+  @members.all(member => member.presence is :away(_, _))
+}
 
 // Nobody is expected back, so the hall can close. A hall with no members is abandoned too.
 pub fn Party.is_abandoned(self, now: MonotonicTime) -> Bool {
+  spec was_cut_off = @members.any(member => member.presence is :away(_, :cut_off))
+  spec has_just_left =
+    @members.any(member => member.presence is :away(since, _) and now - since < 5m)
+  claim result == not (@has_anyone() or (was_cut_off and has_just_left))
+
   @members.all(member => member.presence is :away(_, :quit))
     or @members.all(member => member.presence is :away(since, _) and now - since >= wait_time)
 }
@@ -177,6 +195,14 @@ pub fn Party.leave(
       == before.with_item_at(leaver, Member { ..before[leaver], presence: :away(now, departure) })
   }
 
+  // A player who is cut off from a game has 5 minutes to come back, whatever the others did before.
+  claim if @game is not none and departure is :cut_off {
+    every later: MonotonicTime { later - now >= 5m or not @is_abandoned(later) }
+  }
+
+  // Between games, a hall doesn't outlast its last player.
+  claim if @game is none and not @has_anyone() { @is_abandoned(now) }
+
   seat = @seat_of(client)
   if @game is none {
     member = @members.remove(seat)
@@ -197,6 +223,11 @@ pub fn Party.rejoin(edit self, client: ClientId, key: Str, now: MonotonicTime) -
   claim (result is not none) == @has(client)
   claim @game == old @game and @members.size == old @members.size
   claim if result is some(rejoined) { @stays_inside(rejoined.notices) }
+  claim if result is none { self == old self }
+
+  // The first to come back to a deserted game starts its turn afresh, and nobody else does.
+  spec was_waiting = old @game is not none and not (old self).has_anyone()
+  claim @turn_began == if was_waiting and result is not none { now } else { old @turn_began }
 
   // No seat changes hands but the one whose key was given.
   claim every seat, member in old @members {
@@ -293,6 +324,7 @@ pub fn Party.hurry(edit self, now: MonotonicTime) -> List<Notice> {
   claim never panics  // A panic would undo the rest, and leave the game stuck on this turn.
   claim (old self).stays_inside(result)
   claim keeps_seats(old self, self)
+  claim (old self).has_anyone() or self == old self  // A waiting game stays as it was left.
   claim if (old self).is_overdue(now) {
     old @game is some(game)
       and has_played(old self, self, game.seat_to_play(), :add(:rest), now)
@@ -351,6 +383,8 @@ fn turn_report(view: View, seat: Seat, play: Play, dance: Dance?) -> Text {
 
 // Those who are still here stay in the hall, for another game.
 fn Party.end_game(edit self, now: MonotonicTime) -> List<Notice> {
+  proved require @game is not none
+
   @game = none
   @turn_began = none
   @last_game_ended = now
@@ -358,17 +392,21 @@ fn Party.end_game(edit self, now: MonotonicTime) -> List<Notice> {
   @tell_all(@roll_call())
 }
 
-// Those who have said nothing for too long between games. `last_line` is when a client last spoke.
-pub fn Party.quiet_clients(
-  self,
-  now: MonotonicTime,
-  last_line: fn(ClientId) -> MonotonicTime,
-) -> List<ClientId> {
-  if @game is not none { return [] }
-  if @last_game_ended is some(ended) and now - ended < quiet_time { return [] }
-  @members
-    .filter_map(member => member.client())
-    .filter(client => now - last_line(client) >= quiet_time)
+// Whether a player whose last line came at that time has said nothing for too long.
+pub fn Party.is_too_quiet(self, last_line: MonotonicTime, now: MonotonicTime) -> Bool {
+  claim result
+    == (@game is none
+      and now - last_line >= 15m
+      and if @last_game_ended is some(ended) { now - ended >= 15m })
+  claim @game is none or not result  // Silence never costs anyone a seat in a game.
+
+  @game is none and now - max(last_line, @last_game_ended else last_line) >= quiet_time
+}
+
+pub fn Party.clients(self) -> List<ClientId> {
+  claim every client: ClientId { result.has(client) == @has(client) }
+
+  @members.filter_map(member => member.client())
 }
 
 pub fn Party.polka(self) -> Polka { @game?.polka else Polka {} }

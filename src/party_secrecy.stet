@@ -12,6 +12,7 @@ spec fn look_alike(one: Party, other: Party, viewer: Seat) -> Bool {
     and one.turn_time == other.turn_time
     and differ_only_in_keys(one.members, other.members, viewer)
     and one.turn_began == other.turn_began
+    and one.last_game_ended == other.last_game_ended
     and match one.game {
       none => other.game is none
       some(game) =>
@@ -62,6 +63,22 @@ pub proof fn looking_keeps_secrets(one: Party, other: Party, viewer: Seat, clien
   claim one.polka() == other.polka()  // This is all that a rehearsal uses.
 
   views_agree(one, other, viewer)
+}
+
+// Whether a hall waits, closes or sends someone home gives nothing away.
+pub proof fn closing_keeps_secrets(
+  one: Party,
+  other: Party,
+  viewer: Seat,
+  last_line: MonotonicTime,
+  now: MonotonicTime,
+) {
+  require look_alike(one, other, viewer)
+
+  claim one.is_deserted() == other.is_deserted()
+  claim one.is_abandoned(now) == other.is_abandoned(now)
+  claim one.is_too_quiet(last_line, now) == other.is_too_quiet(last_line, now)
+  claim one.clients() == other.clients()
 }
 
 pub fn joining_keeps_secrets(

@@ -140,7 +140,7 @@ fn State.halls_to_tend(self, now: MonotonicTime) -> List<Name> {
 }
 
 fn State.quiet_clients(self, party: Party, now: MonotonicTime) -> List<ClientId> {
-  party.quiet_clients(now, client => @last_lines.at(client))
+  party.clients().filter(client => party.is_too_quiet(@last_lines.at(client), now))
 }
 
 // Anyone may have spoken, left or come back since the hall was found to need this.
