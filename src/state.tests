@@ -26,7 +26,16 @@ test "a client that stops reading is dismissed, and its outbox stops growing" {
 }
 
 type Guest = Int where 0 <= it < 4
-type Action = join | start | play(Play) | look | reconnect | rejoin_as(Guest) | time_passes(Guest)
+
+type Action =
+  | join
+  | start
+  | play(Play)
+  | look
+  | quit
+  | reconnect
+  | rejoin_as(Guest)
+  | time_passes(Guest)
 
 // Four guests begin in a game, and then do anything at all.
 test "no order of events panics, or leaves anything behind" (actions: List<(Guest, Action)>) {
@@ -42,6 +51,7 @@ test "no order of events panics, or leaves anything behind" (actions: List<(Gues
       :start => :start
       :play(play) => :play(play)
       :look => :look
+      :quit => :quit
       :rejoin_as(other) => :rejoin("main", keys[other])
       :reconnect => {
         for _ in 0..2 { state.disconnect(edit tx, clients[guest]) }  // A cleanup may run twice.
@@ -61,6 +71,7 @@ test "no order of events panics, or leaves anything behind" (actions: List<(Gues
     var draft = copy state
     draft.run(edit tx, clients[guest], request) catch _ { continue }
     state = draft
+    expect state.waiting_halls.has("main") == (state.parties.get("main")?.is_deserted() else false)
   }
 
   for client in clients { state.disconnect(edit tx, client) }
@@ -111,6 +122,49 @@ test "a hall that's back in use isn't counted as waiting, and waits last if it e
   expect state.parties.keys().sorted() == ["den", "inn"]
   _ = state.desert_a_game(edit tx, "mill")
   expect state.parties.keys().sorted() == ["den", "mill"]
+}
+
+type HallName = den | barn | inn
+type Minutes = Int where 0 <= it <= 5
+type Visit = new_game | right_key(Departure) | wrong_key
+
+data Wait { hall_name: Name, key: Text, minutes: Int = 0 }
+
+// Nobody stays, so every hall is either waiting or closed.
+test "the halls that wait agree with a plain list" (visits: List<(Minutes, HallName, Visit)>) {
+  var state = State { turn_time: 90s, max_waiting_halls: 2 }, tx = Tx.for_test()
+  var waits = List<Wait>()
+  for (minutes, hall, visit) in visits {
+    _ = tasks.sleep(1m * minutes)
+    state.tend_all(edit tx)
+    for edit wait in waits { wait.minutes += minutes }
+    waits.retain(wait => wait.minutes < 5)
+
+    hall_name = Name.of(hall.name) else panic("not a name")
+    found = waits.find_where(wait => wait.hall_name == hall_name)
+    client = state.connect()
+    match (visit, found) {
+      (:new_game, none) => {
+        waits.push(Wait { hall_name, key: state.desert_a_game(edit tx, hall_name) })
+        if waits.size > 2 { _ = waits.remove(0) }
+      }
+      (:new_game, some(_)) =>
+        expect state.run(edit tx, client, :join("di", hall_name)) fails Refusal.hall_busy
+      (:right_key(departure), some(at)) => {
+        wait = waits.remove(at)
+        state.run(edit tx, client, :rejoin(hall_name, wait.key))
+        screen = state.take_output(client).text
+        expect screen.contains("The polka: no steps yet") and screen.contains("Your turn")
+        if departure is :quit { state.run(edit tx, client, :quit) }
+        waits.push(Wait { ..wait, minutes: 0 })
+      }
+      else => expect not state.try_key(edit tx, hall_name, "wrong")
+    }
+
+    state.disconnect(edit tx, client)
+    expect state.waiting_halls.keys() == waits.map(wait => wait.hall_name)
+    expect state.parties.keys().sorted() == waits.map(wait => wait.hall_name).sorted()
+  }
 }
 
 test "a player who is sent home isn't dealt in while their connection is closing" {

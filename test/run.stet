@@ -1,4 +1,5 @@
-// Plays whole games against the built server, on real sockets, in many full halls at once.
+// Plays whole games against the built server, on real sockets, in many full halls at once. Then it
+// deserts one more game than the server keeps.
 import exec
 import net
 import settings
@@ -7,6 +8,7 @@ import tasks
 
 const hall_count = 40
 const players_per_hall = 6
+const max_waiting_halls = 1000
 const plays: List<Text> = ["stamp", "rest", "hop", "rest", "stamp"]
 
 // Joins a hall and plays to the end. Returns the last scores that this player saw.
@@ -35,6 +37,41 @@ fn play_game(port: net.Port, hall: Int, player: Int) -> Text {
   panic("the server hung up")
 }
 
+// Sends the text, and returns the first line that has these words.
+fn ask(client: net.Conn, text: Str, words: Str) -> Text {
+  client.add(text.bytes)
+  var lines = streams.LineReader.new_fail_fast(1000)
+  while client.next_line(edit lines) {
+    line = lines.line().utf8() else panic("a line isn't text")
+    if line.contains(words) or line.starts_with("Sorry") { return line }
+  }
+
+  panic("the server hung up")
+}
+
+// Starts a game, in which one player is cut off and the rest quit. Returns a line that rejoins it.
+fn desert_a_game(port: net.Port, hall: Int) -> Text {
+  clients = List.filled_by(3, player => {
+    client = net.connect("127.0.0.1", port)
+    _ = ask(client, "join p{player} empty{hall}\n", "arrives")
+    client
+  })
+
+  offer = ask(clients[0], "start\n", "rejoin")
+  _ = ask(clients[1], "x".repeat(300), "Good night!")
+  for player in [0, 2] { _ = ask(clients[player], "quit\n", "Good night!") }
+  "{offer.cut_text("type: ").1 else panic("no key: {offer}")}\n"
+}
+
+fn check_waiting_halls(port: net.Port) {
+  rejoins = List.filled_by(max_waiting_halls + 1, hall => desert_a_game(port, hall))
+  for hall, rejoin in rejoins {
+    reply = ask(net.connect("127.0.0.1", port), rejoin, "is back")
+    expected = if hall == 0 { "Sorry, no seat is kept for that key." } else { "p0 is back." }
+    if reply != expected { panic("hall {hall} said: {reply}") }
+  }
+}
+
 fn main() {
   program = Env.get("PROGRAM") else panic("PROGRAM isn't set")
   port = settings.port("PORT") else panic("PORT isn't set")
@@ -51,5 +88,6 @@ fn main() {
     if hall[0] == "" or hall.any(seen => seen != hall[0]) { panic("the scores differ: {hall}") }
   }
 
+  check_waiting_halls(port)
   if exec.stop(server, :term, 10s) is not :exited(0) { panic("the server didn't stop cleanly") }
 }
