@@ -17,6 +17,10 @@ Each player connects with any line-by-line client, such as `nc 127.0.0.1 7777`, 
 | `rejoin HALL KEY` | take your seat back, with the key that you got at the start |
 | `look`, `rules`, `help`, `quit` | |
 
+Anyone who knows a hall's name can join it and start its game, so a private party should pick a name that's hard to guess.
+
+If everyone is cut off from a game, the hall waits for 5 minutes, and any player's `rejoin` finds the game as it was left. The wait begins once the server has seen the last connection end, and at most 1,000 halls wait at once. A full server turns away even a player who comes to rejoin. Between games, a player who types no line for 15 minutes is sent home.
+
 [The rules](src/rules.txt) fit on one screen. On your turn you see what each step would do to each plate, if the dance came next. After each round, the polka is danced:
 
     The band strikes up for round 2: [X . o X o .]
@@ -52,14 +56,19 @@ The digits are each shelf's swing, beat by beat. A stamp on every third beat has
 - A step goes on the end of the polka and touches no plate. A move carries just that plate, and leaves the polka alone. The polka that's danced is the last six steps of the previous one, followed by this round's steps.
 - The turn passes seat by seat, and there's a dance once everyone has played. The lead then passes one seat along. The game ends exactly after its last round or when every plate is broken, which is within 36 plays.
 - A dance gives each player a point for each of their standing plates, and nothing else scores. The winners are exactly those whom nobody beats on points, and then on notches left. There's always at least one.
-- When a hall is checked for a late turn, a rest is played exactly if the player has had their whole turn, or has been away for 15 seconds of it. That can't panic, and nothing but the end of a turn restarts the clock. That the server keeps making this check, in every hall, is only tested.
+- When a hall is checked for a late turn, a rest is played exactly if somebody is connected to it, and the player has had their whole turn or has been away for 15 seconds of it. That can't panic. Nothing restarts the clock but the end of a turn, or the first return to a deserted game. That the server keeps making this check, in every hall, is only tested.
 
 **Seats**
 - Joining or leaving costs nobody else their seat. While a hall stays open, no leaving or rejoining changes its game. The end of a game frees just the seats of those who are away.
-- While a connection's last message is waiting to be sent, its commands change nothing. That it then closes is only tested.
+- While a connection's last message is waiting to be sent, its commands change nothing but the time of its last line. That it then closes is only tested.
+
+**Waiting and silence**
+- While nobody is connected to a hall, the check for a late turn changes nothing there, and nor does a wrong key or a `join` to its game. Any seat's key finds that game as it was left, and starts its turn afresh.
+- A hall is due to close exactly when nobody is connected, and either no game is on, or every player's latest departure was by `quit`, or the last of them left 5 minutes ago. So it isn't due within 5 minutes of anyone's being cut off from its game. That the server tells a `quit` from a lost connection, closes the halls that are due, and closes others only for the limit of 1,000, is only tested.
+- A player counts as too quiet exactly when no game is on, and 15 minutes have passed since both their last line and the end of the hall's last game. Noting the time of each line, and sending home just those players, is only tested.
 
 **Secrets**
-- Nothing that a hall tells you depends on which of the others owns which standing plate, or on another seat's key. That covers the start, a look, anyone's step or move, a refusal, a dance and its scores, a late turn, joining, leaving, rejoining, and the polka that a rehearsal starts from. You do learn whose plate has broken, and whether a key that you try is right.
+- Nothing that a hall tells you depends on which of the others owns which standing plate, or on another seat's key. That covers the start, a look, anyone's step or move, a refusal, a dance and its scores, a late turn, joining, leaving, rejoining, whether the hall is due to close or a player is too quiet, and the polka that a rehearsal starts from. You do learn whose plate has broken, and whether a key that you try is right.
 - A hall addresses nothing to a connection outside it, and nobody can join it during a game. Rejoining takes only the seat whose key was given.
 - These proofs leave out the report of a game's last play, which names every owner, and say nothing about timing. They stop where a hall hands over its text. That the server passes on the right caller, draws the owners apart from the layout, adds nothing, and delivers to the right connection is only tested, by playing one evening with all 216 deals for three players.
 
@@ -69,7 +78,7 @@ Only a play's rules and the ending of a late turn are proved not to panic. The o
 A connection that joins or rejoins a hall doesn't already hold a seat there.
 
 ## What's only tested
-Besides what's named above: the parser, what the screens say, which reason a refusal gives, opening and closing halls, that keys differ, the limits on a connection, and players who act at once. test/run.stet plays 40 full games at once on real sockets.
+Besides what's named above: the parser, what the screens say, which reason a refusal gives, opening and closing halls, that keys differ, the limits on a connection, and players who act at once. test/run.stet plays 40 full games at once on real sockets, and then deserts 1,001.
 
 ## The code
 The rules are in src/polka.stet, shelf.stet, hall.stet and game.stet, and show.stet draws one seat's view of them. party.stet has the people in one hall, state.stet all the halls and outboxes, command.stet the parser, and talk.stet one connection. game_secrecy.stet and party_secrecy.stet state what's proved about secrets, and src/proofs/ has lemmas.
