@@ -60,7 +60,7 @@ The digits are each shelf's swing, beat by beat. A stamp on every third beat has
 
 **Seats**
 - Joining or leaving costs nobody else their seat. While a hall stays open, no leaving or rejoining changes its game. The end of a game frees just the seats of those who are away.
-- While a connection's last message is waiting to be sent, its commands change nothing but the time of its last line. That it then closes is only tested.
+- While a connection's last message is waiting to be sent, its commands change nothing. That it then closes is only tested.
 
 **Waiting and silence**
 - While nobody is connected to a hall, the check for a late turn changes nothing there, and nor does a wrong key or a `join` to its game. Any seat's key finds that game as it was left, and starts its turn afresh.

@@ -56,6 +56,7 @@ pub fn State.connect(edit self) -> ClientId {
   client
 }
 
+// Call this for every whole line, even one that is blank or refused.
 pub fn State.hear_from(edit self, client: ClientId) { @last_lines.put(client, Clock.monotonic()) }
 
 // This is safe to repeat.
@@ -97,6 +98,7 @@ pub fn State.run(edit self, edit tx: Tx, client: ClientId, request: Command) {
   // Its connection may read one more line before it sees its outbox.
   if @is_dismissed(client) { return }
 
+  @hear_from(client)
   now = Clock.monotonic()
   match request {
     :join(name, hall_name) => @join(edit tx, client, name, hall_name)

@@ -56,11 +56,8 @@ pub fn handle_connection(edit connection: listener.Connection) {
 }
 
 fn run_line(client: ClientId, line: [u8]) {
-  // This is a change of its own, since a refusal would undo it.
-  shared_state.change(Shared, (state, _) => state.hear_from(client))
-
   parsed = command.parse(line) catch e { return refuse(client, e.hint) }
-  request = parsed else return
+  request = parsed else return shared_state.change(Shared, (state, _) => state.hear_from(client))
   shared_state.change(Shared, (state, tx) => state.run(edit tx, client, request)) catch e {
     refuse(client, match e {
       Refusal(refusal) => refusal.reason
@@ -71,7 +68,10 @@ fn run_line(client: ClientId, line: [u8]) {
 }
 
 fn refuse(client: ClientId, reason: Str) {
-  shared_state.change(Shared, (state, tx) => state.tell(edit tx, client, "Sorry, {reason}."))
+  shared_state.change(Shared, (state, tx) => {
+    state.hear_from(client)
+    state.tell(edit tx, client, "Sorry, {reason}.")
+  })
 }
 
 // The listener calls this whenever a connection ends, unless handle_connection returned normally.
