@@ -1,6 +1,8 @@
 // These tests run the real main on a simulated network and clock.
 import tasks
 import server/scenarios { checkpoint, close, send_sigterm, wait, write_bytes }
+import ./computer { the_deal }
+import ./game { Seeds }
 
 fn with_server(scenario: fn()) {
   scenarios.run(main, settings: ["--listen", "127.0.0.1:8090"], scenario)
@@ -681,5 +683,112 @@ test "a rehearsal is private, and leaves the polka as it was" with scenarios {
     expect send("cy", "try rest hop\n").contains("Rehearsing: [X . o]")
     expect receive("ann") == ""
     expect send("bo", "hop\n").contains("bo adds a hop: [X o]")
+  })
+}
+
+// Every game gets the same deal, and the keys still differ.
+shared type RiggedDeal { seeds: Seeds, numbers_drawn: Int = 0, keys_drawn: u8 = 0 }
+
+RiggedDeal is Random {
+  fn below(edit self, limit: Int) -> Int {
+    if limit != Int.max_value() { return 0 }
+    @numbers_drawn += 1
+    if @numbers_drawn % 2 == 1 { @seeds.layout } else { @seeds.owners }
+  }
+
+  fn bytes(edit self, count: Int) -> List<u8> {
+    @keys_drawn += 1
+    List.filled(count, @keys_drawn)
+  }
+}
+
+fn with_the_deal(scenario: fn()) {
+  scenarios.run(
+    () => {
+      with Random = RiggedDeal { seeds: the_deal } { main() }
+    },
+    settings: ["--listen", "127.0.0.1:8090"],
+    scenario,
+  )
+}
+
+// The lines that report a play.
+fn plays_in(text: Str) -> List<Text> {
+  text.lines().filter_map(line => {
+    if line.contains(" adds a ") or line.contains(" carries ") { Text(line) } else { none }
+  })
+}
+
+test "a computer stands in for a player who quits, until their key takes the seat back"
+    with scenarios {
+  with_the_deal(() => {
+    screens = start_game()
+    _ = send("ann", "stamp\n")
+    _ = receive("cy")
+    expect send("bo", "quit\n").ends_with("(2 left).\nGood night!\n")
+    for name in ["ann", "cy"] {
+      expect receive(name).starts_with(
+        "bo goes home, and a computer takes the seat.\nbo carries saucer 1 to shelf B.\n"
+      )
+    }
+
+    back = arrive("again", rejoin_line(screens[1]))
+    expect plates_marked(back, "yours").sorted() == ["dish 4", "platter 7", "saucer 1"]
+    expect plays_in(send("cy", "rest\n")) == ["cy adds a rest: [X .]"]
+    expect receive("again").ends_with("or move PLATE SHELF (1 left).\n")
+    expect send("again", "hop\n").starts_with("bo adds a hop: [X . o]")
+
+    // Once he's cut off, he gets only the band's rest.
+    for name in ["ann", "cy"] { _ = receive(name) }
+    close("again")
+    expect receive("cy") == "bo has stepped outside.\n"
+    for players in [["cy", "ann", "cy", "ann"][..], ["ann"]] {
+      for name in players { _ = send(name, "rest\n") }
+      expect receive("cy").ends_with("It's bo's turn.\n")
+      wait(13s + 500ms)
+      expect receive("cy") == ""
+      wait(1s + 500ms)
+      expect receive("cy").starts_with("The band can't wait for bo.\nbo adds a rest")
+    }
+  })
+}
+
+test "a stand-in doesn't play to an empty hall, and plays once a key has shown the game"
+    with scenarios {
+  with_server(() => {
+    screens = start_game()
+    before = send("bo", "look\n")
+    for name in ["bo", "cy"] { close(name) }
+    _ = send("ann", "quit\n")
+    wait(1m)
+
+    back = arrive("bo", rejoin_line(screens[1]))
+    expect before.contains("Round 1 of 6. The polka: no steps yet")
+    expect back.starts_with("bo is back.\n{before}ann ") and plays_in(back).size == 1
+    expect back.ends_with("Your turn: stamp, hop, rest, or move PLATE SHELF (2 left).\n")
+  })
+}
+
+test "a player who quit and ends the wait on their own turn plays it" with scenarios {
+  with_server(() => {
+    line = rejoin_line(start_game()[0])
+    for name in ["bo", "cy"] { close(name) }
+    _ = send("ann", "quit\n")
+    back = arrive("again", line)
+    expect plays_in(back) == [] and back.contains("Your turn")
+  })
+}
+
+test "stand-ins play straight after a late turn, and the end of the game frees their seats"
+    with scenarios {
+  scenarios.run(main, settings: ["--listen", "127.0.0.1:8090", "--turn-time", "5s"], () => {
+    line = rejoin_line(start_game()[1])
+    for name in ["bo", "cy"] { _ = send(name, "quit\n") }
+    wait(36s)
+    heard = receive("ann")
+    expect heard.count("The band can't wait") == heard.count("The band can't wait for ann.")
+    expect plays_in(heard).size == 3 * heard.count("The band strikes up")
+    expect heard.contains("The ball is over.") and heard.contains("In hall main: ann. Waiting")
+    expect arrive("again", line) == no_such_seat
   })
 }

@@ -3,6 +3,7 @@ part party_secrecy, proofs/party
 
 import sha256
 import ./command { Name }
+import ./computer
 import ./game { Dance, Game, Play, Seat, Seeds, View, is_allowed, max_players, min_players }
 import ./polka { Polka }
 import ./show
@@ -40,6 +41,9 @@ data Member { name: Name, key: Text, presence: Presence }
 fn Member.client(self) -> ClientId? {
   if @presence is :here(client) { client } else { none }
 }
+
+// A computer stands in for a player who has quit, and not for one who was cut off.
+fn Member.is_played_by_computer(self) -> Bool { @presence is :away(_, :quit) }
 
 // During a game, a member's index is their seat, and one who leaves is only marked as away.
 pub type Party {
@@ -210,7 +214,11 @@ pub fn Party.leave(
   }
 
   @members[seat].presence = :away(now, departure)
-  @tell_all("{@members[seat].name} has stepped outside.")
+  name = @members[seat].name
+  @tell_all(match departure {
+    :quit => "{name} goes home, and a computer takes the seat."
+    :cut_off => "{name} has stepped outside."
+  })
 }
 
 // `replaced` is the connection that still held the seat, if there was one.
@@ -337,6 +345,22 @@ pub fn Party.hurry(edit self, now: MonotonicTime) -> List<Notice> {
   warning = @tell_all("The band can't wait for {@members[seat].name}.")
   warning
     + (@take_turn(seat, :add(:rest), now) catch _ { panic("a rest in turn is never refused") })
+}
+
+// Whether it's a computer's turn. No computer plays while the hall is deserted.
+pub fn Party.is_computers_turn(self) -> Bool {
+  @game is some(game)
+    and @members[game.seat_to_play()].is_played_by_computer()
+    and not @is_deserted()
+}
+
+// Makes one play, if it's a computer's turn.
+pub fn Party.play_for_computer(edit self, now: MonotonicTime) -> List<Notice> {
+  if not @is_computers_turn() { return [] }
+  game = @game else panic("a computer's turn is in a game")
+  seat = game.seat_to_play()
+  play = computer.choose(game.seen_by(seat))
+  @take_turn(seat, play, now) catch _ { panic("a computer's choice is never refused") }
 }
 
 fn Party.take_turn(edit self, seat: Seat, play: Play, now: MonotonicTime) -> List<Notice> {

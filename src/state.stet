@@ -76,6 +76,15 @@ fn State.leave(edit self, edit tx: Tx, client: ClientId, departure: Departure) {
     @close_hall(hall_name)
   } else if @parties.at(hall_name).is_deserted() {
     @begin_wait(hall_name)
+  } else {
+    @let_computers_play(edit tx, hall_name, now)
+  }
+}
+
+// Call this after anything that can give a computer the turn, or someone to play for.
+fn State.let_computers_play(edit self, edit tx: Tx, hall_name: Name, now: MonotonicTime) {
+  while @parties.at(hall_name).is_computers_turn() {
+    @deliver(edit tx, @parties.at_to_edit(hall_name).play_for_computer(now))
   }
 }
 
@@ -104,7 +113,10 @@ pub fn State.run(edit self, edit tx: Tx, client: ClientId, request: Command) {
     :join(name, hall_name) => @join(edit tx, client, name, hall_name)
     :rejoin(hall_name, key) => @rejoin(edit tx, client, hall_name, key)
     :start => @deliver(edit tx, @party_to_edit(client).start(client, random_seeds(), now))
-    :play(play) => @deliver(edit tx, @party_to_edit(client).play(client, play, now))
+    :play(play) => {
+      @deliver(edit tx, @party_to_edit(client).play(client, play, now))
+      @let_computers_play(edit tx, @hall_name_of(client), now)
+    }
     :rehearse(steps) => {
       polka = if @has_joined(client) { @party_of(client).polka() } else { Polka {} }
       @tell(edit tx, client, show.rehearsal(polka.followed_by(steps)))
@@ -152,6 +164,7 @@ fn State.tend(edit self, edit tx: Tx, hall_name: Name) {
   if party.is_abandoned(now) { return @close_hall(hall_name) }
   notices = party.hurry(now)
   @deliver(edit tx, notices)
+  @let_computers_play(edit tx, hall_name, now)
 
   // They leave now, and not as their connections end, so that no game can deal them in meanwhile.
   quiet = @quiet_clients(@parties.at(hall_name), now)
@@ -174,8 +187,9 @@ fn State.join(edit self, edit tx: Tx, client: ClientId, name: Name, hall_name: N
 // A wrong key ends the connection, so that guessing is slow.
 fn State.rejoin(edit self, edit tx: Tx, client: ClientId, hall_name: Name, key: Str) {
   if @hall_names.has(client) { fail Refusal.already_joined }
+  now = Clock.monotonic()
   found = if edit @parties.get_to_edit(hall_name) is some(party) {
-    party.rejoin(client, key, Clock.monotonic())
+    party.rejoin(client, key, now)
   } else {
     none
   }
@@ -190,6 +204,7 @@ fn State.rejoin(edit self, edit tx: Tx, client: ClientId, hall_name: Name, key: 
   @waiting_halls.remove(hall_name)
   @hall_names.put(client, hall_name)
   @deliver(edit tx, rejoined.notices)
+  @let_computers_play(edit tx, hall_name, now)
 }
 
 fn State.hall_name_of(self, client: ClientId) -> Name {
