@@ -13,6 +13,8 @@ pub type Name = Text
 pub type Command =
   | join(name: Name, hall: Name)
   | rejoin(hall: Name, key: Text)
+  | invite
+  | uninvite
   | start
   | play(Play)
   | rehearse(List<Step>)
@@ -32,6 +34,8 @@ pub const rules: Str = embed "rules.txt"
 
 pub const help = """
   join NAME [HALL]  meet your neighbors in a hall ("main" if you don't name one)
+  invite            give the next seat to a computer neighbor
+  uninvite          send the highest-numbered computer neighbor home
   start             begin a game, once three to six have joined
   stamp, hop, rest  on your turn, add that step to the polka
   move PLATE SHELF  or carry any plate to another shelf, as in: move 4 b
@@ -54,6 +58,8 @@ pub fn parse(line: [u8]) -> Command? fails NotUnderstood {
     ["join", ..] => fail NotUnderstood { hint: "that goes: join NAME, or join NAME HALL" }
     ["rejoin", hall, key] => :rejoin(parse_name(hall), key)
     ["rejoin", ..] => fail NotUnderstood { hint: "that goes: rejoin HALL KEY" }
+    ["invite"] => :invite
+    ["uninvite"] => :uninvite
     ["start"] => :start
     [word] if Step.from_name(word) is some(step) => :play(:add(step))
     ["move", plate, shelf] => :play(parse_move(plate, shelf) else fail bad_move)

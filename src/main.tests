@@ -80,19 +80,21 @@ test "neighbors gather in halls, and see each other come and go" with scenarios 
   with_server(() => {
     for name in ["ann", "bo", "cy"] { connect(name) }
     expect send("ann", "look\n") == "Sorry, you aren't in a hall yet. Type: join NAME.\n"
-    expect send("ann", "join Ann\n") == "ann arrives. In hall main: ann. Waiting for 2 more.\n"
+    expect send("ann", "join Ann\n")
+      == "ann arrives. In hall main: ann. Waiting for 2 more, or type invite.\n"
     expect send("ann", "join ann barn\n") == "Sorry, you're already in a hall.\n"
     expect send("bo", "join ann\n") == "Sorry, somebody in that hall has that name.\n"
     expect send("cy", "join ann barn\n").contains("In hall barn: ann.")
 
     _ = send("bo", "join bo\n")
-    expect receive("ann") == "bo arrives. In hall main: ann, bo. Waiting for 1 more.\n"
+    expect receive("ann")
+      == "bo arrives. In hall main: ann, bo. Waiting for 1 more, or type invite.\n"
     close("bo")
-    expect receive("ann") == "bo leaves. In hall main: ann. Waiting for 2 more.\n"
+    expect receive("ann") == "bo leaves. In hall main: ann. Waiting for 2 more, or type invite.\n"
     expect receive("cy") == ""
 
     wait(14m, jumps: 10)
-    expect send("ann", "look\n") == "In hall main: ann. Waiting for 2 more.\n"
+    expect send("ann", "look\n") == "In hall main: ann. Waiting for 2 more, or type invite.\n"
   })
 }
 
@@ -241,7 +243,8 @@ test "a game goes on without those who drop out, and ends 5 minutes after the la
     close("cy")
     wait(5m + 1s)
     connect("di")
-    expect send("di", "join di\n") == "di arrives. In hall main: di. Waiting for 2 more.\n"
+    expect send("di", "join di\n")
+      == "di arrives. In hall main: di. Waiting for 2 more, or type invite.\n"
   })
 }
 
@@ -252,7 +255,9 @@ test "a game that nobody plays still ends, and frees the seats of those who left
     wait(110s)
     heard = receive("ann")
     expect heard.count("The band can't wait") == 18
-    expect heard.ends_with("18 points!\nIn hall main: ann, cy. Waiting for 1 more.\n")
+    expect heard.ends_with(
+      "18 points!\nIn hall main: ann, cy. Waiting for 1 more, or type invite.\n"
+    )
   })
 }
 
@@ -444,7 +449,7 @@ test "when two connections keep trying one key, one gets the seat and the game l
 
 const hall_is_busy = "Sorry, a game is on in that hall. Pick another with: join NAME HALL.\n"
 const no_such_seat = "Sorry, no seat is kept for that key.\n"
-const di_is_first = "di arrives. In hall main: di. Waiting for 2 more.\n"
+const di_is_first = "di arrives. In hall main: di. Waiting for 2 more, or type invite.\n"
 const bo_rests = "The band can't wait for bo.\nbo adds a rest: [X .]\n"
 
 fn drop_everyone() {
@@ -606,7 +611,8 @@ test "a player who is quiet for 15 minutes goes home, whatever the others type" 
     wait(3s)
     expect_sent_home("ann")
     for name in ["bo", "cy"] {
-      expect receive(name) == "ann leaves. In hall main: bo, cy. Waiting for 1 more.\n"
+      expect receive(name)
+        == "ann leaves. In hall main: bo, cy. Waiting for 1 more, or type invite.\n"
     }
   })
 }
@@ -667,7 +673,10 @@ test "quiet players stay through a game, and for 15 minutes after it" with scena
 test "a newcomer can read the rules and rehearse" with scenarios {
   with_server(() => {
     connect("ann")
-    expect send("ann", "help\n").contains("try STEP...")
+    help = send("ann", "help\n")
+    expect help.contains("try STEP...")
+      and help.contains("\ninvite ")
+      and help.contains("\nuninvite ")
     rules = send("ann", "rules\n")
     expect rules.starts_with("Shake down everyone's china") and rules.contains("are added up")
     expect send("ann", "try stamp rest\n")
@@ -790,5 +799,120 @@ test "stand-ins play straight after a late turn, and the end of the game frees t
     expect plays_in(heard).size == 3 * heard.count("The band strikes up")
     expect heard.contains("The ball is over.") and heard.contains("In hall main: ann. Waiting")
     expect arrive("again", line) == no_such_seat
+  })
+}
+
+const di_has_the_den = "di arrives. In hall den: di. Waiting for 2 more, or type invite.\n"
+
+// ann joins the den, and invites that many computer neighbors.
+fn host_computers(count: Size) {
+  _ = arrive("ann", "join ann den\n{"invite\n".repeat(count)}")
+}
+
+test "computer neighbors are invited and sent home, by number" with scenarios {
+  with_server(() => {
+    connect("bo")
+    expect send("bo", each("invite\n", "uninvite\n")).starts_with("Sorry, you aren't in a hall")
+    expect send("bo", "join bot-1 den\n") == "Sorry, a name is 1 to 10 letters or digits.\n"
+
+    host_computers(0)
+    expect send("ann", "uninvite\n") == "Sorry, there's no computer neighbor in this hall.\n"
+    first = "ann invites bot-1. In hall den: ann, bot-1. Waiting for 1 more, or type invite.\n"
+    second = "ann invites bot-2. In hall den: ann, bot-1, bot-2. Type start to dance.\n"
+    expect send("ann", "invite\n") == first
+    expect send("ann", "invite\n") == second
+    expect send("ann", "uninvite\n")
+      == "bot-2 leaves. In hall den: ann, bot-1. Waiting for 1 more, or type invite.\n"
+    expect send("ann", "invite\n") == second
+    expect send("ann", "invite\n".repeat(4))
+      .ends_with("bot-4, bot-5. Type start to dance.\nSorry, every seat in this hall is taken.\n")
+  })
+}
+
+// ann plays a whole game against two computers, and always adds this step. Returns all that she
+// saw.
+fn play_alone(step: Str) -> Text {
+  host_computers(2)
+  var heard = send("ann", "start\n")
+  for _ in 0..6 {
+    expect heard.ends_with("(2 left).\n")
+    heard.add(send("ann", "{step}\n"))
+  }
+
+  heard
+}
+
+test "one person can play two computers, who stay for the next game" with scenarios {
+  with_the_deal(() => {
+    heard = play_alone("stamp")
+    expect plays_in(heard)[..3]
+      == ["ann adds a stamp: [X]", "bot-1 carries saucer 1 to shelf B.", "bot-2 adds a rest: [X .]"]
+    polkas = heard.lines()
+      .filter(line => line.starts_with("The band strikes up"))
+      .map(line => line.trim_suffix("]").cut('[').1?.replace(" ", "") else "")
+    expect polkas == ["X.", "X.oX", "X.oXXX", "X.oXXXXXo", "XXXXXoXXX", "XXoXXXXXX"]
+    expect heard.contains("Scores: ann 10, bot-1 8, bot-2 9\n\nThe ball is over.")
+    expect heard.ends_with("In hall den: ann, bot-1, bot-2. Type start to dance.\n")
+    expect send("ann", "start\nstamp\n").contains("bot-1 carries saucer 1 to shelf B.")
+  })
+}
+
+test "a computer neighbor can win" with scenarios {
+  with_the_deal(() => {
+    heard = play_alone("hop")
+    expect plays_in(heard)[1] == "bot-1 carries dish 4 to shelf A."
+    expect heard.contains("Scores: ann 17, bot-1 14, bot-2 18\n\nThe ball is over.")
+    expect heard.contains("\nbot-2 wins with 18 points!\n")
+  })
+}
+
+test "a computer in the first seat plays after the opening, and none comes or goes in a game"
+    with scenarios {
+  with_server(() => {
+    host_computers(1)
+    _ = arrive("bo", "join bo den\n")
+    _ = send("ann", "quit\n")
+    expect send("bo", "invite\n")
+      .ends_with("bo invites bot-2. In hall den: bot-1, bo, bot-2. Type start to dance.\n")
+
+    screen = send("bo", "start\n")
+    expect screen.contains("It's bot-1's turn.\nbot-1 ") and plays_in(screen).size == 1
+    before = send("bo", "look\n")
+    expect send("bo", each("invite\n", "uninvite\n")) == "Sorry, the game has already started.\n"
+    expect before.contains("Your turn") and send("bo", "look\n") == before
+  })
+}
+
+test "a game with computers waits for its one person, for 5 minutes" with scenarios {
+  with_server(() => {
+    host_computers(2)
+    line = rejoin_line(send("ann", "start\nstamp\n"))
+    before = send("ann", "look\n")
+    close("ann")
+    wait(4m)
+    expect arrive("again", line) == "ann is back.\n{before}"
+
+    close("again")
+    wait(5m + 1s)
+    expect arrive("di", "join di den\n") == di_has_the_den
+  })
+}
+
+test "computers don't keep a hall open" with scenarios {
+  with_server(() => {
+    host_computers(2)
+    match each("quits a game", "quits", "is cut off", "is quiet") {
+      "quits a game" => _ = send("ann", "start\nquit\n")
+      "quits" => _ = send("ann", "quit\n")
+      "is cut off" => close("ann")
+      else => {
+        wait(14m + 56s, jumps: 10)
+        expect receive("ann") == ""
+        wait(5s)
+        expect receive("ann") == sent_home
+      }
+    }
+
+    expect arrive("di", "join di den\n") == di_has_the_den
   })
 }

@@ -26,6 +26,8 @@ pub table Refusal | reason: Str {
   name_taken      | "somebody in that hall has that name"
   hall_full       | "that hall is full. Pick another with: join NAME HALL"
   hall_busy       | "a game is on in that hall. Pick another with: join NAME HALL"
+  no_free_seat    | "every seat in this hall is taken"
+  no_computer     | "there's no computer neighbor in this hall"
   too_few_players | "it takes at least three to dance"
   already_started | "the game has already started"
   not_started     | "the game hasn't started. Type start once everyone is here"
@@ -33,17 +35,25 @@ pub table Refusal | reason: Str {
 
 pub type Departure = quit | cut_off
 
-type Presence = here(ClientId) | away(since: MonotonicTime, departure: Departure)
+// A person is here or away. A computer neighbor is neither, so it's never company.
+type Presence =
+  | here(ClientId)
+  | away(since: MonotonicTime, departure: Departure)
+  | computer(number: Size)
 
 // Whoever holds a seat sees its plates, so taking it back needs `key` and not just the name.
-data Member { name: Name, key: Text, presence: Presence }
+data Member { name: Text, key: Text?, presence: Presence }
 
 fn Member.client(self) -> ClientId? {
   if @presence is :here(client) { client } else { none }
 }
 
+fn Member.computer_number(self) -> Size? {
+  if @presence is :computer(number) { number } else { none }
+}
+
 // A computer stands in for a player who has quit, and not for one who was cut off.
-fn Member.is_played_by_computer(self) -> Bool { @presence is :away(_, :quit) }
+fn Member.is_played_by_computer(self) -> Bool { @presence is :computer(_) | :away(_, :quit) }
 
 // During a game, a member's index is their seat, and one who leaves is only marked as away.
 pub type Party {
@@ -58,9 +68,12 @@ pub type Party {
   claim if @game is some(game) { not game.is_over and game.players.size == @members.size }
 
   // No seat is kept for an absent player between games.
-  claim @game is not none or @members.all(member => member.presence is :here(_))
+  claim @game is not none or @members.all(member => member.presence is not :away(_, _))
 
-  // No connection holds two seats.
+  // Every person has a key, and no computer neighbor does.
+  claim every member in @members { (member.key is none) == (member.presence is :computer(_)) }
+
+  // No connection holds two seats, and no two computer neighbors have the same number.
   claim every seat, member in @members {
     every other in 0..seat {
       member.presence is :away(_, _) or member.presence != @members[other].presence
@@ -128,7 +141,7 @@ spec fn has_played(
 // Everyone keeps their seat, except that the end of a game frees the seats of those who are away.
 spec fn keeps_seats(before: Party, after: Party) -> Bool {
   if before.game is not none and after.game is none {
-    after.members == before.members.filter(member => member.presence is :here(_))
+    after.members == before.members.filter(member => member.presence is not :away(_, _))
   } else {
     after.members == before.members
   }
@@ -143,18 +156,22 @@ pub fn Party.new(hall_name: Name, turn_time: Duration) -> Party {
 pub fn Party.is_deserted(self) -> Bool {
   claim result == not @has_anyone()
 
-  @members.all(member => member.presence is :away(_, _))
+  @members.all(member => member.presence is not :here(_))
 }
 
-// Nobody is expected back, so the hall can close. A hall with no members is abandoned too.
+// Nobody is expected back, so the hall can close. A hall with no people is abandoned too.
 pub fn Party.is_abandoned(self, now: MonotonicTime) -> Bool {
   spec was_cut_off = @members.any(member => member.presence is :away(_, :cut_off))
   spec has_just_left =
     @members.any(member => member.presence is :away(since, _) and now - since < 5m)
   claim result == not (@has_anyone() or (was_cut_off and has_just_left))
 
-  @members.all(member => member.presence is :away(_, :quit))
-    or @members.all(member => member.presence is :away(since, _) and now - since >= wait_time)
+  @members.all(member => member.is_played_by_computer())
+    or @members.all(member => match member.presence {
+      :here(_) => false
+      :away(since, _) => now - since >= wait_time
+      :computer(_) => true
+    })
 }
 
 fn Party.has(self, client: ClientId) -> Bool {
@@ -179,6 +196,35 @@ pub fn Party.join(edit self, client: ClientId, name: Name, key: Str) -> List<Not
   if @members.any(member => member.name == name) { fail Refusal.name_taken }
   @members.push(Member { name, key, presence: :here(client) })
   @tell_all("{name} arrives. {@roll_call()}")
+}
+
+pub fn Party.invite(edit self, client: ClientId) -> List<Notice> fails Refusal {
+  if @game is not none { fail Refusal.already_started }
+  if @members.size >= max_players { fail Refusal.no_free_seat }
+  host = @members[@seat_of(client)].name
+  var number: Size = 1
+  while @members.any(member => member.presence == :computer(number)) { number += 1 }
+  name = "bot-{number}"
+  @members.push(Member { name, key: none, presence: :computer(number) })
+  @tell_all("{host} invites {name}. {@roll_call()}")
+}
+
+pub fn Party.uninvite(edit self) -> List<Notice> fails Refusal {
+  if @game is not none { fail Refusal.already_started }
+  @free_seat(@highest_computer() else fail Refusal.no_computer)
+}
+
+// The seat of the highest-numbered computer neighbor.
+fn Party.highest_computer(self) -> Seat? {
+  highest = try @members.filter_map(member => member.computer_number()).max()
+  @members.find_where(member => member.presence == :computer(highest))
+}
+
+fn Party.free_seat(edit self, seat: Seat) -> List<Notice> {
+  proved require @game is none, seat < @members.size
+
+  member = @members.remove(seat)
+  @tell_all("{member.name} leaves. {@roll_call()}")
 }
 
 pub fn Party.leave(
@@ -208,10 +254,7 @@ pub fn Party.leave(
   claim if @game is none and not @has_anyone() { @is_abandoned(now) }
 
   seat = @seat_of(client)
-  if @game is none {
-    member = @members.remove(seat)
-    return @tell_all("{member.name} leaves. {@roll_call()}")
-  }
+  if @game is none { return @free_seat(seat) }
 
   @members[seat].presence = :away(now, departure)
   name = @members[seat].name
@@ -255,7 +298,10 @@ pub fn Party.rejoin(edit self, client: ClientId, key: Str, now: MonotonicTime) -
     }
   }
 
-  seat = try @members.find_where(member => sha256.constant_time_eq(member.key, key))
+  seat = try @members.find_where(member => {
+    member.key is some(own) and sha256.constant_time_eq(own, key)
+  })
+
   replaced = @members[seat].client()
   if @game is not none and @is_deserted() { @turn_began = now }
   @members[seat].presence = :here(client)
@@ -263,9 +309,9 @@ pub fn Party.rejoin(edit self, client: ClientId, key: Str, now: MonotonicTime) -
   Rejoined { notices: news + [Notice { client, text: @look(client) }], replaced }
 }
 
-fn return_of(name: Name) -> Text { "{name} is back." }
+fn return_of(name: Str) -> Text { "{name} is back." }
 
-fn names_of(members: [Member]) -> List<Text> { members.map(member => Text(member.name)) }
+fn names_of(members: [Member]) -> List<Text> { members.map(member => member.name) }
 
 pub fn Party.start(edit self, client: ClientId, seeds: Seeds, now: MonotonicTime) -> List<Notice> {
   claim succeeds == (old @game is none and old @members.size >= 3)
@@ -296,9 +342,10 @@ pub fn Party.start(edit self, client: ClientId, seeds: Seeds, now: MonotonicTime
   @tell_each(seat => @opening(starter, game.seen_by(seat)))
 }
 
-fn Party.opening(self, starter: Name, view: View) -> Text {
+fn Party.opening(self, starter: Str, view: View) -> Text {
+  key = @members[view.viewer].key else panic("every person has a key")
   "{starter} starts the game, with {@turn_time} for each turn. Only you know your plates.\n"
-    + "If you're cut off, type: rejoin {@hall_name} {@members[view.viewer].key}\n"
+    + "If you're cut off, type: rejoin {@hall_name} {key}\n"
     + full_view(view)
 }
 
@@ -405,14 +452,14 @@ fn turn_report(view: View, seat: Seat, play: Play, dance: Dance?) -> Text {
   "{report}\n{next}"
 }
 
-// Those who are still here stay in the hall, for another game.
+// Those who are still here stay in the hall for another game, and so do computer neighbors.
 fn Party.end_game(edit self, now: MonotonicTime) -> List<Notice> {
   proved require @game is not none
 
   @game = none
   @turn_began = none
   @last_game_ended = now
-  @members.retain(member => member.presence is :here(_))
+  @members.retain(member => member.presence is not :away(_, _))
   @tell_all(@roll_call())
 }
 
@@ -445,7 +492,12 @@ fn full_view(view: View) -> Text {
 
 fn Party.roll_call(self) -> Text {
   missing = min_players - @members.size
-  next = if missing > 0 { "Waiting for {missing} more." } else { "Type start to dance." }
+  next = if missing > 0 {
+    "Waiting for {missing} more, or type invite."
+  } else {
+    "Type start to dance."
+  }
+
   "In hall {@hall_name}: {names_of(@members).join(", ")}. {next}"
 }
 

@@ -112,7 +112,12 @@ pub fn State.run(edit self, edit tx: Tx, client: ClientId, request: Command) {
   match request {
     :join(name, hall_name) => @join(edit tx, client, name, hall_name)
     :rejoin(hall_name, key) => @rejoin(edit tx, client, hall_name, key)
-    :start => @deliver(edit tx, @party_to_edit(client).start(client, random_seeds(), now))
+    :invite => @deliver(edit tx, @party_to_edit(client).invite(client))
+    :uninvite => @deliver(edit tx, @party_to_edit(client).uninvite())
+    :start => {
+      @deliver(edit tx, @party_to_edit(client).start(client, random_seeds(), now))
+      @let_computers_play(edit tx, @hall_name_of(client), now)
+    }
     :play(play) => {
       @deliver(edit tx, @party_to_edit(client).play(client, play, now))
       @let_computers_play(edit tx, @hall_name_of(client), now)
