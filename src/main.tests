@@ -916,3 +916,45 @@ test "computers don't keep a hall open" with scenarios {
     expect arrive("di", "join di den\n") == di_has_the_den
   })
 }
+
+test "a person displaces the highest-numbered computer from a full hall, unless they're refused"
+    with scenarios {
+  with_server(() => {
+    host_computers(5)
+    expect arrive("bo", "join ann den\n") == "Sorry, somebody in that hall has that name.\n"
+    expect receive("ann") == ""
+
+    news = "bot-5 leaves to make room.\n"
+      + "bo arrives. In hall den: ann, bot-1, bot-2, bot-3, bot-4, bo. Type start to dance.\n"
+    expect send("bo", "join bo den\n") == news
+    expect receive("ann") == news
+    expect arrive("cy", "join cy den\n")
+      == "bot-4 leaves to make room.\n"
+        + "cy arrives. In hall den: ann, bot-1, bot-2, bot-3, bo, cy. Type start to dance.\n"
+
+    _ = send("ann", "start\n")
+    expect arrive("di", "join di den\n") == hall_is_busy
+  })
+}
+
+test "when people join as fast as computers are invited, the people get the seats" with scenarios {
+  with_server(() => {
+    host_computers(3)
+    for guest in 0..7 { connect("p{guest}") }
+    replies = simulate(only: [], () => {
+      tasks.map_index(8, guest => {
+        if guest == 7 {
+          send("ann", "invite\n".repeat(4))
+        } else {
+          send("p{guest}", "join p{guest} den\n")
+        }
+      })
+    })
+
+    expect replies[..7].count(reply => reply.contains("arrives")) == 5
+    expect replies.count(reply => reply.starts_with("Sorry, that hall is full")) == 2
+    _ = receive("ann")
+    roll_call = send("ann", "look\n")
+    expect roll_call.count(", p") == 5 and not roll_call.contains("bot-")
+  })
+}

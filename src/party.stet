@@ -113,6 +113,13 @@ spec fn Party.turns_left(self) -> Int {
 
 spec fn Party.has_anyone(self) -> Bool { @members.any(member => member.presence is :here(_)) }
 
+spec fn Party.has_computer(self) -> Bool { @members.any(member => member.presence is :computer(_)) }
+
+spec fn Party.without_highest_computer(self) -> [Member] {
+  seat = @highest_computer() else return @members
+  @members[..seat] + @members[seat + 1..]
+}
+
 // Somebody is waiting, and the player has had their whole turn or been away for 15 seconds of it.
 spec fn Party.is_overdue(self, now: MonotonicTime) -> Bool {
   if not @has_anyone() { return false }
@@ -182,20 +189,38 @@ pub fn Party.join(edit self, client: ClientId, name: Name, key: Str) -> List<Not
   require not @has(client)
   claim succeeds
     == (old @game is none
-      and old @members.size < 6
+      and (old @members.size < 6 or (old self).has_computer())
       and (old @members).all(member => member.name != name))
   claim if succeeds { @has(client) and @stays_inside(result) } else { self == old self }
 
-  // The newcomer gets the next seat and the key that was drawn for them, and nobody else moves.
+  // The newcomer gets the last seat and the key that was drawn for them. Nobody leaves, except the
+  // highest-numbered computer neighbor from a full hall.
+  spec stayers = if old @members.size < 6 {
+    old @members
+  } else {
+    (old self).without_highest_computer()
+  }
+
   claim if succeeds {
-    @members == old @members + [Member { name, key, presence: :here(client) }] and @game is none
+    @members == stayers + [Member { name, key, presence: :here(client) }] and @game is none
   }
 
   if @game is not none { fail Refusal.hall_busy }
-  if @members.size >= max_players { fail Refusal.hall_full }
+  displaced: Seat? = if @members.size < max_players {
+    none
+  } else {
+    @highest_computer() else fail Refusal.hall_full
+  }
+
   if @members.any(member => member.name == name) { fail Refusal.name_taken }
+  news = if displaced is some(seat) {
+    "{@members.remove(seat).name} leaves to make room.\n"
+  } else {
+    ""
+  }
+
   @members.push(Member { name, key, presence: :here(client) })
-  @tell_all("{name} arrives. {@roll_call()}")
+  @tell_all("{news}{name} arrives. {@roll_call()}")
 }
 
 pub fn Party.invite(edit self, client: ClientId) -> List<Notice> fails Refusal {
@@ -216,6 +241,15 @@ pub fn Party.uninvite(edit self) -> List<Notice> fails Refusal {
 
 // The seat of the highest-numbered computer neighbor.
 fn Party.highest_computer(self) -> Seat? {
+  claim (result is not none) == @has_computer()
+  claim if result is some(seat) {
+    seat < @members.size
+      and @members[seat].presence is :computer(highest)
+      and every member in @members {
+        if member.presence is :computer(number) { number <= highest }
+      }
+  }
+
   highest = try @members.filter_map(member => member.computer_number()).max()
   @members.find_where(member => member.presence == :computer(highest))
 }
