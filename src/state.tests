@@ -1,3 +1,4 @@
+import random
 import ./game { Play }
 
 fn State.tend_all(edit self, edit tx: Tx) {
@@ -5,8 +6,10 @@ fn State.tend_all(edit self, edit tx: Tx) {
 }
 
 // The key that the client was given as its game began.
-fn State.read_key(edit self, client: ClientId) -> Text {
-  line = @take_output(client).text.lines().first_where(line => line.contains("rejoin"))
+fn State.read_key(edit self, client: ClientId) -> Text { key_in(@take_output(client).text) }
+
+fn key_in(screen: Str) -> Text {
+  line = screen.lines().first_where(line => line.contains("rejoin"))
   Text(line?.words().last() else panic("no key"))
 }
 
@@ -29,6 +32,8 @@ type Guest = Int where 0 <= it < 4
 
 type Action =
   | join
+  | invite
+  | uninvite
   | start
   | play(Play)
   | look
@@ -48,6 +53,8 @@ test "no order of events panics, or leaves anything behind" (actions: List<(Gues
   for (guest, action) in actions {
     request: Command = match action {
       :join => :join("p{guest}", "main")
+      :invite => :invite
+      :uninvite => :uninvite
       :start => :start
       :play(play) => :play(play)
       :look => :look
@@ -190,4 +197,90 @@ test "a start that comes just before the timer saves a quiet player" {
   state.run(edit tx, clients[0], :start)
   state.tend(edit tx, "main")
   expect clients.all(client => state.has_joined(client) and not state.is_dismissed(client))
+}
+
+// What a test knows of one person, from what they've done and been sent.
+data Person { name: Name, client: ClientId, key: Text = "", has_quit: Bool = false }
+
+// The names of those whose plays are reported in the text, apart from the band's rests.
+fn players_in(text: Str) -> List<Text> {
+  var names = List<Text>(), is_late = false
+  for line in text.lines() {
+    is_play = line.contains(" adds a ") or line.contains(" carries ")
+    if is_play and not is_late { names.push(Text(line.cut(' ').0)) }
+    is_late = line.starts_with("The band can't wait")
+  }
+
+  names
+}
+
+test "through long evenings, computers play just when they should, and keep no hall open" {
+  var rng = random.new(each(0..12)), state = State { turn_time: 90s }, tx = Tx.for_test()
+  var people = [Name("ann"), "bo", "cy"].map(name => Person { name, client: state.connect() })
+  var stand_in_plays = 0
+  for _ in 0..1000 {
+    at = rng.below(3)
+    actor = people[at]
+    was_seated = state.has_joined(actor.client)
+    polka = state.parties.get("den")?.polka()
+    requests: List<Command> = [
+      :join(actor.name, "den"),
+      :rejoin("den", actor.key),
+      :invite,
+      :uninvite,
+      :start,
+      :play(:add(:hop)),
+      :play(:add(:stamp)),
+      :quit,
+    ]
+
+    request = requests.get(rng.below(10))
+    if request is some(line) {
+      var draft = copy state
+      draft.run(edit tx, actor.client, line) catch _ { continue }
+      state = draft
+    } else if rng.below(3) == 0 {
+      state.disconnect(edit tx, actor.client)
+      people[at].client = state.connect()
+    } else {
+      _ = tasks.sleep(100s)
+      state.tend_all(edit tx)
+    }
+
+    if was_seated { people[at].has_quit = request is some(:quit) }
+    if state.has_joined(people[at].client) { people[at].has_quit = false }
+    quitters = people.filter(person => person.has_quit).map(person => Text(person.name))
+
+    for edit person in people {
+      Outbox { text, is_last } = state.take_output(person.client)
+      if text.contains("rejoin den") { person.key = key_in(text) }
+
+      var players = players_in(text)
+      if request is some(:play(_)) and not players.is_empty() {
+        expect players.remove(0) == actor.name
+      }
+
+      expect players.all(name => name.starts_with("bot-") or quitters.has(name))
+      stand_in_plays += players.count(name => quitters.has(name))
+
+      if is_last {
+        state.disconnect(edit tx, person.client)
+        person.client = state.connect()
+      }
+    }
+
+    if people.first_where(person => state.has_joined(person.client)) is some(person) {
+      screen = state.party_of(person.client).look(person.client)
+      expect not screen.contains("It's bot-")
+        and quitters.all(name => not screen.contains("It's {name}'s"))
+    } else if state.parties.get("den") is some(party) {
+      expect state.waiting_halls.has("den") and party.polka() == polka
+    }
+  }
+
+  expect stand_in_plays > 0
+  for person in people { state.disconnect(edit tx, person.client) }
+  _ = tasks.sleep(5m)
+  state.tend_all(edit tx)
+  expect state.parties.is_empty() and state.waiting_halls.is_empty()
 }

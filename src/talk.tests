@@ -23,8 +23,10 @@ type Event = types(Guest, Text) | reconnects(Guest) | time_runs_out
 
 // Everything that can be asked without taking a turn, by everyone but the player whose turn it is.
 fn prying(playing: Guest) -> List<Event> {
-  lines = List.filled_by(10, plate => "move {plate + 1} f")
-    + ["look", "try", "try stamp hop", "hop", "start", "join zed", "rules", "help"]
+  lines = List.filled_by(10, plate => "move {plate + 1} f") + [
+    "look", "try", "try stamp hop", "hop", "start", "join zed", "invite", "uninvite", "rules",
+    "help",
+  ]
   Guest.all
     .filter(guest => guest != playing)
     .flat_map(guest => lines.map(line => Event.types(guest, line)))
@@ -163,5 +165,62 @@ test "that evening has each kind of reply, and leaves secrets to keep" {
     "no moves left", "isn't your turn", "carries", "Rehearsing", "is back", "can't wait",
   ] {
     expect heard.contains(words)
+  }
+}
+
+// bot-1 has the second seat. bo quits in the second round, and comes back in the fourth.
+fn evening_with_computers() -> List<Event> {
+  gathering: List<Event> = [
+    :types(:ann, "join ann"),
+    :types(:ann, "invite"),
+    :types(:bo, "join bo"),
+    :types(:di, "join di barn"),
+    :types(:ann, "start"),
+    :types(:ann, "stamp"),
+    :types(:bo, "hop"),
+    :types(:bo, "quit"),
+    :reconnects(:bo),
+    :time_runs_out,
+    :types(:ann, "stamp"),
+  ]
+
+  [gathering, prying(:ann), rejoining(:bo), [:types(:ann, "hop"), :types(:bo, "look")]].flat_map(
+    events => events
+  )
+}
+
+test "a computer's plays depend only on its own plates, and nothing else that's sent does" {
+  events = evening_with_computers()
+  var texts = Map<(Int, Int, List<Int>, List<Text>), Text>()
+  var choices = Map<(List<Int>, List<Text>), Text>()
+  for seed in every_deal() {
+    game = Game.new(["ann", "bot-1", "bo"], Seeds { layout: 1, owners: seed })
+    owned = List.filled_by(3, seat => {
+      List.filled_by(9, plate => plate).filter(plate => game.seen_by(seat).owners[plate] == seat)
+    })
+
+    // Each play, and the owner of each plate that has broken, which everyone may know.
+    var news = List<Text>()
+    for at, heard in play_out(events, seed) {
+      for line in heard[0].lines() {
+        if line.contains(">| CRASH") {
+          plate = plates_marked(line, "CRASH")[0] - 1
+          news.push("{plate} was in seat {owned.find_where(plates => plates.has(plate)) else -1}")
+        } else if line.contains(" adds a ") or line.contains(" carries ") {
+          seat = ["ann", "bot-1", "bo"].find(line.cut(' ').0) else panic("nobody played")
+          expect choices.get_or_insert((owned[seat], news), line) == line
+          news.push(line)
+        }
+      }
+
+      for guest, text in heard {
+        own = if guest == 0 { owned[0] } else if guest == 1 { owned[2] } else { [] }
+        expect texts.get_or_insert((at, guest, own, if guest < 2 { news } else { [] }), text)
+          == text
+      }
+    }
+
+    expect news.count(line => line.starts_with("bot-1 ")) == 4
+    expect news.count(line => line.starts_with("bo ")) == 3
   }
 }

@@ -1,5 +1,6 @@
-// Plays whole games against the built server, on real sockets, in many full halls at once. Then it
-// deserts one more game than the server keeps.
+// Plays whole games against the built server, on real sockets, in many full halls at once: first
+// with six people in each, and then with one person and five computers. Then it deserts one more
+// game than the server keeps.
 import exec
 import net
 import settings
@@ -12,9 +13,9 @@ const max_waiting_halls = 1000
 const plays: List<Text> = ["stamp", "rest", "hop", "rest", "stamp"]
 
 // Joins a hall and plays to the end. Returns the last scores that this player saw.
-fn play_game(port: net.Port, hall: Int, player: Int) -> Text {
+fn play_game(port: net.Port, hall: Int, player: Int, computers: Size = 0) -> Text {
   client = net.connect("127.0.0.1", port)
-  client.add("join neighbor0{player} hall{hall}\n".bytes)
+  client.add("join neighbor0{player} hall{hall}\n{"invite\n".repeat(computers)}".bytes)
 
   var lines = streams.LineReader.new_fail_fast(1000), turns = 0, scores = ""
   while client.next_line(edit lines) {
@@ -24,9 +25,9 @@ fn play_game(port: net.Port, hall: Int, player: Int) -> Text {
     if line.starts_with("Scores:") { scores = line }
     if line.contains(" wins with ") or line.contains(" share the win ") { return scores }
 
-    is_last_to_arrive =
-      line.starts_with("neighbor0{player} arrives") and line.count(",") == players_per_hall - 1
-    if is_last_to_arrive { client.add("start\n".bytes) }
+    has_filled_the_hall =
+      line.starts_with("neighbor0{player} ") and line.count(",") == players_per_hall - 1
+    if has_filled_the_hall { client.add("start\n".bytes) }
 
     if line.starts_with("Your turn") {
       turns += 1
@@ -86,6 +87,14 @@ fn main() {
 
   for hall in scores.chunks(players_per_hall) {
     if hall[0] == "" or hall.any(seen => seen != hall[0]) { panic("the scores differ: {hall}") }
+  }
+
+  solo_scores = tasks.map_index(hall_count, hall => {
+    play_game(port, hall_count + hall, 0, computers: players_per_hall - 1)
+  })
+
+  if solo_scores.any(seen => seen.count("bot-") != 5) {
+    panic("a computer is missing: {solo_scores}")
   }
 
   check_waiting_halls(port)
