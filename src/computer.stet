@@ -1,6 +1,6 @@
 // How a computer chooses its play. It's given only its seat's View, as a person's screens are.
 import ./game { Play, View }
-import ./hall { Hall, Plate }
+import ./hall { Hall, Plate, can_carry }
 import ./polka { Polka, Step }
 import ./shelf { Shelf }
 
@@ -8,13 +8,60 @@ const breaking_harm = 30
 const own_plate_weight = 3
 const move_cost = 30
 
+// The view has a player for its seat, and says of each plate whether it's theirs.
+spec fn is_seated(view: View) -> Bool {
+  view.viewer < view.players.size and view.owners.size == view.hall.plates.size <= 18
+}
+
+pub spec fn may_play(view: View, play: Play) -> Bool {
+  match play {
+    :add(_) => true
+    :move(plate, shelf) =>
+      view.players[view.viewer].moves_left > 0 and can_carry(view.hall, plate, shelf)
+  }
+}
+
+// Ties go to stamp, then hop, then rest, then moves, by plate and then by shelf.
+spec fn tie_rank(play: Play) -> Int {
+  match play {
+    :add(:stamp) => 0
+    :add(:hop) => 1
+    :add(:rest) => 2
+    :move(plate, shelf) => 3 + 6 * plate + Int(shelf)
+  }
+}
+
 pub fn choose(view: View) -> Play {
+  proved require is_seated(view), view.polka.steps.size <= 12
+  claim never panics
+  claim may_play(view, result)
+
+  // No play that's allowed is worth more, and none that's worth as much comes first.
+  claim every other: Play {
+    if worth(view, other) is some(value) {
+      worth(view, result) is some(most)
+        and (value < most or (value == most and tie_rank(result) <= tie_rank(other)))
+    }
+  }
+
   var best: Play = :add(:stamp), most = worth(view, best) else panic("a step is always allowed")
-  for play in every_play(view.hall) {
+  plays = every_play(view.hall)
+  for at, play in plays {
+    invariant worth(view, best) == most and tie_rank(best) <= at
+    invariant every earlier in 0..at {
+      if worth(view, plays[earlier]) is some(value) {
+        value < most or (value == most and tie_rank(best) <= earlier)
+      }
+    }
+
     if worth(view, play) is some(value) and value > most {
       best = play
       most = value
     }
+  }
+
+  prove every other: Play {
+    if may_play(view, other) { plays[tie_rank(other)] == other }
   }
 
   best
@@ -22,6 +69,9 @@ pub fn choose(view: View) -> Play {
 
 // They're listed in the order that settles a tie.
 fn every_play(hall: Hall) -> List<Play> {
+  claim result.size == 3 + 6 * hall.plates.size
+  claim every at, play in result { tie_rank(play) == at }
+
   shelves = Shelf.all.size
   Step.all.map(step => Play.add(step)) + List.filled_by(hall.plates.size * shelves, at => {
     Play.move(at / shelves, Shelf.all[at % shelves])
@@ -30,6 +80,10 @@ fn every_play(hall: Hall) -> List<Play> {
 
 // What the play is worth if the polka is danced straight afterward, or none if it isn't allowed.
 fn worth(view: View, play: Play) -> Int? {
+  proved require is_seated(view), view.polka.steps.size <= 12
+  claim never panics
+  claim (result is not none) == may_play(view, play)
+
   match play {
     :add(step) => worth_of_dance(view, view.hall, view.polka.followed_by([step]))
     :move(plate, shelf) => {

@@ -107,7 +107,7 @@ pub type Party {
     @hall_name == old @hall_name and @turn_time == old @turn_time
   }
 
-spec fn Party.turns_left(self) -> Int {
+pub spec fn Party.turns_left(self) -> Int {
   if @game is some(game) { game.turns_left() } else { 0 }
 }
 
@@ -224,17 +224,54 @@ pub fn Party.join(edit self, client: ClientId, name: Name, key: Str) -> List<Not
 }
 
 pub fn Party.invite(edit self, client: ClientId) -> List<Notice> fails Refusal {
+  claim succeeds == (old @game is none and old @members.size < 6)
+  claim if succeeds { @game is none and @stays_inside(result) } else { self == old self }
+
+  // The computer neighbor gets the next seat, and nobody else moves.
+  claim if succeeds {
+    @members == old @members + [computer_neighbor((old self).free_number())]
+  }
+
   if @game is not none { fail Refusal.already_started }
   if @members.size >= max_players { fail Refusal.no_free_seat }
   host = @members[@seat_of(client)].name
+  guest = computer_neighbor(@free_number())
+  @members.push(guest)
+  @tell_all("{host} invites {guest.name}. {@roll_call()}")
+}
+
+// A person's name can't have a hyphen, so this one is never taken.
+fn computer_neighbor(number: Size) -> Member {
+  Member { name: "bot-{number}", key: none, presence: :computer(number) }
+}
+
+// The lowest number that no computer neighbor has.
+fn Party.free_number(self) -> Size {
+  claim result >= 1 and not @has_number(result)
+  claim every lower in 1..result { @has_number(lower) }
+
   var number: Size = 1
-  while @members.any(member => member.presence == :computer(number)) { number += 1 }
-  name = "bot-{number}"
-  @members.push(Member { name, key: none, presence: :computer(number) })
-  @tell_all("{host} invites {name}. {@roll_call()}")
+  while @has_number(number) {
+    invariant number >= 1 and every lower in 1..number { @has_number(lower) }
+
+    number += 1
+  }
+
+  number
+}
+
+fn Party.has_number(self, number: Int) -> Bool {
+  @members.any(member => member.presence is :computer(own) and own == number)
 }
 
 pub fn Party.uninvite(edit self) -> List<Notice> fails Refusal {
+  claim succeeds == (old @game is none and (old self).has_computer())
+  claim if succeeds {
+    @members == (old self).without_highest_computer() and @game is none and @stays_inside(result)
+  } else {
+    self == old self
+  }
+
   if @game is not none { fail Refusal.already_started }
   @free_seat(@highest_computer() else fail Refusal.no_computer)
 }
@@ -284,7 +321,7 @@ pub fn Party.leave(
     every later: MonotonicTime { later - now >= 5m or not @is_abandoned(later) }
   }
 
-  // Between games, a hall doesn't outlast its last player.
+  // Between games, a hall doesn't outlast its last person.
   claim if @game is none and not @has_anyone() { @is_abandoned(now) }
 
   seat = @seat_of(client)
@@ -430,6 +467,11 @@ pub fn Party.hurry(edit self, now: MonotonicTime) -> List<Notice> {
 
 // Whether it's a computer's turn. No computer plays while the hall is deserted.
 pub fn Party.is_computers_turn(self) -> Bool {
+  claim result
+    == (@has_anyone()
+      and @game is some(game)
+      and @members[game.seat_to_play()].presence is :computer(_) | :away(_, :quit))
+
   @game is some(game)
     and @members[game.seat_to_play()].is_played_by_computer()
     and not @is_deserted()
@@ -437,11 +479,38 @@ pub fn Party.is_computers_turn(self) -> Bool {
 
 // Makes one play, if it's a computer's turn.
 pub fn Party.play_for_computer(edit self, now: MonotonicTime) -> List<Notice> {
+  claim never panics  // A panic would undo whatever gave the computer its turn.
+  claim (old self).stays_inside(result)
+  claim keeps_seats(old self, self)
+  claim if (old self).is_computers_turn() {
+    old @game is some(game)
+      and has_played(old self, self, game.seat_to_play(), choice_in(game), now)
+      and @turns_left() < (old self).turns_left()
+  } else {
+    self == old self
+  }
+
+  // Nothing is played with nobody there, or for a person who is here or was only cut off.
+  claim (old self).has_anyone() or self == old self
+  claim if old @game is some(game)
+      and (old @members)[game.seat_to_play()].presence is :here(_) | :away(_, :cut_off) {
+    self == old self
+  }
+
   if not @is_computers_turn() { return [] }
   game = @game else panic("a computer's turn is in a game")
-  seat = game.seat_to_play()
-  play = computer.choose(game.seen_by(seat))
-  @take_turn(seat, play, now) catch _ { panic("a computer's choice is never refused") }
+  @take_turn(game.seat_to_play(), choice_in(game), now) catch _ {
+    panic("a computer's choice is never refused")
+  }
+}
+
+// What a computer would play in the seat whose turn it is.
+fn choice_in(game: Game) -> Play {
+  proved require not game.is_over
+  claim never panics
+  claim is_allowed(game, game.seat_to_play(), result)
+
+  computer.choose(game.seen_by(game.seat_to_play()))
 }
 
 fn Party.take_turn(edit self, seat: Seat, play: Play, now: MonotonicTime) -> List<Notice> {

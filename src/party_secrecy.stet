@@ -4,7 +4,9 @@
 // Add a function here for each new method of Party.
 part of party
 
-import ./game { a_play_keeps_secrets, differ_only_in_secrets, reveal_the_same }
+import ./game {
+  a_play_keeps_secrets, a_view_keeps_secrets, differ_only_in_secrets, reveal_the_same,
+}
 
 // The halls are the same, apart from owners and keys that are a secret from the viewer.
 spec fn look_alike(one: Party, other: Party, viewer: Seat) -> Bool {
@@ -65,7 +67,7 @@ pub proof fn looking_keeps_secrets(one: Party, other: Party, viewer: Seat, clien
   views_agree(one, other, viewer)
 }
 
-// Whether a hall waits, closes or sends someone home gives nothing away.
+// Whether a hall waits, closes, lets a computer play or sends someone home gives nothing away.
 pub proof fn closing_keeps_secrets(
   one: Party,
   other: Party,
@@ -76,6 +78,7 @@ pub proof fn closing_keeps_secrets(
   require look_alike(one, other, viewer)
 
   claim one.is_deserted() == other.is_deserted()
+  claim one.is_computers_turn() == other.is_computers_turn()
   claim one.is_abandoned(now) == other.is_abandoned(now)
   claim one.is_too_quiet(last_line, now) == other.is_too_quiet(last_line, now)
   claim one.clients() == other.clients()
@@ -93,13 +96,64 @@ pub fn joining_keeps_secrets(
   proved require look_alike(one, other, viewer), viewer != one.members.size or key == other_key
   claim result
 
+  proof computers_agree(one, other, viewer)
+  displaced = if one.members.size < max_players { none } else { one.highest_computer() }
   first = outcome(() => one.join(client, name, key))
   second = outcome(() => other.join(client, name, other_key))
+  seat = if first is :told(_) { seat_after(viewer, displaced) } else { viewer }
+  proof views_agree(one, other, seat)
+  proof_only(
+    match (first, second) {
+      (:told(notices), :told(other_notices)) =>
+        tell_the_same(one, other, seat, notices, other_notices)
+      else => look_alike(one, other, viewer) and first == second
+    }
+  )
+}
+
+// When a seat goes, the later ones close up. A viewer whose own seat goes is left with none.
+fn seat_after(viewer: Seat, freed: Seat?) -> Seat {
+  gone = freed else return viewer
+  if gone == viewer { max_players } else if gone < viewer { viewer - 1 } else { viewer }
+}
+
+pub fn inviting_keeps_secrets(
+  edit one: Party,
+  edit other: Party,
+  viewer: Seat,
+  client: ClientId,
+) -> ProofOnly<Bool> fails nothing {
+  proved require look_alike(one, other, viewer)
+  claim result
+
+  proof computers_agree(one, other, viewer)
+  first = outcome(() => one.invite(client))
+  second = outcome(() => other.invite(client))
   proof views_agree(one, other, viewer)
   proof_only(
     match (first, second) {
       (:told(notices), :told(other_notices)) =>
         tell_the_same(one, other, viewer, notices, other_notices)
+      else => look_alike(one, other, viewer) and first == second
+    }
+  )
+}
+
+pub fn uninviting_keeps_secrets(edit one: Party, edit other: Party, viewer: Seat) -> ProofOnly<Bool>
+    fails nothing {
+  proved require look_alike(one, other, viewer)
+  claim result
+
+  proof computers_agree(one, other, viewer)
+  leaver = one.highest_computer()
+  first = outcome(() => one.uninvite())
+  second = outcome(() => other.uninvite())
+  seat = if first is :told(_) { seat_after(viewer, leaver) } else { viewer }
+  proof views_agree(one, other, seat)
+  proof_only(
+    match (first, second) {
+      (:told(notices), :told(other_notices)) =>
+        tell_the_same(one, other, seat, notices, other_notices)
       else => look_alike(one, other, viewer) and first == second
     }
   )
@@ -242,6 +296,43 @@ pub fn hurrying_keeps_secrets(
   spec is_revealed = (one.game is none and other.game is none) or differ_openly(one, other, viewer)
   proof if before.is_overdue(now) and before.game is some(game) {
     turns_agree(before, other_before, one, other, viewer, game.seat_to_play(), :add(:rest), now)
+  }
+
+  proof if not is_revealed { views_agree(one, other, viewer) }
+  proof_only(is_revealed or tell_the_same(one, other, viewer, first, second))
+}
+
+// A computer makes the same play in any two games that look alike from its seat.
+pub proof fn a_computer_never_peeks(one: Game, other: Game) {
+  require not one.is_over, differ_only_in_secrets(one, other, one.seat_to_play())
+
+  claim choice_in(one) == choice_in(other)
+
+  a_view_keeps_secrets(one, other, one.seat_to_play())
+}
+
+// A computer's play may hint at its own plates. Beyond which play it made, nothing is given away.
+pub fn a_computers_turn_keeps_secrets(
+  edit one: Party,
+  edit other: Party,
+  viewer: Seat,
+  now: MonotonicTime,
+) -> ProofOnly<Bool> fails nothing {
+  proved require look_alike(one, other, viewer)
+  proved require if one.game is some(game) and other.game is some(other_game) {
+    choice_in(game) == choice_in(other_game)
+  }
+
+  claim result
+
+  spec before = one
+  spec other_before = other
+  prove one.is_computers_turn() == other.is_computers_turn()
+  first = one.play_for_computer(now)
+  second = other.play_for_computer(now)
+  spec is_revealed = (one.game is none and other.game is none) or differ_openly(one, other, viewer)
+  proof if before.is_computers_turn() and before.game is some(game) {
+    turns_agree(before, other_before, one, other, viewer, game.seat_to_play(), choice_in(game), now)
   }
 
   proof if not is_revealed { views_agree(one, other, viewer) }

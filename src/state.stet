@@ -41,6 +41,13 @@ fn State.visit_tables(edit self, edit visitor: Visitor) {
   @waiting_halls.visit(edit visitor)
 }
 
+// No game that somebody is connected to is waiting for a computer.
+spec fn State.computers_have_played(self) -> Bool {
+  every hall_name: Name {
+    if @parties.get(hall_name) is some(party) { not party.is_computers_turn() }
+  }
+}
+
 pub fn new(turn_time: Duration) -> SharedState<State> {
   shared_state.new(State { turn_time }, State.visit_tables)
 }
@@ -61,6 +68,8 @@ pub fn State.hear_from(edit self, client: ClientId) { @last_lines.put(client, Cl
 
 // This is safe to repeat.
 pub fn State.disconnect(edit self, edit tx: Tx, client: ClientId) {
+  claim if (old self).computers_have_played() { @computers_have_played() }
+
   @outboxes.remove(client)
   @last_lines.remove(client)
   @leave(edit tx, client, :cut_off)
@@ -68,6 +77,8 @@ pub fn State.disconnect(edit self, edit tx: Tx, client: ClientId) {
 
 // Takes the client out of its hall, if it's in one.
 fn State.leave(edit self, edit tx: Tx, client: ClientId, departure: Departure) {
+  claim if (old self).computers_have_played() { @computers_have_played() }
+
   hall_name = copy (@hall_names.get(client) else return)
   now = Clock.monotonic()
   @hall_names.remove(client)
@@ -83,7 +94,18 @@ fn State.leave(edit self, edit tx: Tx, client: ClientId, departure: Departure) {
 
 // Call this after anything that can give a computer the turn, or someone to play for.
 fn State.let_computers_play(edit self, edit tx: Tx, hall_name: Name, now: MonotonicTime) {
+  claim terminates
+  claim @parties.get(hall_name) is some(party) and not party.is_computers_turn()
+  claim every other: Name {
+    other == hall_name or @parties.get(other) == (old @parties).get(other)
+  }
+
   while @parties.at(hall_name).is_computers_turn() {
+    decreases if @parties.get(hall_name) is some(party) { party.turns_left() } else { 0 }
+    invariant every other: Name {
+      other == hall_name or @parties.get(other) == (old @parties).get(other)
+    }
+
     @deliver(edit tx, @parties.at_to_edit(hall_name).play_for_computer(now))
   }
 }
@@ -103,6 +125,7 @@ fn State.close_hall(edit self, hall_name: Name) {
 pub fn State.run(edit self, edit tx: Tx, client: ClientId, request: Command) {
   // A client that has been dismissed can do nothing more, to anyone.
   claim if (old self).is_dismissed(client) { identical(self, old self) }
+  claim if succeeds and (old self).computers_have_played() { @computers_have_played() }
 
   // Its connection may read one more line before it sees its outbox.
   if @is_dismissed(client) { return }
@@ -164,6 +187,8 @@ fn State.quiet_clients(self, party: Party, now: MonotonicTime) -> List<ClientId>
 
 // Anyone may have spoken, left or come back since the hall was found to need this.
 fn State.tend(edit self, edit tx: Tx, hall_name: Name) {
+  claim if (old self).computers_have_played() { @computers_have_played() }
+
   now = Clock.monotonic()
   edit party = @parties.get_to_edit(hall_name) else return
   if party.is_abandoned(now) { return @close_hall(hall_name) }
@@ -174,7 +199,11 @@ fn State.tend(edit self, edit tx: Tx, hall_name: Name) {
   // They leave now, and not as their connections end, so that no game can deal them in meanwhile.
   quiet = @quiet_clients(@parties.at(hall_name), now)
   for client in quiet { @dismiss(edit tx, client, too_quiet) }
-  for client in quiet { @leave(edit tx, client, :cut_off) }
+  for client in quiet {
+    invariant if (old self).computers_have_played() { @computers_have_played() }
+
+    @leave(edit tx, client, :cut_off)
+  }
 }
 
 fn random_seeds() -> Seeds {

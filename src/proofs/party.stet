@@ -10,6 +10,15 @@ proof fn views_agree(one: Party, other: Party, viewer: Seat) {
   }
 }
 
+proof fn computers_agree(one: Party, other: Party, viewer: Seat) {
+  require look_alike(one, other, viewer)
+
+  claim one.highest_computer() == other.highest_computer()
+  claim one.free_number() == other.free_number()
+
+  prove every number: Int { one.has_number(number) == other.has_number(number) }
+}
+
 proof fn plays_agree(one: Party, other: Party, viewer: Seat, seat: Seat, play: Play) {
   require look_alike(one, other, viewer)
 
