@@ -251,12 +251,7 @@ fn Party.free_number(self) -> Size {
   claim every lower in 1..result { @has_number(lower) }
 
   var number: Size = 1
-  while @has_number(number) {
-    invariant number >= 1 and every lower in 1..number { @has_number(lower) }
-
-    number += 1
-  }
-
+  while @has_number(number) { number += 1 }
   number
 }
 

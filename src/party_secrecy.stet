@@ -144,7 +144,6 @@ pub fn uninviting_keeps_secrets(edit one: Party, edit other: Party, viewer: Seat
   proved require look_alike(one, other, viewer)
   claim result
 
-  proof computers_agree(one, other, viewer)
   leaver = one.highest_computer()
   first = outcome(() => one.uninvite())
   second = outcome(() => other.uninvite())
@@ -260,13 +259,8 @@ pub fn playing_keeps_secrets(
   claim result
 
   proof plays_agree(one, other, viewer, one.seat_of(client), play)
-  spec before = one
-  spec other_before = other
   first = outcome(() => one.play(client, play, now))
   second = outcome(() => other.play(client, play, now))
-  proof if first is :told(_) and second is :told(_) {
-    turns_agree(before, other_before, one, other, viewer, before.seat_of(client), play, now)
-  }
 
   spec is_revealed = (one.game is none and other.game is none) or differ_openly(one, other, viewer)
   proof if not is_revealed { views_agree(one, other, viewer) }
@@ -308,6 +302,7 @@ pub proof fn a_computer_never_peeks(one: Game, other: Game) {
 
   claim choice_in(one) == choice_in(other)
 
+  // It's given only its seat's view, which is the same in both.
   a_view_keeps_secrets(one, other, one.seat_to_play())
 }
 

@@ -102,9 +102,6 @@ fn State.let_computers_play(edit self, edit tx: Tx, hall_name: Name, now: Monoto
 
   while @parties.at(hall_name).is_computers_turn() {
     decreases if @parties.get(hall_name) is some(party) { party.turns_left() } else { 0 }
-    invariant every other: Name {
-      other == hall_name or @parties.get(other) == (old @parties).get(other)
-    }
 
     @deliver(edit tx, @parties.at_to_edit(hall_name).play_for_computer(now))
   }
