@@ -1,6 +1,6 @@
 # The Polka and the Plates
 
-A game for three to six neighbors, over TCP. You take turns adding steps to one shared polka, and try to shake down everyone's china except your own.
+A game for three to six neighbors, people or computers, over TCP. You take turns adding steps to one shared polka, and try to shake down everyone's china except your own.
 
     stet build
     tmp/main --listen 127.0.0.1:7777
@@ -10,6 +10,7 @@ Each player connects with any line-by-line client, such as `nc 127.0.0.1 7777`, 
 | Type | To |
 |-|-|
 | `join NAME [HALL]` | meet your neighbors. Each hall has its own game |
+| `invite`, `uninvite` | between games, give a seat to a computer neighbor, or send one home |
 | `start` | begin a game |
 | `stamp`, `hop`, `rest` | add that step to the polka, on your turn |
 | `move 4 b` | or carry plate 4 to shelf B, twice in a game |
@@ -42,6 +43,27 @@ If everyone is cut off from a game, the hall waits for 5 minutes, and any player
 
 The digits are each shelf's swing, beat by beat. A stamp on every third beat has set B and C rocking, while E hardly moves.
 
+## Playing alone
+Invite two computer neighbors, or up to five, and start:
+
+    join ann den
+    ann arrives. In hall den: ann. Waiting for 2 more, or type invite.
+    invite
+    ann invites bot-1. In hall den: ann, bot-1. Waiting for 1 more, or type invite.
+    invite
+    ann invites bot-2. In hall den: ann, bot-1, bot-2. Type start to dance.
+    start
+
+They own plates, score and win like anyone, and stay for the next game. Someone who joins a full hall between games displaces the highest-numbered one. A computer also stands in for a player who types `quit` during a game, until their key takes the seat back. Computers play only while a person is connected, and don't keep a hall open.
+
+### How a computer chooses
+It sees just what a person in its seat would, and plays as soon as its turn comes. For each play that it's allowed, it imagines the polka danced straight afterward:
+- A standing plate's harm is the notches that it would creep, or 30 if it would break.
+- The play is worth the total harm to other players' plates, less three times the total harm to its own, less 30 if it's a move.
+- It makes the play that's worth most. Ties go to stamp, then hop, then rest, then moves, by lowest plate number and then earliest shelf letter.
+
+So its plays may hint at its own plates, as yours do.
+
 ## What's proved
 **Shelves and plates**
 - Shelves with the same interval and stiffness swing identically to the same polka.
@@ -59,26 +81,33 @@ The digits are each shelf's swing, beat by beat. A stamp on every third beat has
 - When a hall is checked for a late turn, a rest is played exactly if somebody is connected to it, and the player has had their whole turn or has been away for 15 seconds of it. That can't panic. Nothing restarts the clock but the end of a turn, or the first return to a deserted game. That the server keeps making this check, in every hall, is only tested.
 
 **Seats**
-- Joining or leaving costs nobody else their seat. While a hall stays open, no leaving or rejoining changes its game. The end of a game frees just the seats of those who are away.
+- Joining, leaving, `invite` and `uninvite` cost no other person their seat. While a hall stays open, no leaving or rejoining changes its game, though a computer's turn may follow. The end of a game frees just the seats of those who are away.
 - While a connection's last message is waiting to be sent, its commands change nothing. That it then closes is only tested.
 
+**Computers**
+- `invite` works exactly between games, in a hall with a free seat, and gives the next seat and the lowest free number. `uninvite` works exactly between games, when there's a computer neighbor, and removes just the highest-numbered one. A `join` displaces that one only from a full hall, and a refused `join` displaces nobody. A computer neighbor has no key, and keeps its seat when a game ends.
+- A computer makes the same play in any two games that look alike from its seat.
+- Its play is always allowed, and has just the effect that a person's would. No allowed play is worth more, and ties go in the order above. What a play is worth is only tested, against a plain model.
+- It plays only while a person is connected, and only in a computer neighbor's seat, or that of a player whose latest departure was by `quit`. That the server tells a `quit` from a lost connection is only tested.
+- No command, lost connection or timer leaves a game on a computer's turn while a person is connected to it. The computers' run of plays always ends, and choosing and making a play can't panic.
+
 **Waiting and silence**
-- While nobody is connected to a hall, the check for a late turn changes nothing there, and nor does a wrong key or a `join` to its game. Any seat's key finds that game as it was left, and starts its turn afresh.
-- A hall is due to close exactly when nobody is connected, and either no game is on, or every player's latest departure was by `quit`, or the last of them left 5 minutes ago. So it isn't due within 5 minutes of anyone's being cut off from its game. That the server tells a `quit` from a lost connection, closes the halls that are due, and closes others only for the limit of 1,000, is only tested.
+- While nobody is connected to a hall, the check for a late turn changes nothing there, and nor does a wrong key or a `join` to its game. Any seat's key finds that game as it was left, and starts its turn afresh. That the player is shown it before a computer plays is only tested.
+- A hall is due to close exactly when no person is connected, and either no game is on, or every person's latest departure was by `quit`, or the last of them left 5 minutes ago. So it isn't due within 5 minutes of anyone's being cut off from its game. That the server tells a `quit` from a lost connection, closes the halls that are due, and closes others only for the limit of 1,000, is only tested.
 - A player counts as too quiet exactly when no game is on, and 15 minutes have passed since both their last line and the end of the hall's last game. Noting the time of each line, and sending home just those players, is only tested.
 
 **Secrets**
-- Nothing that a hall tells you depends on which of the others owns which standing plate, or on another seat's key. That covers the start, a look, anyone's step or move, a refusal, a dance and its scores, a late turn, joining, leaving, rejoining, whether the hall is due to close or a player is too quiet, and the polka that a rehearsal starts from. You do learn whose plate has broken, and whether a key that you try is right.
+- Nothing that a hall tells you depends on which of the others owns which standing plate, or on another seat's key. That covers the start, a look, anyone's step or move, a refusal, a dance and its scores, a late turn, joining, leaving, rejoining, inviting, uninviting, whether the hall is due to close or a player is too quiet, and the polka that a rehearsal starts from. You do learn whose plate has broken, and whether a key that you try is right. You also learn which play a computer chose, which depends on its own plates, and its turn gives away nothing more.
 - A hall addresses nothing to a connection outside it, and nobody can join it during a game. Rejoining takes only the seat whose key was given.
-- These proofs leave out the report of a game's last play, which names every owner, and say nothing about timing. They stop where a hall hands over its text. That the server passes on the right caller, draws the owners apart from the layout, adds nothing, and delivers to the right connection is only tested, by playing one evening with all 216 deals for three players.
+- These proofs leave out the report of a game's last play, which names every owner, and say nothing about timing. They stop where a hall hands over its text. That the server passes on the right caller, draws the owners apart from the layout, adds nothing, and delivers to the right connection is only tested, by playing two evenings, one with computers, with all 216 deals for three players.
 
-Only a play's rules and the ending of a late turn are proved not to panic. The other proofs are about calls that return.
+Only a play's rules, a computer's play and the ending of a late turn are proved not to panic. The other proofs are about calls that return.
 
 ## What's checked as it runs
 A connection that joins or rejoins a hall doesn't already hold a seat there.
 
 ## What's only tested
-Besides what's named above: the parser, what the screens say, which reason a refusal gives, opening and closing halls, that keys differ, the limits on a connection, and players who act at once. test/run.stet plays 40 full games at once on real sockets, and then deserts 1,001.
+Besides what's named above: the parser, what the screens say, which reason a refusal gives, opening and closing halls, that keys differ, the limits on a connection, and players who act at once. test/run.stet plays 40 full games at once on real sockets, then 40 against five computers each, and then deserts 1,001.
 
 ## The code
-The rules are in src/polka.stet, shelf.stet, hall.stet and game.stet, and show.stet draws one seat's view of them. party.stet has the people in one hall, state.stet all the halls and outboxes, command.stet the parser, and talk.stet one connection. game_secrecy.stet and party_secrecy.stet state what's proved about secrets, and src/proofs/ has lemmas.
+The rules are in src/polka.stet, shelf.stet, hall.stet and game.stet, show.stet draws one seat's view of them, and computer.stet chooses a play from that view. party.stet has the people and computers in one hall, state.stet all the halls and outboxes, command.stet the parser, and talk.stet one connection. game_secrecy.stet and party_secrecy.stet state what's proved about secrets, and src/proofs/ has lemmas.

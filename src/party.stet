@@ -1,4 +1,5 @@
-// The people in one hall. Nothing here waits or sends: each method returns what to tell whom.
+// The people and computers in one hall. Nothing here waits or sends: each method returns what to
+// tell whom.
 part party_secrecy, proofs/party
 
 import sha256

@@ -92,7 +92,7 @@ fn State.leave(edit self, edit tx: Tx, client: ClientId, departure: Departure) {
   }
 }
 
-// Call this after anything that can give a computer the turn, or someone to play for.
+// Call this after anything that can give a computer the turn, or end a hall's wait.
 fn State.let_computers_play(edit self, edit tx: Tx, hall_name: Name, now: MonotonicTime) {
   claim terminates
   claim @parties.get(hall_name) is some(party) and not party.is_computers_turn()
