@@ -1,7 +1,7 @@
 # Notes
 
 ## Open questions
-None.
+- **Should everyone see everyone's notches left during a game, at the cost of secret plates?** The ticket "Show the notches left" asks for every player's number wherever the scores are shown. But everyone sees where each plate is, so a total can tell whose it is, which rule 4 forbids. After the first dance of the game in README.md, "bo 30" would tell ann that bo owns saucer 2 and platter 7. The ticket doesn't name rule 4, so it's kept, and a number that would hint at an owner is shown as `?`. Once plates have crept, that's often every number but your own, until the last dance. To show them all, rule 4 would have to go.
 
 ## Rules that must always hold
 1. Shelves with the same interval and stiffness respond identically to the same dance.
@@ -17,6 +17,8 @@ None.
 11. A computer never peeks. Its play depends only on what a person in its seat could see.
 12. A computer plays by the same rules as I do, and never in my seat unless I've quit.
 13. Computers never stall a game, keep a hall open, or play on with nobody there.
+14. Any number of notches that I'm shown for a player is the one that would settle a tie if the game ended now.
+15. When a game ends level on points, the last numbers shown agree with who won.
 
 ## Other rules that a player would notice
 src/rules.txt has the rules of play.
@@ -26,6 +28,8 @@ src/rules.txt has the rules of play.
 - The plates are dealt evenly over the shelves. A shelf holds one more than the fullest shelf starts with.
 - A look, a rejoin and the end of a game list the broken plates, and whose they were.
 - A tie on points goes to the player whose standing plates have the most notches left in all, and the ending says so. Players who tie on both share the win.
+- Wherever the scores are shown, the next line gives the notches left, for the same names in the same order. A standing plate counts from 24 at the wall to 0 on the edge, and a broken one counts 0. A dance's report has the numbers as that dance left them.
+- A player always sees their own notches left, and the last dance shows everyone's. Before that, another player's number is shown if it would be the same however the plates that are secret from the reader were dealt, and is `?` otherwise.
 - A player who runs out of time adds a rest. One whose latest departure was a lost connection runs out after 15 seconds away in each turn, and keeps their seat until the game ends.
 - A computer stands in for a player whose latest departure was by `quit`, with their name, plates, score and moves, until their key takes the seat back or the end of the game frees it.
 - Between games, `invite` gives the next seat to a computer neighbor, named bot-1, bot-2 and so on by the lowest free number, and `uninvite` sends the highest-numbered one home. They count toward the three and the six, stay for the next game, and have no key.
