@@ -3,7 +3,7 @@
 part proofs/game, game_secrecy
 
 import random
-import ./hall { China, Hall, MoveRefusal, Plate, can_carry, edge, is_carried }
+import ./hall { China, Hall, MoveRefusal, Notch, Plate, can_carry, edge, is_carried }
 import ./polka { Polka, Step }
 import ./shelf { Shelf }
 
@@ -148,6 +148,33 @@ pub data View {
 }
 
 pub fn View.is_over(self) -> Bool { not @winners.is_empty() }
+
+// The number that would settle a tie for the seat, or none if it depends on who owns a secret
+// plate. Everyone sees where the plates are, so that number would hint at which are the seat's.
+pub fn View.notches_left(self, seat: Seat) -> Int? {
+  var total = 0
+  for china in China.all { total += try @notches_left_of(seat, china) }
+  total
+}
+
+// Everyone has one plate of each kind. If the seat's is a secret, it could be any of the secret
+// ones, so they all have to agree.
+fn View.notches_left_of(self, seat: Seat, china: China) -> Notch? {
+  own = @plates_of(seat, china)
+  candidates = if own.is_empty() { @plates_of(none, china) } else { own }
+  left = candidates[0].notches_left()
+  if candidates.all(plate => plate.notches_left() == left) { left } else { none }
+}
+
+// The plates of one kind that are known to have that owner, or for none, whose owner is a secret.
+fn View.plates_of(self, owner: Seat?, china: China) -> List<Plate> {
+  var found = List<Plate>()
+  for index, plate in @hall.plates {
+    if plate.china == china and @owners[index] == owner { found.push(plate) }
+  }
+
+  found
+}
 
 pub fn Game.seen_by(self, viewer: Seat) -> View {
   claim result.viewer == viewer and result.players == @players and result.hall == @hall

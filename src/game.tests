@@ -144,3 +144,62 @@ test "a tie goes to the most notches in all, and not to the plate that's furthes
   expect show.ending(game.seen_by(0))
     .ends_with("\nann wins with 12 points, and the most notches left in all!")
 }
+
+// Every way to deal one kind of plate.
+fn every_order(player_count: Int) -> List<List<Seat>> {
+  if player_count == 0 { return [[]] }
+  every_order(player_count - 1).flat_map(order => {
+    List.filled_by(player_count, at => order[..at] + [Seat(player_count - 1)] + order[at..])
+  })
+}
+
+// A slow model, which gives the seat's total in every deal that fits what the viewer knows.
+fn possible_totals(view: View, seat: Seat, orders: [List<Seat>]) -> Set<Int> {
+  var totals = Set.of([0])
+  for kind in 0..3 {
+    first = kind * view.players.size
+    var sums = Set<Int>()
+    for order in orders {
+      var fits = true, left = 0
+      for at, owner in order {
+        if view.owners[first + at] is some(known) and known != owner { fits = false }
+        if owner == seat and view.hall.plates[first + at].place is :on(_, notch) {
+          left = 24 - notch
+        }
+      }
+
+      if fits { sums.extend(totals.map(total => total + left)) }
+    }
+
+    totals = sums
+  }
+
+  totals
+}
+
+test "a player's notches left are given exactly when every deal that fits the view agrees" {
+  player_count = each(3..=6)
+  orders = every_order(player_count)
+  var given = 0, withheld = 0
+  for seed in 0..5 {
+    var game = new_game(player_count, seed), rng = random.new(seed)
+    while not game.is_over {
+      if game.add(Step.all[rng.below(3)]) is none { continue }
+      for viewer in 0..player_count {
+        view = game.seen_by(viewer)
+        for seat in 0..player_count {
+          totals = possible_totals(view, seat, orders)
+          if view.notches_left(seat) is some(left) {
+            expect totals == Set.of([left])
+            if seat != viewer and not game.is_over { given += 1 }
+          } else {
+            expect totals.size > 1
+            withheld += 1
+          }
+        }
+      }
+    }
+  }
+
+  expect given > 0 and withheld > 0
+}

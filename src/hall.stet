@@ -21,6 +21,10 @@ pub fn Plate.is_standing(self) -> Bool { @place is :on(_, _) }
 
 pub fn Plate.is_on(self, shelf: Shelf) -> Bool { @place is :on(own, _) and own == shelf }
 
+pub fn Plate.notches_left(self) -> Notch {
+  if @place is :on(_, notch) { edge - notch } else { 0 }
+}
+
 // A plate creeps one notch on each beat when the swing exceeds its grip.
 pub fn China.creep(self, swings: [Swing]) -> Size { swings.count(swing => swing > @grip) }
 
