@@ -40,8 +40,11 @@ If everyone is cut off from a game, the hall waits for 5 minutes, and any player
       D saucer 1                ...>>>>>>>>>>>>>>>>>>O...| +18
       D platter 9               >>>>>>O..................| +6
     Scores: ann 5, bo 4, cy 6
+    Notches left: ann 48, bo ?, cy ?
 
 The digits are each shelf's swing, beat by beat. A stamp on every third beat has set B and C rocking, while E hardly moves.
+
+The notches left settle a tie on points: for each of a player's standing plates, the notches between it and the edge, added up. You always see your own number, and the last dance shows everyone's. Until then, another player's is shown as `?` whenever it would hint at which plates are theirs.
 
 ## Playing alone
 Invite two computer neighbors, or up to five, and start:

@@ -851,7 +851,10 @@ test "one person can play two computers, who stay for the next game" with scenar
       .filter(line => line.starts_with("The band strikes up"))
       .map(line => line.trim_suffix("]").cut('[').1?.replace(" ", "") else "")
     expect polkas == ["X.", "X.oX", "X.oXXX", "X.oXXXXXo", "XXXXXoXXX", "XXoXXXXXX"]
-    expect heard.contains("Scores: ann 10, bot-1 8, bot-2 9\n\nThe ball is over.")
+    expect heard.contains(
+      "Scores: ann 10, bot-1 8, bot-2 9\nNotches left: ann 19, bot-1 11, bot-2 19\n\nThe ball is over."
+    )
+    expect heard.contains("\nann wins with 10 points!\n")
     expect heard.ends_with("In hall den: ann, bot-1, bot-2. Type start to dance.\n")
     expect send("ann", "start\nstamp\n").contains("bot-1 carries saucer 1 to shelf B.")
   })
@@ -861,7 +864,9 @@ test "a computer neighbor can win" with scenarios {
   with_the_deal(() => {
     heard = play_alone("hop")
     expect plays_in(heard)[1] == "bot-1 carries dish 4 to shelf A."
-    expect heard.contains("Scores: ann 17, bot-1 14, bot-2 18\n\nThe ball is over.")
+    expect heard.contains(
+      "Scores: ann 17, bot-1 14, bot-2 18\nNotches left: ann 41, bot-1 24, bot-2 37\n\nThe ball is over."
+    )
     expect heard.contains("\nbot-2 wins with 18 points!\n")
   })
 }
@@ -956,5 +961,115 @@ test "when people join as fast as computers are invited, the people get the seat
     _ = receive("ann")
     roll_call = send("ann", "look\n")
     expect roll_call.count(", p") == 5 and not roll_call.contains("bot-")
+  })
+}
+
+const all_at_the_wall = "Notches left: ann 72, bo 72, cy 72"
+
+// The line that comes straight after each showing of the scores.
+fn under_the_scores(text: Str) -> List<Text> {
+  text.split_text("\nScores: ").list()[1..].map(rest => Text(rest.lines()[1]))
+}
+
+// The trio plays these rounds, in which each seat always adds its own step. Returns what each saw.
+fn play_rounds(rounds: Int, steps: [Str]) -> List<Text> {
+  var heard = List.filled(3, Text())
+  for turn in 0..3 * rounds {
+    seat = (turn / 3 + turn) % 3
+    heard[seat].add(send(trio[seat], "{steps[seat]}\n"))
+  }
+
+  List.filled_by(3, seat => heard[seat] + receive(trio[seat]))
+}
+
+test "the notches left are under the scores in an opening, a turn, a rejoin and a look"
+    with scenarios {
+  with_the_deal(() => {
+    gather()
+    expect send("ann", "look\n") == "In hall main: ann, bo, cy. Type start to dance.\n"
+    screens = [send("ann", "start\n"), receive("bo"), receive("cy")]
+    standings = "\nScores: ann 0, bo 0, cy 0\n{all_at_the_wall}\n"
+    expect screens[0].contains("{standings}Your turn")
+    for seat in [1, 2] {
+      expect screens[seat].ends_with("{standings}It's ann's turn.\n")
+    }
+
+    expect send("ann", "move 2 a\n") == "ann carries saucer 2 to shelf A.\nIt's bo's turn.\n"
+    expect receive("bo").contains("{standings}Your turn")
+    close("bo")
+    expect send("cy", "look\n").ends_with("{standings}It's bo's turn.\n")
+    expect arrive("bo", rejoin_line(screens[1])).contains("{standings}Your turn")
+    expect send("cy", "look\n").ends_with("{standings}It's bo's turn.\n")
+  })
+}
+
+test "if nothing stirs, every dance shows all the notches, and there are none between games"
+    with scenarios {
+  with_server(() => {
+    _ = start_game()
+    for heard in play_rounds(6, ["rest", "rest", "rest"]) {
+      dances = heard.split_text("The band strikes up").list()[1..]
+      expect dances.map(dance => under_the_scores(dance)[0])
+        == List.filled(6, Text(all_at_the_wall))
+      expect heard.contains("\nann and bo and cy share the win with 18 points!\n")
+    }
+
+    expect send("ann", "look\n") == "In hall main: ann, bo, cy. Type start to dance.\n"
+  })
+}
+
+test "the last dance shows everyone the notches that settle a tie" with scenarios {
+  (steps, scores, notches, verdict) = each(
+    (
+      ["stamp", "rest", "hop"],
+      "ann 18, bo 16, cy 18",
+      "ann 16, bo 16, cy 28",
+      "cy wins with 18 points, and the most notches left in all!",
+    ),
+    (
+      ["hop", "rest", "stamp"],
+      "ann 18, bo 14, cy 18",
+      "ann 48, bo 1, cy 50",
+      "cy wins with 18 points, and the most notches left in all!",
+    ),
+    (
+      ["hop", "hop", "hop"],
+      "ann 8, bo 9, cy 9",
+      "ann 0, bo 24, cy 24",
+      "bo and cy share the win with 9 points!",
+    ),
+  )
+
+  with_the_deal(() => {
+    _ = start_game()
+    for heard in play_rounds(6, steps) {
+      expect heard.contains("\nScores: {scores}\nNotches left: {notches}\n\nThe ball is over.\n")
+      expect heard.contains("\n{verdict}\n")
+    }
+  })
+}
+
+test "during a game, a total that would hint at an owner is shown only to its player"
+    with scenarios {
+  with_the_deal(() => {
+    screens = start_game()
+    heard = play_rounds(1, ["stamp", "rest", "hop"])
+
+    // ann's platter and cy's saucer have crept 21 notches, and nothing else has stirred.
+    lines = [
+      "Notches left: ann 51, bo ?, cy ?",
+      "Notches left: ann ?, bo 72, cy ?",
+      "Notches left: ann ?, bo ?, cy 51",
+    ]
+    for seat, name in trio {
+      expect under_the_scores(heard[seat]).last() == lines[seat]
+      expect under_the_scores(send(name, "look\n")) == [lines[seat]]
+    }
+
+    // A seat is still listed with a stand-in, or while its player is away.
+    _ = send("cy", "quit\n")
+    close("ann")
+    expect under_the_scores(send("bo", "look\n")) == [lines[1]]
+    expect under_the_scores(arrive("again", rejoin_line(screens[2]))) == [lines[2]]
   })
 }

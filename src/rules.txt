@@ -16,6 +16,7 @@ GRIP    A saucer's grip is 4, a dish's 5 and a platter's 6. On each beat when
         notches from the wall, and a plate that passes it breaks.
 SCORE   After each dance, you get a point for each plate of yours that stands.
         Most points wins. In a tie, the notches that your standing plates have
-        left are added up, and the highest total wins.
+        left are added up, and the highest total wins. Until the end, another
+        player's total is shown as ? if it would hint at which plates they own.
 
 To get the feel of it, compare "try stamp rest" with "try stamp rest rest".

@@ -143,8 +143,15 @@ pub fn danced(view: View, dance: Dance) -> Text {
   ].join("\n")
 }
 
+// The points, and under them the notches that would settle a tie.
 pub fn scores(view: View) -> Text {
-  "Scores: {view.players.map(player => "{player.name} {player.score}").join(", ")}"
+  points = view.players.map(player => "{player.name} {player.score}")
+  notches_left = List.filled_by(view.players.size, seat => {
+    name = view.players[seat].name
+    if view.notches_left(seat) is some(left) { "{name} {left}" } else { "{name} ?" }
+  })
+
+  "Scores: {points.join(", ")}\nNotches left: {notches_left.join(", ")}"
 }
 
 // Names every plate's owner, and the winners.

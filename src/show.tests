@@ -55,6 +55,7 @@ test "a dance shows the swings, the creeping and whose china broke, and the end 
       D saucer 1                ...>>>>>>>>>>>>>>>>>>O...| +18
       D platter 9               >>>>>>O..................| +6
     Scores: ann 5, bo 4, cy 6
+    Notches left: ann 48, bo ?, cy ?
     """
 
   while not game.is_over { _ = add_steps(edit game, [:rest]) }

@@ -12,7 +12,7 @@ const players_per_hall = 6
 const max_waiting_halls = 1000
 const plays: List<Text> = ["stamp", "rest", "hop", "rest", "stamp"]
 
-// Joins a hall and plays to the end. Returns the last scores that this player saw.
+// Joins a hall and plays to the end. Returns the last scores and notches that this player saw.
 fn play_game(port: net.Port, hall: Int, player: Int, computers: Size = 0) -> Text {
   client = net.connect("127.0.0.1", port)
   client.add("join neighbor0{player} hall{hall}\n{"invite\n".repeat(computers)}".bytes)
@@ -23,6 +23,7 @@ fn play_game(port: net.Port, hall: Int, player: Int, computers: Size = 0) -> Tex
     if line.starts_with("Sorry") { panic("refused: {line}") }
     if line.starts_with("  ") and line.size > 80 { panic("a picture is too wide: {line}") }
     if line.starts_with("Scores:") { scores = line }
+    if line.starts_with("Notches left:") { scores.add("\n{line}") }
     if line.contains(" wins with ") or line.contains(" share the win ") { return scores }
 
     has_filled_the_hall =
@@ -93,8 +94,8 @@ fn main() {
     play_game(port, hall_count + hall, 0, computers: players_per_hall - 1)
   })
 
-  if solo_scores.any(seen => seen.count("bot-") != 5) {
-    panic("a computer is missing: {solo_scores}")
+  if solo_scores.any(seen => seen.count("bot-") != 10 or seen.contains("?")) {
+    panic("a computer's score or notches are missing: {solo_scores}")
   }
 
   check_waiting_halls(port)
