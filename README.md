@@ -81,6 +81,7 @@ So its plays may hint at its own plates, as yours do.
 - A step goes on the end of the polka and touches no plate. A move carries just that plate, and leaves the polka alone. The polka that's danced is the last six steps of the previous one, followed by this round's steps.
 - The turn passes seat by seat, and there's a dance once everyone has played. The lead then passes one seat along. The game ends exactly after its last round or when every plate is broken, which is within 36 plays.
 - A dance gives each player a point for each of their standing plates, and nothing else scores. The winners are exactly those whom nobody beats on points, and then on notches left. There's always at least one.
+- Any number of notches left that your view gives for a player is the one that would settle a tie. It always gives your own, and everyone's once the game is over, when they agree with who won. That the screens print those numbers by the right names, and have a `?` only where the number depends on a secret, is only tested, the latter against a plain model.
 - When a hall is checked for a late turn, a rest is played exactly if somebody is connected to it, and the player has had their whole turn or has been away for 15 seconds of it. That can't panic. Nothing restarts the clock but the end of a turn, or the first return to a deserted game. That the server keeps making this check, in every hall, is only tested.
 
 **Seats**
@@ -100,7 +101,7 @@ So its plays may hint at its own plates, as yours do.
 - A player counts as too quiet exactly when no game is on, and 15 minutes have passed since both their last line and the end of the hall's last game. Noting the time of each line, and sending home just those players, is only tested.
 
 **Secrets**
-- Nothing that a hall tells you depends on which of the others owns which standing plate, or on another seat's key. That covers the start, a look, anyone's step or move, a refusal, a dance and its scores, a late turn, joining, leaving, rejoining, inviting, uninviting, whether the hall is due to close or a player is too quiet, and the polka that a rehearsal starts from. You do learn whose plate has broken, and whether a key that you try is right. You also learn which play a computer chose, which depends on its own plates, and its turn gives away nothing more.
+- Nothing that a hall tells you depends on which of the others owns which standing plate, or on another seat's key. That covers the start, a look, anyone's step or move, a refusal, a dance, the scores and notches left, a late turn, joining, leaving, rejoining, inviting, uninviting, whether the hall is due to close or a player is too quiet, and the polka that a rehearsal starts from. You do learn whose plate has broken, and whether a key that you try is right. You also learn which play a computer chose, which depends on its own plates, and its turn gives away nothing more.
 - A hall addresses nothing to a connection outside it, and nobody can join it during a game. Rejoining takes only the seat whose key was given.
 - These proofs leave out the report of a game's last play, which names every owner, and say nothing about timing. They stop where a hall hands over its text. That the server passes on the right caller, draws the owners apart from the layout, adds nothing, and delivers to the right connection is only tested, by playing two evenings, one with computers, with all 216 deals for three players.
 

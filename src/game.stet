@@ -149,9 +149,26 @@ pub data View {
 
 pub fn View.is_over(self) -> Bool { not @winners.is_empty() }
 
+// Each seat has a plate of each kind that's known to be theirs, or whose owner is a secret.
+pub spec fn View.is_fully_dealt(self) -> Bool {
+  opaque
+  @owners.size == @hall.plates.size and every seat in 0..@players.size {
+    every china: China { @may_own(seat, china) }
+  }
+}
+
+spec fn View.may_own(self, seat: Int, china: China) -> Bool {
+  any index, plate in @hall.plates {
+    plate.china == china and @owners.get(index) is some(known) and (known is none or known == seat)
+  }
+}
+
 // The number that would settle a tie for the seat, or none if it depends on who owns a secret
 // plate. Everyone sees where the plates are, so that number would hint at which are the seat's.
 pub fn View.notches_left(self, seat: Seat) -> Int? {
+  proved require @is_fully_dealt(), seat < @players.size
+  claim never panics
+
   var total = 0
   for china in China.all { total += try @notches_left_of(seat, china) }
   total
@@ -160,6 +177,10 @@ pub fn View.notches_left(self, seat: Seat) -> Int? {
 // Everyone has one plate of each kind. If the seat's is a secret, it could be any of the secret
 // ones, so they all have to agree.
 fn View.notches_left_of(self, seat: Seat, china: China) -> Notch? {
+  proved require @is_fully_dealt(), seat < @players.size
+  claim never panics
+
+  prove @may_own(seat, china)
   own = @plates_of(seat, china)
   candidates = if own.is_empty() { @plates_of(none, china) } else { own }
   left = candidates[0].notches_left()
@@ -168,6 +189,18 @@ fn View.notches_left_of(self, seat: Seat, china: China) -> Notch? {
 
 // The plates of one kind that are known to have that owner, or for none, whose owner is a secret.
 fn View.plates_of(self, owner: Seat?, china: China) -> List<Plate> {
+  proved require @owners.size == @hall.plates.size
+  claim never panics
+  claim every index, plate in @hall.plates {
+    if plate.china == china and @owners[index] == owner { result.has(plate) }
+  }
+
+  claim every found in result {
+    any index, plate in @hall.plates {
+      plate == found and plate.china == china and @owners[index] == owner
+    }
+  }
+
   var found = List<Plate>()
   for index, plate in @hall.plates {
     if plate.china == china and @owners[index] == owner { found.push(plate) }
@@ -187,6 +220,18 @@ pub fn Game.seen_by(self, viewer: Seat) -> View {
   }
 
   claim if @is_over { result.winners == @winners() } else { result.winners.is_empty() }
+  claim result.is_fully_dealt()
+
+  prove every seat in 0..@players.size {
+    every china: China {
+      spec index = plate_of(self, seat, china)
+      0 <= index < @owners.size and @owners[index] == seat and @hall.plates[index].china == china
+    }
+  } by {
+    one_plate_of_kind(self, seat, :saucer)
+    one_plate_of_kind(self, seat, :dish)
+    one_plate_of_kind(self, seat, :platter)
+  }
 
   View {
     viewer,
@@ -418,11 +463,50 @@ spec fn notches_left(plates: [Plate], owners: [Seat], seat: Int) -> Int {
   })
 }
 
+// Any number that a view gives is the one that would settle a tie. A player is always given their
+// own, and everyone's once the game is over.
+pub proof fn shown_notches_are_true(game: Game, viewer: Seat, seat: Seat) {
+  require seat < game.players.size
+
+  claim if game.seen_by(viewer).notches_left(seat) returns shown {
+    match shown {
+      some(left) => left == notches_left(game.hall.plates, game.owners, seat)
+      none => seat != viewer and not game.is_over
+    }
+  }
+
+  notches_by_kind(game, seat)
+  shown_for_kind(game, viewer, seat, :saucer)
+  shown_for_kind(game, viewer, seat, :dish)
+  shown_for_kind(game, viewer, seat, :platter)
+}
+
 // More points beat fewer. A tie goes to whoever's plates have more room left to creep.
 spec fn Game.beats(self, one: Int, other: Int) -> Bool {
   lead = @players[one].score - @players[other].score
   if lead != 0 { return lead > 0 }
   notches_left(@hall.plates, @owners, one) > notches_left(@hall.plates, @owners, other)
+}
+
+// Anyone can check the result against the last view: of those with the most points, the winners
+// are the ones who are shown with the most notches.
+pub proof fn the_last_numbers_agree_with_the_winners(
+  game: Game,
+  viewer: Seat,
+  winner: Seat,
+  rival: Seat,
+) {
+  require game.is_over, winner < game.players.size, rival < game.players.size
+  require game.players[rival].score == game.players[winner].score
+
+  claim if game.seen_by(viewer) returns view and view.winners.has(winner) {
+    view.notches_left(winner) is some(most)
+      and view.notches_left(rival) is some(left)
+      and if view.winners.has(rival) { left == most } else { left < most }
+  }
+
+  shown_notches_are_true(game, viewer, winner)
+  shown_notches_are_true(game, viewer, rival)
 }
 
 // Those whom nobody beats share the win. They're listed in the order of their seats.

@@ -410,6 +410,8 @@ pub fn Party.start(edit self, client: ClientId, seeds: Seeds, now: MonotonicTime
 }
 
 fn Party.opening(self, starter: Str, view: View) -> Text {
+  proved require view.is_fully_dealt()
+
   key = @members[view.viewer].key else panic("every person has a key")
   "{starter} starts the game, with {@turn_time} for each turn. Only you know your plates.\n"
     + "If you're cut off, type: rejoin {@hall_name} {key}\n"
@@ -544,6 +546,8 @@ fn Party.take_turn(edit self, seat: Seat, play: Play, now: MonotonicTime) -> Lis
 
 // Only the player whose turn is next needs the whole picture again.
 fn turn_report(view: View, seat: Seat, play: Play, dance: Dance?) -> Text {
+  proved require view.is_fully_dealt()
+
   var report = show.played(view, seat, play, dance)
   if dance is some(danced) { report.add("\n{show.danced(view, danced)}") }
   if view.is_over() { return "{report}\n{show.ending(view)}" }
@@ -586,6 +590,8 @@ pub fn Party.look(self, client: ClientId) -> Text {
 }
 
 fn full_view(view: View) -> Text {
+  proved require view.is_fully_dealt()
+
   "\n{show.shelves(view)}\n{show.scores(view)}\n{show.turn(view)}"
 }
 

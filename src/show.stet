@@ -125,6 +125,8 @@ pub fn rehearsal(polka: Polka) -> Text { "Rehearsing: {pattern(polka)}\n{swing_c
 
 // A dance that has just ended, leaving the game as `view` shows it.
 pub fn danced(view: View, dance: Dance) -> Text {
+  proved require view.is_fully_dealt()
+
   var trails = List<Text>()
   for shelf in Shelf.all {
     for (index, from) in plates_on(dance.hall, shelf) {
@@ -145,6 +147,8 @@ pub fn danced(view: View, dance: Dance) -> Text {
 
 // The points, and under them the notches that would settle a tie.
 pub fn scores(view: View) -> Text {
+  proved require view.is_fully_dealt()
+
   points = view.players.map(player => "{player.name} {player.score}")
   notches_left = List.filled_by(view.players.size, seat => {
     name = view.players[seat].name
