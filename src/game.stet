@@ -505,6 +505,7 @@ pub proof fn the_last_numbers_agree_with_the_winners(
       and if view.winners.has(rival) { left == most } else { left < most }
   }
 
+  // Both numbers are the ones that `winners` compares.
   shown_notches_are_true(game, viewer, winner)
   shown_notches_are_true(game, viewer, rival)
 }
