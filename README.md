@@ -68,6 +68,8 @@ It sees just what a person in its seat would, and plays as soon as its turn come
 So its plays may hint at its own plates, as yours do.
 
 ## What's proved
+Most of these proofs are about one game or one hall. The server around them is only tested: that it gives a hall the right player, command and time, tells a `quit` from a lost connection, and delivers the hall's text unchanged to the right connection. So is the way that the screens put a game into words and numbers.
+
 **Shelves and plates**
 - Shelves with the same interval and stiffness swing identically to the same polka.
 - A stamp that's on time builds a shelf's swing, up to its limit, and any other stamp calms it. Which step falls on each beat, which beats are on time, and the amounts, are only tested, against a plain model.
@@ -81,37 +83,39 @@ So its plays may hint at its own plates, as yours do.
 - A step goes on the end of the polka and touches no plate. A move carries just that plate, and leaves the polka alone. The polka that's danced is the last six steps of the previous one, followed by this round's steps.
 - The turn passes seat by seat, and there's a dance once everyone has played. The lead then passes one seat along. The game ends exactly after its last round or when every plate is broken, which is within 36 plays.
 - A dance gives each player a point for each of their standing plates, and nothing else scores. The winners are exactly those whom nobody beats on points, and then on notches left. There's always at least one.
-- Any number of notches left that your view gives for a player is the one that would settle a tie. It always gives your own, and everyone's once the game is over, when they agree with who won. That the screens print those numbers by the right names, and have a `?` only where the number depends on a secret, is only tested, the latter against a plain model.
-- When a hall is checked for a late turn, a rest is played exactly if somebody is connected to it, and the player has had their whole turn or has been away for 15 seconds of it. That can't panic. Nothing restarts the clock but the end of a turn, or the first return to a deserted game. That the server keeps making this check, in every hall, is only tested.
+- Any number of notches left that's worked out for your screen is the one that would settle a tie. You always get your own. Once the game is over you get everyone's, and they agree with who won. Two things are only tested: that each number is printed by the right name, and that a `?` hides only a number that would hint at an owner.
+- When a hall is checked for a late turn, a rest is played exactly if somebody is connected to it, and the player has had their whole turn or has been away for the last 15 seconds of it. Nothing restarts the clock but the end of a turn, or a rejoin when nobody was connected. That the server keeps making this check, in every hall, is only tested.
 
 **Seats**
-- Joining, leaving, `invite` and `uninvite` cost no other person their seat. While a hall stays open, no leaving or rejoining changes its game, though a computer's turn may follow. The end of a game frees just the seats of those who are away.
-- While a connection's last message is waiting to be sent, its commands change nothing. That it then closes is only tested.
+- While a hall stays open, joining, leaving, `invite` and `uninvite` cost no other person their seat, and no leaving or rejoining changes its game, though a computer's turn may follow. But leaving can close a hall, with its seats and its game: the leaver's own, or the one that has waited longest if 1,000 are waiting already.
+- The end of a game frees just the seats of those who are away.
+- When the server sends a connection away, as when its seat is taken by a rejoin, its commands change nothing while the goodbye is waiting to be sent. That it then closes is only tested.
 
 **Computers**
 - `invite` works exactly between games, in a hall with a free seat, and gives the next seat and the lowest free number. `uninvite` works exactly between games, when there's a computer neighbor, and removes just the highest-numbered one. A `join` displaces that one only from a full hall, and a refused `join` displaces nobody. A computer neighbor has no key, and keeps its seat when a game ends.
 - A computer makes the same play in any two games that look alike from its seat.
-- Its play is always allowed, and has just the effect that a person's would. No allowed play is worth more, and ties go in the order above. What a play is worth is only tested, against a plain model.
-- It plays only while a person is connected, and only in a computer neighbor's seat, or that of a player whose latest departure was by `quit`. That the server tells a `quit` from a lost connection is only tested.
-- No command, lost connection or timer leaves a game on a computer's turn while a person is connected to it. The computers' run of plays always ends, and choosing and making a play can't panic.
+- Its play is always allowed, and has just the effect that a person's would. No allowed play is worth more, and ties go in the order given under "How a computer chooses". Working out what a play is worth is only tested, against a plain model.
+- It plays only while a person is connected, and only in a computer neighbor's seat, or that of a player who typed `quit` and hasn't come back since.
+- No command, lost connection or timer leaves a game on a computer's turn while a person is connected to it. The computers' run of plays always ends.
 
 **Waiting and silence**
 - While nobody is connected to a hall, the check for a late turn changes nothing there, and nor does a wrong key or a `join` to its game. Any seat's key finds that game as it was left, and starts its turn afresh. That the player is shown it before a computer plays is only tested.
-- A hall is due to close exactly when no person is connected, and either no game is on, or every person's latest departure was by `quit`, or the last of them left 5 minutes ago. So it isn't due within 5 minutes of anyone's being cut off from its game. That the server tells a `quit` from a lost connection, closes the halls that are due, and closes others only for the limit of 1,000, is only tested.
+- A hall is due to close exactly when no person is connected, and either no game is on, or every person's latest departure was by `quit`, or the last of them left 5 minutes ago. So it isn't due within 5 minutes of anyone's being cut off from its game. That the server closes the halls that are due, and closes others only for the limit of 1,000, is only tested.
 - A player counts as too quiet exactly when no game is on, and 15 minutes have passed since both their last line and the end of the hall's last game. Noting the time of each line, and sending home just those players, is only tested.
 
 **Secrets**
-- Nothing that a hall tells you depends on which of the others owns which standing plate, or on another seat's key. That covers the start, a look, anyone's step or move, a refusal, a dance, the scores and notches left, a late turn, joining, leaving, rejoining, inviting, uninviting, whether the hall is due to close or a player is too quiet, and the polka that a rehearsal starts from. You do learn whose plate has broken, and whether a key that you try is right. You also learn which play a computer chose, which depends on its own plates, and its turn gives away nothing more.
+- Nothing that a hall tells you depends on which of the others owns which standing plate, or on another seat's key. That covers the start, a look, anyone's step or move, a refusal, a dance, the scores and notches left, a late turn, joining, leaving, rejoining, inviting, uninviting, whether the hall is due to close or a player is too quiet, and the polka that `try` starts from. You do learn whose plate has broken, and whether a key that you try is right.
+- A computer's turn gives away nothing but the play that it chose. That play depends on its seat's plates, and is often enough to work one of them out, even when it's standing in for a player who quit.
 - A hall addresses nothing to a connection outside it, and nobody can join it during a game. Rejoining takes only the seat whose key was given.
-- These proofs leave out the report of a game's last play, which names every owner, and say nothing about timing. They stop where a hall hands over its text. That the server passes on the right caller, draws the owners apart from the layout, adds nothing, and delivers to the right connection is only tested, by playing two evenings, one with computers, with all 216 deals for three players.
+- These proofs leave out the report of a game's last play, which names every owner, and say nothing about timing. That the server picks the owners independently of where the plates stand, and gives nothing away itself, is only tested. Two scripted games, one with computers, are played partway with all 216 deals for three players.
 
-Only a play's rules, a computer's play and the ending of a late turn are proved not to panic. The other proofs are about calls that return.
+Three things are proved never to panic, that is, to stop on an internal error: applying a play's rules, choosing and making a computer's play, and ending a late turn. The other proofs say what happens if there's no panic.
 
 ## What's checked as it runs
 A connection that joins or rejoins a hall doesn't already hold a seat there.
 
 ## What's only tested
-Besides what's named above: the parser, what the screens say, which reason a refusal gives, opening and closing halls, that keys differ, the limits on a connection, and players who act at once. test/run.stet plays 40 full games at once on real sockets, then 40 against five computers each, and then deserts 1,001.
+Besides what's named above: the parser, which reason a refusal gives, opening and closing halls, that keys differ, the limits on a connection, and players who act at once. test/run.stet plays 40 full games at once on real sockets, then 40 against five computers each, and then deserts 1,001.
 
 ## The code
 The rules are in src/polka.stet, shelf.stet, hall.stet and game.stet, show.stet draws one seat's view of them, and computer.stet chooses a play from that view. party.stet has the people and computers in one hall, state.stet all the halls and outboxes, command.stet the parser, and talk.stet one connection. game_secrecy.stet and party_secrecy.stet state what's proved about secrets, and src/proofs/ has lemmas.
