@@ -1073,3 +1073,48 @@ test "during a game, a total that would hint at an owner is shown only to its pl
     expect under_the_scores(arrive("again", rejoin_line(screens[2]))) == [lines[2]]
   })
 }
+
+const seat_taken = "You've taken your seat from another connection.\n"
+
+test "a player whose connection goes silent before the start can still take their seat"
+    with scenarios {
+  with_server(() => {
+    welcome = arrive("ann", "join ann den\n")
+    line = rejoin_line(welcome)
+    expect line.starts_with("rejoin den ")
+    expect welcome
+      == "ann arrives. In hall den: ann. Waiting for 2 more, or type invite.\n"
+        + "If you're cut off, type: {line}"
+
+    heard = arrive("bo", "join bo den\ninvite\nstart\n")
+    expect heard.count("rejoin") == 2 and heard.count(rejoin_line(heard)) == 2
+    expect rejoin_line(heard) != line
+
+    back = arrive("again", line)
+    expect back.starts_with("ann is back.\n") and back.contains("Your turn")
+
+    unread = write_bytes("ann", "", 1s)
+    screen = unread.bytes().utf8_lossy()
+    expect screen.ends_with(seat_taken) and unread.is_closed()
+    expect screen.count("rejoin") == 1 and rejoin_line(screen) == line
+    expect plates_marked(back, "yours").size == 3
+    expect plates_marked(back, "yours") == plates_marked(screen, "yours")
+  })
+}
+
+test "between games, a key works at once, and goes with its seat" with scenarios {
+  with_server(() => {
+    line = rejoin_line(arrive("ann", "join ann den\n"))
+    _ = arrive("bo", "join bo den\n")
+    expect arrive("again", line)
+      == "ann is back.\nIn hall den: ann, bo. Waiting for 1 more, or type invite.\n"
+
+    close("again")
+    expect receive("bo")
+      == "ann is back.\nann leaves. In hall den: bo. Waiting for 2 more, or type invite.\n"
+    expect arrive("too late", line) == no_such_seat
+
+    expect arrive("afresh", "join bo den\n") == "Sorry, somebody in that hall has that name.\n"
+    expect rejoin_line(send("afresh", "join ann den\n")) != line
+  })
+}
