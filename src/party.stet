@@ -206,6 +206,16 @@ pub fn Party.join(edit self, client: ClientId, name: Name, key: Str) -> List<Not
     @members == stayers + [Member { name, key, presence: :here(client) }] and @game is none
   }
 
+  // Everyone hears the same news. The newcomer is then told their key, and nobody else hears more.
+  claim if succeeds {
+    spec heard = heard_by(client, result)
+    heard.size == 2 and heard[1] == @how_to_rejoin(key) and every member in @members {
+      if member.presence is :here(other) and other != client {
+        heard_by(other, result) == [heard[0]]
+      }
+    }
+  }
+
   if @game is not none { fail Refusal.hall_busy }
   displaced: Seat? = if @members.size < max_players {
     none
@@ -414,8 +424,12 @@ fn Party.opening(self, starter: Str, view: View) -> Text {
 
   key = @members[view.viewer].key else panic("every person has a key")
   "{starter} starts the game, with {@turn_time} for each turn. Only you know your plates.\n"
-    + "If you're cut off, type: rejoin {@hall_name} {key}\n"
+    + "{@how_to_rejoin(key)}\n"
     + full_view(view)
+}
+
+fn Party.how_to_rejoin(self, key: Str) -> Text {
+  "If you're cut off, type: rejoin {@hall_name} {key}"
 }
 
 pub fn Party.play(edit self, client: ClientId, play: Play, now: MonotonicTime) -> List<Notice> {

@@ -284,3 +284,74 @@ test "through long evenings, computers play just when they should, and keep no h
   state.tend_all(edit tx)
   expect state.parties.is_empty() and state.waiting_halls.is_empty()
 }
+
+// Runs the command as the server does, so that a refused one changes nothing.
+fn State.attempt(edit self, edit tx: Tx, client: ClientId, request: Command) {
+  var draft = copy self
+  draft.run(edit tx, client, request) catch _ { return }
+  self = draft
+}
+
+// One person, and all that they've been sent on any connection.
+data Neighbor { name: Name, client: ClientId, heard: Text = "" }
+
+fn Neighbor.key(self) -> Text? {
+  Text(try @heard.lines().last_where(line => line.contains("type: rejoin den "))?.words().last())
+}
+
+type Deed = join | invite | uninvite | start | play | quit | hang_up | rejoin
+
+// To rejoin, a person opens a new connection and leaves the old one to the server.
+fn Neighbor.act(edit self, edit state: State, edit tx: Tx, deed: Deed) {
+  request: Command = match deed {
+    :join => :join(@name, "den")
+    :invite => :invite
+    :uninvite => :uninvite
+    :start => :start
+    :play => :play(:add(:rest))
+    :quit => :quit
+    :hang_up => return @reconnect(edit state, edit tx)
+    :rejoin => {
+      key = @key() else return
+      @client = state.connect()
+      :rejoin("den", key)
+    }
+  }
+
+  state.attempt(edit tx, @client, request)
+}
+
+fn Neighbor.reconnect(edit self, edit state: State, edit tx: Tx) {
+  state.disconnect(edit tx, @client)
+  @client = state.connect()
+}
+
+// Returns what's new.
+fn Neighbor.listen(edit self, edit state: State, edit tx: Tx) -> Text {
+  Outbox { text, is_last } = state.take_output(@client)
+  @heard.add(text)
+  if is_last { @reconnect(edit state, edit tx) }
+  text
+}
+
+test "whoever is in a hall has been told a key that takes their seat, and nobody else has" (
+  deeds: List<(Guest, Deed)>,
+) {
+  var state = State { turn_time: 90s }, tx = Tx.for_test()
+  var people = List.filled_by(4, guest => Neighbor { name: "p{guest}", client: state.connect() })
+  for (guest, deed) in deeds {
+    _ = tasks.sleep(1s)
+    people[guest].act(edit state, edit tx, deed)
+    for edit person in people { _ = person.listen(edit state, edit tx) }
+
+    for person in people {
+      if not state.has_joined(person.client) { continue }
+      key = person.key() else ""
+      var draft = copy state
+      client = draft.connect()
+      draft.run(edit tx, client, :rejoin("den", key))
+      expect draft.take_output(client).text.starts_with("{person.name} is back.\n")
+      expect people.count(other => other.heard.contains(key)) == 1
+    }
+  }
+}
