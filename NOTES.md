@@ -19,6 +19,7 @@
 13. Computers never stall a game, keep a hall open, or play on with nobody there.
 14. Any number of notches that I'm shown for a player is the one that would settle a tie if the game ended now.
 15. When a game ends level on points, the last numbers shown agree with who won.
+16. From the moment I join, and for as long as my seat is kept, I have a key to it that nobody else is told.
 
 ## Other rules that a player would notice
 src/rules.txt has the rules of play.
@@ -38,7 +39,7 @@ src/rules.txt has the rules of play.
 - A computer isn't company. It's never sent home for silence, and a hall waits or closes by its people alone.
 - Time is checked once a second, so a turn, a hall's wait or a silence may last up to a second longer.
 - Rejoining ends any other connection that holds the seat, and anything more that it has sent is ignored. A wrong key ends the connection that gave it.
-- A key stays the same from one game to the next, until its player's seat is given up.
+- A newcomer is told their key straight after their arrival, and each opening repeats it. It works at once, and stays the same until the seat is given up. Between games, a connection that's seen to end gives up its seat and its key.
 - When a hall's last connection ends during a game, the hall waits for 5 minutes, and no turn is played or timed out. The wait begins only when the server sees that connection end, and there's no heartbeat. A hall gets a new 5 minutes each time that it empties. A `join` or a wrong key neither ends nor lengthens the wait.
 - Any seat's key ends the wait, even that of a player who quit. The turn in progress starts afresh: its player has a whole turn, or 15 seconds of it if they're still cut off. No other rejoining restarts a turn's clock.
 - A hall closes when its wait runs out, or with its last connection if no game is on or every person's latest departure was by `quit`. Its keys then stop working, and its name is free.

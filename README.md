@@ -15,7 +15,7 @@ Each player connects with any line-by-line client, such as `nc 127.0.0.1 7777`, 
 | `stamp`, `hop`, `rest` | add that step to the polka, on your turn |
 | `move 4 b` | or carry plate 4 to shelf B, twice in a game |
 | `try stamp rest` | see in private how the shelves would swing with those steps added |
-| `rejoin HALL KEY` | take your seat back, with the key that you got at the start |
+| `rejoin HALL KEY` | take your seat back, with the key that you got when you joined |
 | `look`, `rules`, `help`, `quit` | |
 
 Anyone who knows a hall's name can join it and start its game, so a private party should pick a name that's hard to guess.
@@ -51,6 +51,7 @@ Invite two computer neighbors, or up to five, and start:
 
     join ann den
     ann arrives. In hall den: ann. Waiting for 2 more, or type invite.
+    If you're cut off, type: rejoin den 5f0c9a7e21d84b36a1e7c40d9b2f6835
     invite
     ann invites bot-1. In hall den: ann, bot-1. Waiting for 1 more, or type invite.
     invite
@@ -87,6 +88,7 @@ Most of these proofs are about one game or one hall. The server around them is o
 - When a hall is checked for a late turn, a rest is played exactly if somebody is connected to it, and the player has had their whole turn or has been away for the last 15 seconds of it. Nothing restarts the clock but the end of a turn, or a rejoin when nobody was connected. That the server keeps making this check, in every hall, is only tested.
 
 **Seats**
+- A newcomer is told the key to their seat as they join, and the others hear only of the arrival. A seat's key doesn't change during a game.
 - While a hall stays open, joining, leaving, `invite` and `uninvite` cost no other person their seat, and no leaving or rejoining changes its game, though a computer's turn may follow. But leaving can close a hall, with its seats and its game: the leaver's own, or the one that has waited longest if 1,000 are waiting already.
 - The end of a game frees just the seats of those who are away.
 - When the server sends a connection away, as when its seat is taken by a rejoin, its commands change nothing while the goodbye is waiting to be sent. That it then closes is only tested.

@@ -17,6 +17,13 @@ fn receive(connection: Str) -> Text { send(connection, "") }
 
 fn connect(connection: Str) { expect receive(connection).starts_with("Welcome") }
 
+// What a newcomer was told before their key, which has to be in the last line.
+fn before_key(reply: Str) -> Text {
+  (news, rest) = reply.cut_text("If you're cut off, type: ")
+  expect rest == rejoin_line(reply)
+  news
+}
+
 const trio: List<Text> = ["ann", "bo", "cy"]
 
 fn gather() {
@@ -80,7 +87,7 @@ test "neighbors gather in halls, and see each other come and go" with scenarios 
   with_server(() => {
     for name in ["ann", "bo", "cy"] { connect(name) }
     expect send("ann", "look\n") == "Sorry, you aren't in a hall yet. Type: join NAME.\n"
-    expect send("ann", "join Ann\n")
+    expect before_key(send("ann", "join Ann\n"))
       == "ann arrives. In hall main: ann. Waiting for 2 more, or type invite.\n"
     expect send("ann", "join ann barn\n") == "Sorry, you're already in a hall.\n"
     expect send("bo", "join ann\n") == "Sorry, somebody in that hall has that name.\n"
@@ -243,7 +250,7 @@ test "a game goes on without those who drop out, and ends 5 minutes after the la
     close("cy")
     wait(5m + 1s)
     connect("di")
-    expect send("di", "join di\n")
+    expect before_key(send("di", "join di\n"))
       == "di arrives. In hall main: di. Waiting for 2 more, or type invite.\n"
   })
 }
@@ -514,7 +521,7 @@ test "a join or a wrong key neither ends nor lengthens a wait" with scenarios {
 
     wait(3s)
     expect arrive("ann", line) == no_such_seat
-    expect send("di", "join di\n") == di_is_first
+    expect before_key(send("di", "join di\n")) == di_is_first
   })
 }
 
@@ -544,7 +551,7 @@ test "a hall closes at once if everyone's latest departure was by quit" with sce
     }
 
     for name in trio { expect send(name, "quit\n").ends_with("Good night!\n") }
-    expect arrive("di", "join di\n") == di_is_first
+    expect before_key(arrive("di", "join di\n")) == di_is_first
     expect arrive("again", line) == no_such_seat
   })
 }
@@ -627,7 +634,7 @@ test "a whole line of any kind ends a silence" with scenarios {
 
     wait(5s)
     expect_sent_home("ann")
-    expect arrive("di", "join di\n") == di_is_first
+    expect before_key(arrive("di", "join di\n")) == di_is_first
   })
 }
 
@@ -666,7 +673,7 @@ test "quiet players stay through a game, and for 15 minutes after it" with scena
 
     wait(4s)
     for name in trio { expect_sent_home(name) }
-    expect arrive("di", "join di\n") == di_is_first
+    expect before_key(arrive("di", "join di\n")) == di_is_first
   })
 }
 
@@ -899,7 +906,7 @@ test "a game with computers waits for its one person, for 5 minutes" with scenar
 
     close("again")
     wait(5m + 1s)
-    expect arrive("di", "join di den\n") == di_has_the_den
+    expect before_key(arrive("di", "join di den\n")) == di_has_the_den
   })
 }
 
@@ -918,7 +925,7 @@ test "computers don't keep a hall open" with scenarios {
       }
     }
 
-    expect arrive("di", "join di den\n") == di_has_the_den
+    expect before_key(arrive("di", "join di den\n")) == di_has_the_den
   })
 }
 
@@ -931,9 +938,9 @@ test "a person displaces the highest-numbered computer from a full hall, unless 
 
     news = "bot-5 leaves to make room.\n"
       + "bo arrives. In hall den: ann, bot-1, bot-2, bot-3, bot-4, bo. Type start to dance.\n"
-    expect send("bo", "join bo den\n") == news
+    expect before_key(send("bo", "join bo den\n")) == news
     expect receive("ann") == news
-    expect arrive("cy", "join cy den\n")
+    expect before_key(arrive("cy", "join cy den\n"))
       == "bot-4 leaves to make room.\n"
         + "cy arrives. In hall den: ann, bot-1, bot-2, bot-3, bo, cy. Type start to dance.\n"
 

@@ -231,7 +231,7 @@ pub fn Party.join(edit self, client: ClientId, name: Name, key: Str) -> List<Not
   }
 
   @members.push(Member { name, key, presence: :here(client) })
-  @tell_all("{news}{name} arrives. {@roll_call()}")
+  @tell_all("{news}{name} arrives. {@roll_call()}") + [Notice { client, text: @how_to_rejoin(key) }]
 }
 
 pub fn Party.invite(edit self, client: ClientId) -> List<Notice> fails Refusal {

@@ -5,7 +5,7 @@ fn State.tend_all(edit self, edit tx: Tx) {
   for hall_name in @halls_to_tend(Clock.monotonic()) { @tend(edit tx, hall_name) }
 }
 
-// The key that the client was given as its game began.
+// The first key in the client's outbox.
 fn State.read_key(edit self, client: ClientId) -> Text { key_in(@take_output(client).text) }
 
 fn key_in(screen: Str) -> Text {

@@ -55,7 +55,7 @@ fn ask(client: net.Conn, text: Str, words: Str) -> Text {
 fn desert_a_game(port: net.Port, hall: Int) -> Text {
   clients = List.filled_by(3, player => {
     client = net.connect("127.0.0.1", port)
-    _ = ask(client, "join p{player} empty{hall}\n", "arrives")
+    _ = ask(client, "join p{player} empty{hall}\n", "rejoin")
     client
   })
 
