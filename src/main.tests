@@ -1125,3 +1125,61 @@ test "between games, a key works at once, and goes with its seat" with scenarios
     expect rejoin_line(send("afresh", "join ann den\n")) != line
   })
 }
+
+const too_late = "Sorry, that came too late, and the band rested for you.\n"
+const out_of_turn = "Sorry, it isn't your turn.\n"
+
+// Returns a tenth of a second after the player's turn has run out.
+fn let_turn_run_out(name: Str) {
+  expect write_bytes(name, "", 91s).bytes().starts_with("The band can't wait for {name}.")
+}
+
+test "a play that comes just too late doesn't spend the next turn" with scenarios {
+  with_the_deal(() => {
+    host_computers(2)
+    _ = send("ann", "start\n")
+    let_turn_run_out("ann")
+    wait(2s)
+    before = send("ann", "look\n")
+    expect before.contains("Round 2 of 6") and before.ends_with("PLATE SHELF (2 left).\n")
+
+    expect send("ann", each("stamp\n", "move 2 a\n", "move 99 a\n")) == too_late
+    expect send("ann", "look\n") == before
+    expect send("ann", "stamp\n").starts_with("ann adds a stamp")
+  })
+}
+
+test "a play is too late for 5 seconds after the band's rest" with scenarios {
+  with_the_deal(() => {
+    host_computers(2)
+    _ = send("ann", "start\n")
+    let_turn_run_out("ann")
+    pause = each(4800ms, 5s, 6s)
+    wait(pause)
+    expect send("ann", "stamp\n")
+      .starts_with(if pause < 5s { too_late } else { "ann adds a stamp" })
+  })
+}
+
+test "a play that's too late leaves the clock running, and nobody else hears of it" with scenarios {
+  with_server(() => {
+    _ = start_game()
+    let_turn_run_out("ann")
+    _ = receive("cy")
+    wait(3s)
+    expect send("ann", "stamp\n") == too_late
+    wait(85s)
+    expect receive("cy") == ""
+    expect write_bytes("cy", "", 2s).bytes().starts_with("The band can't wait for bo.")
+  })
+}
+
+test "only the late player's first play is too late, whoever's turn it is" with scenarios {
+  with_server(() => {
+    _ = start_game()
+    let_turn_run_out("ann")
+    expect send("bo", "hop\n").contains("bo adds a hop: [. o]")
+    expect send("ann", "stamp\n") == "bo adds a hop: [. o]\nIt's cy's turn.\n{too_late}"
+    expect send("ann", "stamp\n") == out_of_turn
+  })
+}
