@@ -355,3 +355,48 @@ test "whoever is in a hall has been told a key that takes their seat, and nobody
     }
   }
 }
+
+test "through long evenings, just the first play within 5 seconds of a band's rest is too late" {
+  var rng = random.new(each(0..12)), state = State { turn_time: 2s }, tx = Tx.for_test()
+  var people = List.filled_by(3, guest => Neighbor { name: "p{guest}", client: state.connect() })
+  var rests = Map<Name, MonotonicTime>(), late_plays = 0
+  for _ in 0..600 {
+    at = rng.below(3)
+    deed = Deed.all.get(rng.below(14)) else Deed.play
+    actor = people[at]
+    var is_late = false
+    if rng.below(3) == 0 {
+      _ = tasks.sleep(1s * rng.below(6))
+      state.tend_all(edit tx)
+    } else if deed is :play and state.has_joined(actor.client) {
+      is_late = rests.swap_remove(actor.name) is some(rested) and Clock.monotonic() - rested < 5s
+      before = state.party_of(actor.client).look(actor.client)
+      people[at].act(edit state, edit tx, deed)
+      if is_late {
+        expect state.party_of(actor.client).look(actor.client) == before
+      }
+    } else {
+      people[at].act(edit state, edit tx, deed)
+    }
+
+    var news = List<Text>()
+    for edit person in people { news.push(person.listen(edit state, edit tx)) }
+    all_news = news.join("")
+    expect all_news.contains("too late") == is_late
+    if is_late {
+      expect news[at] == "Sorry, that came too late, and the band rested for you.\n"
+      expect all_news == news[at]
+      late_plays += 1
+    }
+
+    for person in people {
+      if all_news.contains("can't wait for {person.name}.") {
+        rests[person.name] = Clock.monotonic()
+      }
+    }
+
+    if all_news.contains("The ball is over.") or not state.parties.has("den") { rests.clear() }
+  }
+
+  expect late_plays > 0
+}
