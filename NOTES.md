@@ -8,7 +8,7 @@
 2. My plate creeps only when its shelf's swing exceeds its grip, and falls only on passing the edge.
 3. Every plate is always on one shelf or counted as broken, and a broken plate stays broken.
 4. The server tells nobody else which standing plates are mine until the game is over, and never tells them my key. (They may work out my plates, from the plays made in my seat and from what has broken.) A computer's plates are just as secret.
-5. Nobody plays out of turn, and a refused play changes nothing.
+5. Nobody plays out of turn, and a refused play changes nothing in the game or on its clock.
 6. After each dance, I score a point for each of my plates that's still standing, and for nothing else.
 7. A neighbor who goes quiet or drops out can't hold up the game for anyone who's connected.
 8. If we're all cut off and I'm back with my key within 5 minutes, our game is as we left it, unless the limit of 1,000 waiting halls closed it.
@@ -32,6 +32,7 @@ src/rules.txt has the rules of play.
 - Wherever the scores are shown, the next line gives the notches left, for the same names in the same order. A standing plate counts from 24 at the wall to 0 on the edge, and a broken one counts 0. A dance's report has the numbers as that dance left them.
 - A player always sees their own notches left, and the last dance shows everyone's. Before that, another player's number is shown if it would be the same however the plates that are secret from the reader were dealt, and is `?` otherwise.
 - A player who runs out of time adds a rest. One whose latest departure was a lost connection runs out after 15 seconds away in each turn, and keeps their seat until the game ends.
+- A player's first play within 5 seconds after the band's latest rest for them is refused as too late, whoever's turn it is, and even if they've rejoined in between. A `move` that couldn't be made counts as that play, but a line that isn't understood doesn't. The end of the game ends the 5 seconds.
 - A computer stands in for a player whose latest departure was by `quit`, with their name, plates, score and moves, until their key takes the seat back or the end of the game frees it.
 - Between games, `invite` gives the next seat to a computer neighbor, named bot-1, bot-2 and so on by the lowest free number, and `uninvite` sends the highest-numbered one home. They count toward the three and the six, stay for the next game, and have no key.
 - Someone who joins a full hall between games displaces its highest-numbered computer neighbor, and takes the last seat. A refused `join` displaces nobody.

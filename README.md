@@ -18,6 +18,8 @@ Each player connects with any line-by-line client, such as `nc 127.0.0.1 7777`, 
 | `rejoin HALL KEY` | take your seat back, with the key that you got when you joined |
 | `look`, `rules`, `help`, `quit` | |
 
+When your turn runs out, the band adds a rest for you. Your first play in the next 5 seconds of that game is refused as too late, so that it can't spend a turn that you haven't seen.
+
 Anyone who knows a hall's name can join it and start its game, so a private party should pick a name that's hard to guess.
 
 If everyone is cut off from a game, the hall waits for 5 minutes, and any player's `rejoin` finds the game as it was left. The wait begins once the server has seen the last connection end, and at most 1,000 halls wait at once. A full server turns away even a player who comes to rejoin. Between games, a player who types no line for 15 minutes is sent home.
@@ -80,12 +82,13 @@ Most of these proofs are about one game or one hall. The server around them is o
 - No shelf ever holds more than three plates, or four in a game for five or six.
 
 **Plays and turns**
-- Only the seat whose turn it is can play, and a refused play changes nothing. That seat can always add a step. It can move any standing plate to another shelf with room, twice in a game and no more.
+- Only the seat whose turn it is can play, and a refused play changes nothing in the game or on its clock. Unless its play is too late, that seat can always add a step. It can move any standing plate to another shelf with room, twice in a game and no more.
 - A step goes on the end of the polka and touches no plate. A move carries just that plate, and leaves the polka alone. The polka that's danced is the last six steps of the previous one, followed by this round's steps.
 - The turn passes seat by seat, and there's a dance once everyone has played. The lead then passes one seat along. The game ends exactly after its last round or when every plate is broken, which is within 36 plays.
 - A dance gives each player a point for each of their standing plates, and nothing else scores. The winners are exactly those whom nobody beats on points, and then on notches left. There's always at least one.
 - Any number of notches left that's worked out for your screen is the one that would settle a tie. You always get your own. Once the game is over you get everyone's, and they agree with who won. Two things are only tested: that each number is printed by the right name, and that a `?` hides only a number that would hint at an owner.
 - When a hall is checked for a late turn, a rest is played exactly if somebody is connected to it, and the player has had their whole turn or has been away for the last 15 seconds of it. Nothing restarts the clock but the end of a turn, or a rejoin when nobody was connected. That the server keeps making this check, in every hall, is only tested.
+- A rest for a late turn is noted for just that seat, and forgotten when the game ends. A play within 5 seconds of a noted rest is never made. Only its player hears the refusal, which clears that note. That nothing else makes or clears a note is only tested.
 
 **Seats**
 - A newcomer is told the key to their seat as they join, and the others hear only of the arrival. A seat's key doesn't change during a game.

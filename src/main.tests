@@ -310,6 +310,7 @@ test "a player who missed a crash learns whose plates broke, then and at the end
     back = send("ann", rejoin_line(screens[0]))
     expect broken.size >= 2
     expect broken.filter(label => not back.contains(label)) == []
+    expect send("ann", "rest\n") == too_late
 
     for turn in 6..18 { _ = send(trio[(turn / 3 + turn) % 3], "rest\n") }
     heard = receive("ann")
@@ -350,7 +351,7 @@ test "every hall's late turn is ended, on its own clock" with scenarios {
     rested = "The band can't wait for ann.\nann adds a rest: [.]\nIt's bo's turn.\n"
     wait(61s)
     for hall in ["barn", "inn"] {
-      expect send("ann {hall}", "hop\n").ends_with("{rested}Sorry, it isn't your turn.\n")
+      expect send("ann {hall}", "hop\n").ends_with("{rested}{too_late}")
     }
 
     expect receive("cy mill") == ""
@@ -365,7 +366,7 @@ test "a player who stops partway through a line holds nobody up" with scenarios 
     expect send("ann", "sta") == ""
     wait(90s)
     expect send("bo", "hop\n").contains("bo adds a hop: [. o]")
-    expect send("ann", "mp\n").ends_with("Sorry, it isn't your turn.\n")
+    expect send("ann", "mp\n").ends_with(too_late)
   })
 }
 

@@ -12,6 +12,10 @@ import ./show
 // How long the others wait for a player whose connection has ended.
 const away_time = 15s
 
+// How long after the band's rest a play is taken to be meant for the turn that was missed.
+const late_time = 5s
+const too_late = "Sorry, that came too late, and the band rested for you."
+
 // How long a game is kept once its last connection has ended.
 const wait_time = 5m
 
@@ -64,6 +68,9 @@ pub type Party {
   game: Game? = none,
   turn_began: MonotonicTime? = none,  // set during a game
   last_game_ended: MonotonicTime? = none,
+
+  // When the band last rested for each seat in this game, unless a play has been refused for it.
+  rested_at: [MonotonicTime?; max_players] = [none; max_players],
 }
   claim @members.size <= max_players
   claim if @game is some(game) { not game.is_over and game.players.size == @members.size }
@@ -98,6 +105,9 @@ pub type Party {
       or @turns_left() < (old self).turns_left()
       or (@game == old @game and not (old self).has_anyone() and @has_anyone())
   }
+
+  // A rest in one game never makes a play too late in the next.
+  claim @game is not none or @rested_at.all(time => time is none)
 
   // Only the end of a game gives everyone a new 15 minutes.
   claim every method {
@@ -433,16 +443,32 @@ fn Party.how_to_rejoin(self, key: Str) -> Text {
 }
 
 pub fn Party.play(edit self, client: ClientId, play: Play, now: MonotonicTime) -> List<Notice> {
+  spec own_seat = (old self).seat_of(client)
+  spec is_late = old @rested_at[own_seat] is some(rested) and now - rested < 5s
   claim if fails { self == old self }
-  claim succeeds == (old @game is some(game) and is_allowed(game, (old self).seat_of(client), play))
-  claim if succeeds {
-    has_played(old self, self, (old self).seat_of(client), play, now)
+  claim succeeds == (is_late or (old @game is some(game) and is_allowed(game, own_seat, play)))
+  claim if succeeds and not is_late { has_played(old self, self, own_seat, play, now) }
+
+  // Only its player hears of a play that's too late. All it changes is that their next one isn't.
+  claim if succeeds and is_late {
+    result == [Notice { client, text: too_late }]
+      and self == Party { ..old self, rested_at: @rested_at }
+      and every seat, time in old @rested_at {
+        @rested_at[seat] == if seat == own_seat { none } else { time }
+      }
   }
 
   claim if succeeds { (old self).stays_inside(result) }
   claim keeps_seats(old self, self)
 
-  @take_turn(@seat_of(client), play, now)
+  seat = @seat_of(client)
+  if @rested_at[seat] is some(rested) and now - rested < late_time {
+    // This refusal isn't a failure, since the server would undo a failure's change.
+    @rested_at[seat] = none
+    return [Notice { client, text: too_late }]
+  }
+
+  @take_turn(seat, play, now)
 }
 
 // The seat whose time has run out, if any. Nobody is late while the hall is deserted.
@@ -471,11 +497,34 @@ pub fn Party.hurry(edit self, now: MonotonicTime) -> List<Notice> {
     self == old self
   }
 
+  // While that game goes on, each player hears a warning, and then a report from their own view.
+  claim if (old self).is_overdue(now) and old @game is some(before) and @game is some(game) {
+    spec late = before.seat_to_play()
+    before.reply_to(late, :add(:rest)) is :played(dance) and every viewer, member in @members {
+      if member.presence is :here(client) {
+        heard_by(client, result) == [
+          warning_for(@members[late].name),
+          turn_report(game.seen_by(viewer), late, :add(:rest), dance),
+        ]
+      }
+    }
+  }
+
+  // The rest is then noted for that seat and no other.
+  claim if (old self).is_overdue(now) and old @game is some(game) and @game is not none {
+    every seat, time in old @rested_at {
+      @rested_at[seat] == if seat == game.seat_to_play() { now } else { time }
+    }
+  }
+
   seat = @late_seat(now) else return []
-  warning = @tell_all("The band can't wait for {@members[seat].name}.")
+  @rested_at[seat] = now
+  warning = @tell_all(warning_for(@members[seat].name))
   warning
     + (@take_turn(seat, :add(:rest), now) catch _ { panic("a rest in turn is never refused") })
 }
+
+fn warning_for(name: Str) -> Text { "The band can't wait for {name}." }
 
 // Whether it's a computer's turn. No computer plays while the hall is deserted.
 pub fn Party.is_computers_turn(self) -> Bool {
@@ -536,6 +585,7 @@ fn Party.take_turn(edit self, seat: Seat, play: Play, now: MonotonicTime) -> Lis
   // While the game goes on, each player hears one report, which is drawn from their own view.
   claim if succeeds and @game is some(game) {
     @members == old @members
+      and @rested_at == old @rested_at
       and old @game is some(before)
       and before.reply_to(seat, play) is :played(dance)
       and every viewer, member in @members {
@@ -576,6 +626,7 @@ fn Party.end_game(edit self, now: MonotonicTime) -> List<Notice> {
   @game = none
   @turn_began = none
   @last_game_ended = now
+  @rested_at = [none; max_players]
   @members.retain(member => member.presence is not :away(_, _))
   @tell_all(@roll_call())
 }

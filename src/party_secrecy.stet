@@ -15,6 +15,7 @@ spec fn look_alike(one: Party, other: Party, viewer: Seat) -> Bool {
     and differ_only_in_keys(one.members, other.members, viewer)
     and one.turn_began == other.turn_began
     and one.last_game_ended == other.last_game_ended
+    and one.rested_at == other.rested_at
     and match one.game {
       none => other.game is none
       some(game) =>
@@ -290,8 +291,11 @@ pub fn hurrying_keeps_secrets(
   spec is_revealed = (one.game is none and other.game is none) or differ_openly(one, other, viewer)
   proof if before.is_overdue(now) and before.game is some(game) {
     turns_agree(before, other_before, one, other, viewer, game.seat_to_play(), :add(:rest), now)
+    plays_agree(before, other_before, viewer, game.seat_to_play(), :add(:rest))
   }
 
+  prove is_revealed or one.rested_at == other.rested_at
+  prove is_revealed or look_alike(one, other, viewer)
   proof if not is_revealed { views_agree(one, other, viewer) }
   proof_only(is_revealed or tell_the_same(one, other, viewer, first, second))
 }

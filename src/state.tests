@@ -360,7 +360,7 @@ test "through long evenings, just the first play within 5 seconds of a band's re
   var rng = random.new(each(0..12)), state = State { turn_time: 2s }, tx = Tx.for_test()
   var people = List.filled_by(3, guest => Neighbor { name: "p{guest}", client: state.connect() })
   var rests = Map<Name, MonotonicTime>(), late_plays = 0
-  for _ in 0..600 {
+  for _ in 0..1500 {
     at = rng.below(3)
     deed = Deed.all.get(rng.below(14)) else Deed.play
     actor = people[at]

@@ -49,6 +49,7 @@ fn evening() -> List<Event> {
   two_rounds: List<Event> = [
     :types(:ann, "stamp"),
     :time_runs_out,
+    :types(:bo, "hop"),  // This is too late.
     :types(:cy, "hop"),
     :types(:bo, "stamp"),
     :types(:cy, "hop"),
@@ -163,6 +164,7 @@ test "that evening has each kind of reply, and leaves secrets to keep" {
   for refusal in MoveRefusal.all { expect heard.contains(refusal.reason) }
   for words in [
     "no moves left", "isn't your turn", "carries", "Rehearsing", "is back", "can't wait",
+    "too late",
   ] {
     expect heard.contains(words)
   }
@@ -181,6 +183,7 @@ fn evening_with_computers() -> List<Event> {
     :types(:bo, "quit"),
     :reconnects(:bo),
     :time_runs_out,
+    :types(:ann, "hop"),  // This is too late.
     :types(:ann, "stamp"),
   ]
 
