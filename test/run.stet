@@ -1,9 +1,10 @@
 // Plays whole games against the built server, on real sockets, in many full halls at once: first
 // with six people in each, and then with one person and five computers. Then it deserts one more
-// game than the server keeps.
+// game than the server keeps, from one address and from several.
 import exec
 import net
 import settings
+import sockets { Sockets }
 import streams
 import tasks
 
@@ -62,26 +63,60 @@ fn desert_a_game(port: net.Port, hall: Int) -> Text {
   offer = ask(clients[0], "start\n", "rejoin")
   _ = ask(clients[1], "x".repeat(300), "Good night!")
   for player in [0, 2] { _ = ask(clients[player], "quit\n", "Good night!") }
+  rejoin_line(offer)
+}
+
+fn rejoin_line(offer: Str) -> Text {
   "{offer.cut_text("type: ").1 else panic("no key: {offer}")}\n"
 }
 
 fn check_waiting_halls(port: net.Port) {
-  rejoins = List.filled_by(max_waiting_halls + 1, hall => desert_a_game(port, hall))
+  check_keys(port, List.filled_by(max_waiting_halls + 1, hall => desert_a_game(port, hall)), 0)
+}
+
+// Every hall's key works, except that of the one that was closed.
+fn check_keys(port: net.Port, rejoins: [Text], closed: Int) {
   for hall, rejoin in rejoins {
     reply = ask(net.connect("127.0.0.1", port), rejoin, "is back")
-    expected = if hall == 0 { "Sorry, no seat is kept for that key." } else { "p0 is back." }
+    expected = if hall == closed { "Sorry, no seat is kept for that key." } else { "p0 is back." }
     if reply != expected { panic("hall {hall} said: {reply}") }
   }
 }
 
-fn main() {
+// Connects from a loopback address, of which there's one for each number.
+fn connect_from(address: Int, port: net.Port) -> net.Conn {
+  :ok(client) = Sockets.open(:ipv4) else panic("no socket")
+  source = net.any_host("127.1.{address / 100}.{address % 100 + 1}")
+  if Sockets.bind(client, source, 0) is not :done { panic("couldn't bind to {source}") }
+  if Sockets.connect(client, "127.0.0.1", port) is not :connected { panic("couldn't connect") }
+  client
+}
+
+// One player after another is cut off from a game with two computers, until a hall has to close.
+fn check_who_makes_room(port: net.Port, address_of: fn(Int) -> Int, closed: Int) {
+  rejoins = List.filled_by(max_waiting_halls + 1, hall => {
+    client = connect_from(address_of(hall), port)
+    offer = ask(client, "join p0 h{hall}\ninvite\ninvite\nstart\n", "rejoin")
+    _ = ask(client, "x".repeat(300), "Good night!")
+    rejoin_line(offer)
+  })
+
+  check_keys(port, rejoins, closed)
+}
+
+// Runs the check on a server of its own.
+fn with_server<E>(check: fn(net.Port) fails E) {
   program = Env.get("PROGRAM") else panic("PROGRAM isn't set")
   port = settings.port("PORT") else panic("PORT isn't set")
   command = exec.any_program(program, ["--listen", "127.0.0.1:{port}"])
   :started(server) = exec.start(command, exec.Start { output: :pipe, error: :inherit })
     else panic("the server didn't start")
   if Exec.stream(server, :output)?.next() is none { panic("the server didn't start") }
+  check(port)
+  if exec.stop(server, :term, 10s) is not :exited(0) { panic("the server didn't stop cleanly") }
+}
 
+fn check_games(port: net.Port) {
   scores = tasks.map_index(hall_count * players_per_hall, index => {
     play_game(port, index / players_per_hall, index % players_per_hall)
   })
@@ -97,7 +132,14 @@ fn main() {
   if solo_scores.any(seen => seen.count("bot-") != 10 or seen.contains("?")) {
     panic("a computer's score or notches are missing: {solo_scores}")
   }
+}
 
-  check_waiting_halls(port)
-  if exec.stop(server, :term, 10s) is not :exited(0) { panic("the server didn't stop cleanly") }
+fn main() {
+  with_server(port => {
+    check_games(port)
+    check_waiting_halls(port)
+  })
+
+  with_server(port => check_who_makes_room(port, hall => hall, closed: 0))
+  with_server(port => check_who_makes_room(port, hall => min(hall, 1), closed: 1))
 }
