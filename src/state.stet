@@ -18,6 +18,9 @@ pub const too_quiet = "You've been quiet for too long. Good night!"
 // What a client has yet to be sent. If `is_last` is set, its connection ends after that.
 pub data Outbox { text: Text = "", is_last: Bool = false }
 
+// Stands for one IPv4 address or one IPv6 /48. It's 0 for a client whose address is unknown.
+pub type Address = u64
+
 pub shared port Shared = SharedState<State>
 
 pub type State {
@@ -25,6 +28,7 @@ pub type State {
   max_waiting_halls: Size = 1000,
   outboxes: Table<ClientId, Outbox> = Table(),
   last_lines: Table<ClientId, MonotonicTime> = Table(),  // when each client last sent a whole line
+  addresses: Table<ClientId, Address> = Table(),
   next_client: ClientId = 0,
   hall_names: Table<ClientId, Name> = Table(),  // for each client that has joined a hall
 
@@ -36,6 +40,7 @@ pub type State {
 fn State.visit_tables(edit self, edit visitor: Visitor) {
   @outboxes.visit(edit visitor)
   @last_lines.visit(edit visitor)
+  @addresses.visit(edit visitor)
   @hall_names.visit(edit visitor)
   @parties.visit(edit visitor)
   @waiting_halls.visit(edit visitor)
@@ -55,10 +60,11 @@ pub fn new(turn_time: Duration) -> SharedState<State> {
 // Is woken when there's something in the client's outbox.
 pub fn output_for(client: ClientId) -> tasks.Notify { output_added.derive(client) }
 
-pub fn State.connect(edit self) -> ClientId {
+pub fn State.connect(edit self, address: Address = 0) -> ClientId {
   client = @next_client
   @next_client += 1
   @outboxes.put(client, Outbox {})
+  @addresses.put(client, address)
   @hear_from(client)
   client
 }
@@ -73,6 +79,7 @@ pub fn State.disconnect(edit self, edit tx: Tx, client: ClientId) {
   @outboxes.remove(client)
   @last_lines.remove(client)
   @leave(edit tx, client, :cut_off)
+  @addresses.remove(client)
 }
 
 // Takes the client out of its hall, if it's in one.

@@ -85,7 +85,9 @@ test "no order of events panics, or leaves anything behind" (actions: List<(Gues
   _ = tasks.sleep(5m)
   state.tend_all(edit tx)
   expect state.outboxes.is_empty() and state.hall_names.is_empty() and state.parties.is_empty()
-  expect state.waiting_halls.is_empty() and state.last_lines.is_empty()
+  expect state.waiting_halls.is_empty()
+    and state.last_lines.is_empty()
+    and state.addresses.is_empty()
 }
 
 // Three players start a game and are cut off. Returns the first one's key.
@@ -171,6 +173,51 @@ test "the halls that wait agree with a plain list" (visits: List<(Minutes, HallN
     state.disconnect(edit tx, client)
     expect state.waiting_halls.keys() == waits.map(wait => wait.hall_name)
     expect state.parties.keys().sorted() == waits.map(wait => wait.hall_name).sorted()
+  }
+}
+
+// A waiting hall, and the address that its last player left from.
+data Charge { hall_name: Name, key: Text, address: Address }
+
+// In each step, up to three players from any addresses start a game or come back to one, and leave.
+test "the limit closes the longest wait of the addresses that have the most" {
+  var rng = random.new(each(0..8)), tx = Tx.for_test(), charges = List<Charge>()
+  var state = State { turn_time: 90s, max_waiting_halls: each(1, 4, 7) }
+  for step in 0..60 {
+    var addresses = List.filled_by(1 + rng.below(3), _ => Address(rng.below(4)))
+    var hall_name: Name = "h{step}", key = ""
+    if rng.below(3) == 0 and not charges.is_empty() {
+      charge = charges.remove(rng.below(charges.size))
+      hall_name = charge.hall_name
+      key = charge.key
+      addresses.truncate(1)
+    }
+
+    clients = addresses.map(address => state.connect(address))
+    if key == "" {
+      for seat, client in clients { state.run(edit tx, client, :join("p{seat}", hall_name)) }
+      for request in [Command.invite, :invite, :start] { state.run(edit tx, clients[0], request) }
+      key = state.read_key(clients[0])
+    } else {
+      state.run(edit tx, clients[0], :rejoin(hall_name, key))
+    }
+
+    // Someone has to be cut off for the hall to wait, but the last to go may quit.
+    for seat, client in clients {
+      if seat > 0 and rng.below(2) == 0 { state.run(edit tx, client, :quit) }
+      state.disconnect(edit tx, client)
+    }
+
+    charges.push(Charge { hall_name, key, address: addresses[addresses.size - 1] })
+    counts = charges.map(charge => charges.count(other => other.address == charge.address))
+    if charges.find_where(charge => not state.parties.has(charge.hall_name)) is some(closed) {
+      expect counts.all(count => count <= counts[closed])
+      expect counts[..closed].all(count => count < counts[closed])
+      expect charges.size == state.max_waiting_halls + 1
+      _ = charges.remove(closed)
+    }
+
+    expect charges.size <= state.max_waiting_halls and state.parties.size() == charges.size
   }
 }
 

@@ -30,7 +30,8 @@ fn disconnect(client: ClientId) {
 }
 
 pub fn handle_connection(edit connection: listener.Connection) {
-  session = Session { client: shared_state.change(Shared, (state, _) => state.connect()) }
+  address = connection.source()
+  session = Session { client: shared_state.change(Shared, (state, _) => state.connect(address)) }
   client = session.client
   connection.send("{welcome}\n")
   loop {
