@@ -20,6 +20,7 @@
 14. Any number of notches that I'm shown for a player is the one that would settle a tie if the game ended now.
 15. When a game ends level on points, the last numbers shown agree with who won.
 16. From the moment I join, and for as long as my seat is kept, I have a key to it that nobody else is told.
+17. The limit of 1,000 never closes my hall while another address has more halls waiting than mine.
 
 ## Other rules that a player would notice
 src/rules.txt has the rules of play.
@@ -44,7 +45,7 @@ src/rules.txt has the rules of play.
 - When a hall's last connection ends during a game, the hall waits for 5 minutes, and no turn is played or timed out. The wait begins only when the server sees that connection end, and there's no heartbeat. A hall gets a new 5 minutes each time that it empties. A `join` or a wrong key neither ends nor lengthens the wait.
 - Any seat's key ends the wait, even that of a player who quit. The turn in progress starts afresh: its player has a whole turn, or 15 seconds of it if they're still cut off. No other rejoining restarts a turn's clock.
 - A hall closes when its wait runs out, or with its last connection if no game is on or every person's latest departure was by `quit`. Its keys then stop working, and its name is free.
-- At most 1,000 halls wait at once. When one more begins, the one that has waited longest closes.
+- At most 1,000 halls wait at once. Each counts against the address of its last connection to end, even one that ended by `quit`, and an IPv6 /48 is one address. When one more begins, it's counted too. Of the halls of the address or addresses with the most, the one that has waited longest closes.
 - Nobody can join a hall during a game, even one that's waiting. Afterward, those who are still there can start another.
 - A player in a hall with no game on is closed after 15 minutes of silence, and the others see them leave. That's counted from their own last whole line, even a blank or refused one, or from the end of the hall's last game, whichever is later.
 - A person's or a hall's name is 1 to 10 ASCII letters or digits. Case is ignored in all input, and the default hall is `main`.

@@ -22,7 +22,7 @@ When your turn runs out, the band adds a rest for you. Your first play in the ne
 
 Anyone who knows a hall's name can join it and start its game, so a private party should pick a name that's hard to guess.
 
-If everyone is cut off from a game, the hall waits for 5 minutes, and any player's `rejoin` finds the game as it was left. The wait begins once the server has seen the last connection end, and at most 1,000 halls wait at once. A full server turns away even a player who comes to rejoin. Between games, a player who types no line for 15 minutes is sent home.
+If everyone is cut off from a game, the hall waits for 5 minutes, and any player's `rejoin` finds the game as it was left. The wait begins once the server has seen the last connection end, and the hall then counts against that connection's address, or its /48 for IPv6. At most 1,000 halls wait at once. One more closes the hall that has waited longest, among those of the addresses with the most. A full server turns away even a player who comes to rejoin. Between games, a player who types no line for 15 minutes is sent home.
 
 [The rules](src/rules.txt) fit on one screen. On your turn you see what each step would do to each plate, if the dance came next. After each round, the polka is danced:
 
@@ -92,7 +92,7 @@ Most of these proofs are about one game or one hall. The server around them is o
 
 **Seats**
 - A newcomer is told the key to their seat as they join, and the others hear only of the arrival. A seat's key doesn't change during a game.
-- While a hall stays open, joining, leaving, `invite` and `uninvite` cost no other person their seat, and no leaving or rejoining changes its game, though a computer's turn may follow. But leaving can close a hall, with its seats and its game: the leaver's own, or the one that has waited longest if 1,000 are waiting already.
+- While a hall stays open, joining, leaving, `invite` and `uninvite` cost no other person their seat, and no leaving or rejoining changes its game, though a computer's turn may follow. But leaving can close a hall, with its seats and its game: the leaver's own, or one that's waiting if 1,000 are waiting already.
 - The end of a game frees just the seats of those who are away.
 - When the server sends a connection away, as when its seat is taken by a rejoin, its commands change nothing while the goodbye is waiting to be sent. That it then closes is only tested.
 
@@ -106,6 +106,7 @@ Most of these proofs are about one game or one hall. The server around them is o
 **Waiting and silence**
 - While nobody is connected to a hall, the check for a late turn changes nothing there, and nor does a wrong key or a `join` to its game. Any seat's key finds that game as it was left, and starts its turn afresh. That the player is shown it before a computer plays is only tested.
 - A hall is due to close exactly when no person is connected, and either no game is on, or every person's latest departure was by `quit`, or the last of them left 5 minutes ago. So it isn't due within 5 minutes of anyone's being cut off from its game. That the server closes the halls that are due, and closes others only for the limit of 1,000, is only tested.
+- Given the waiting halls' addresses, longest wait first, the hall that's picked to close is the first of those whose address has the most. So no address has more than its own. Keeping that list, and closing the hall that was picked, is only tested. That an IPv6 /48 is one address is left to the listener's library.
 - A player counts as too quiet exactly when no game is on, and 15 minutes have passed since both their last line and the end of the hall's last game. Noting the time of each line, and sending home just those players, is only tested.
 
 **Secrets**
@@ -120,7 +121,7 @@ Three things are proved never to panic, that is, to stop on an internal error: a
 A connection that joins or rejoins a hall doesn't already hold a seat there.
 
 ## What's only tested
-Besides what's named above: the parser, which reason a refusal gives, opening and closing halls, that keys differ, the limits on a connection, and players who act at once. test/run.stet plays 40 full games at once on real sockets, then 40 against five computers each, and then deserts 1,001.
+Besides what's named above: the parser, which reason a refusal gives, opening and closing halls, that keys differ, the limits on a connection, and players who act at once. test/run.stet plays 40 full games at once on real sockets, then 40 against five computers each, and then deserts 1,001, from one address, from two and from 1,001.
 
 ## The code
 The rules are in src/polka.stet, shelf.stet, hall.stet and game.stet, show.stet draws one seat's view of them, and computer.stet chooses a play from that view. party.stet has the people and computers in one hall, state.stet all the halls and outboxes, command.stet the parser, and talk.stet one connection. game_secrecy.stet and party_secrecy.stet state what's proved about secrets, and src/proofs/ has lemmas.

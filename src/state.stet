@@ -35,6 +35,7 @@ pub type State {
   // A hall exists only while a client is in it, or while its game waits for someone to come back.
   parties: Table<Name, Party> = Table(),
   waiting_halls: KeyQueue<Name> = KeyQueue(),  // the deserted ones, longest wait first
+  left_from: Table<Name, Address> = Table(),   // where each waiting hall's last connection was from
 }
 
 fn State.visit_tables(edit self, edit visitor: Visitor) {
@@ -44,6 +45,7 @@ fn State.visit_tables(edit self, edit visitor: Visitor) {
   @hall_names.visit(edit visitor)
   @parties.visit(edit visitor)
   @waiting_halls.visit(edit visitor)
+  @left_from.visit(edit visitor)
 }
 
 // No game that somebody is connected to is waiting for a computer.
@@ -93,7 +95,7 @@ fn State.leave(edit self, edit tx: Tx, client: ClientId, departure: Departure) {
   if @parties.at(hall_name).is_abandoned(now) {
     @close_hall(hall_name)
   } else if @parties.at(hall_name).is_deserted() {
-    @begin_wait(hall_name)
+    @begin_wait(hall_name, @addresses.at(client))
   } else {
     @let_computers_play(edit tx, hall_name, now)
   }
@@ -114,16 +116,47 @@ fn State.let_computers_play(edit self, edit tx: Tx, hall_name: Name, now: Monoto
   }
 }
 
-fn State.begin_wait(edit self, hall_name: Name) {
+fn State.begin_wait(edit self, hall_name: Name, address: Address) {
   @waiting_halls.push_back(hall_name)
-  if @waiting_halls.size() > @max_waiting_halls and @waiting_halls.first() is some(longest) {
-    @close_hall(longest)
+  @left_from.put(hall_name, address)
+  if @waiting_halls.size() > @max_waiting_halls {
+    halls = @waiting_halls.keys()
+    @close_hall(halls[first_of_the_most(halls.map(hall => @left_from.at(hall)))])
   }
+}
+
+// The first place in the list whose address appears at least as often as any other.
+fn first_of_the_most(addresses: [Address]) -> Size {
+  require not addresses.is_empty()
+  claim result < addresses.size
+  spec most = times_in(addresses, addresses[result])
+  claim every address in addresses { times_in(addresses, address) <= most }
+  claim every address in addresses[..result] { times_in(addresses, address) < most }
+
+  var counts = Map<Address, Int>()
+  for at, address in addresses {
+    invariant every known: Address {
+      (counts.get(known) else 0) == times_in(addresses[..at], known)
+    }
+
+    counts.increment(address)
+  }
+
+  addresses.find_max_by(address => counts[address]) else panic("the list isn't empty")
+}
+
+spec fn times_in(addresses: [Address], address: Address) -> Int {
+  addresses.count(other => other == address)
+}
+
+fn State.end_wait(edit self, hall_name: Name) {
+  @waiting_halls.remove(hall_name)
+  @left_from.remove(hall_name)
 }
 
 fn State.close_hall(edit self, hall_name: Name) {
   @parties.remove(hall_name)
-  @waiting_halls.remove(hall_name)
+  @end_wait(hall_name)
 }
 
 pub fn State.run(edit self, edit tx: Tx, client: ClientId, request: Command) {
@@ -239,7 +272,7 @@ fn State.rejoin(edit self, edit tx: Tx, client: ClientId, hall_name: Name, key: 
     @dismiss(edit tx, previous, "You've taken your seat from another connection.")
   }
 
-  @waiting_halls.remove(hall_name)
+  @end_wait(hall_name)
   @hall_names.put(client, hall_name)
   @deliver(edit tx, rejoined.notices)
   @let_computers_play(edit tx, hall_name, now)

@@ -85,9 +85,8 @@ test "no order of events panics, or leaves anything behind" (actions: List<(Gues
   _ = tasks.sleep(5m)
   state.tend_all(edit tx)
   expect state.outboxes.is_empty() and state.hall_names.is_empty() and state.parties.is_empty()
-  expect state.waiting_halls.is_empty()
-    and state.last_lines.is_empty()
-    and state.addresses.is_empty()
+  expect state.waiting_halls.is_empty() and state.left_from.is_empty()
+  expect state.last_lines.is_empty() and state.addresses.is_empty()
 }
 
 // Three players start a game and are cut off. Returns the first one's key.
@@ -218,6 +217,7 @@ test "the limit closes the longest wait of the addresses that have the most" {
     }
 
     expect charges.size <= state.max_waiting_halls and state.parties.size() == charges.size
+    expect state.left_from.size() == charges.size
   }
 }
 
