@@ -1184,3 +1184,85 @@ test "only the late player's first play is too late, whoever's turn it is" with 
     expect send("ann", "stamp\n") == out_of_turn
   })
 }
+
+const too_fast = "Sorry, that's too fast. Try again in a second.\n"
+
+// ann and mal have been in the den for 2 seconds. Returns their rejoin lines.
+fn meet_mal() -> List<Text> {
+  lines = ["ann", "mal"].map(name => rejoin_line(arrive(name, "join {name} den\n")))
+  _ = receive("ann")
+  wait(2s)
+  lines
+}
+
+test "a hall accepts 30 joins, invites and uninvites in a second" with scenarios {
+  with_server(() => {
+    connect("di")
+    _ = meet_mal()
+    news = send("mal", "invite\nuninvite\n".repeat(15))
+    expect news.count("mal invites bot-1.") == 15 and news.count("bot-1 leaves.") == 15
+    expect send("mal", "invite\n") == too_fast
+    expect send("di", "join di den\n") == too_fast
+
+    // What wouldn't have worked anyway gets its own refusal, and leaving is never refused.
+    expect send("mal", "uninvite\n") == "Sorry, there's no computer neighbor in this hall.\n"
+    expect send("di", "join ann den\n") == "Sorry, somebody in that hall has that name.\n"
+    expect send("mal", "quit\n") == "Good night!\n"
+    expect receive("ann")
+      == "{news}mal leaves. In hall den: ann. Waiting for 2 more, or type invite.\n"
+
+    wait(2s)
+    expect send("di", "join di den\n").starts_with("di arrives. In hall den: ann, di.")
+  })
+}
+
+test "a join that's too fast displaces nobody, and another hall isn't held up" with scenarios {
+  with_server(() => {
+    connect("di")
+    _ = meet_mal()
+    _ = send("mal", "invite\n".repeat(4) + "uninvite\ninvite\n".repeat(13))
+    expect send("di", "join di den\n") == too_fast
+    expect send("di", "join di barn\n").starts_with("di arrives.")
+    expect send("mal", "uninvite\nlook\n")
+      == "{too_fast}In hall den: ann, mal, bot-1, bot-2, bot-3, bot-4. Type start to dance.\n"
+  })
+}
+
+test "players who flood a hall at once share its 30" with scenarios {
+  with_server(() => {
+    gather()
+    wait(2s)
+    replies = simulate(only: [], () => {
+      tasks.map(trio, name => send(name, "invite\nuninvite\n".repeat(20)))
+    })
+
+    for seat, name in trio {
+      heard = replies[seat] + receive(name)
+      expect heard.count(" invites ") + heard.count(" leaves. ") == 30
+    }
+  })
+}
+
+test "a seat accepts 10 rejoins in a second, and another seat's key still works" with scenarios {
+  with_server(() => {
+    connect("again")
+    for attempt in 0..11 { connect("mal {attempt}") }
+    lines = meet_mal()
+    if each(false, true) { _ = send("ann", "invite\nstart\n") }
+
+    replies = tasks.map_index(11, attempt => {
+      _ = tasks.sleep(10ms * attempt)
+      send("mal {attempt}", lines[1])
+    })
+
+    expect replies[..10].all(reply => reply.starts_with("mal is back.\n"))
+    expect replies[10] == too_fast
+    expect receive("ann") == "mal is back.\n".repeat(10)
+    expect send("again", lines[0]).starts_with("ann is back.\n")
+    expect receive("mal 9") == "ann is back.\n"
+
+    wait(1s)
+    expect send("mal 10", lines[1]).starts_with("mal is back.\n")
+    expect receive("mal 9") == seat_taken
+  })
+}

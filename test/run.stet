@@ -1,6 +1,6 @@
 // Plays whole games against the built server, on real sockets, in many full halls at once: first
 // with six people in each, and then with one person and five computers. Then it deserts one more
-// game than the server keeps, from one address and from several.
+// game than the server keeps, from one address and from several, and floods a hall.
 import exec
 import net
 import settings
@@ -104,6 +104,30 @@ fn check_who_makes_room(port: net.Port, address_of: fn(Int) -> Int, closed: Int)
   check_keys(port, rejoins, closed)
 }
 
+// ann reads 100 KB a second, while mal sends 200,000 lines and reads the replies at full speed.
+fn check_flood(port: net.Port) {
+  ann = net.connect("127.0.0.1", port)
+  mal = net.connect("127.0.0.1", port)
+  _ = ask(ann, "join ann den\n", "rejoin")
+  _ = ask(mal, "join mal den\n", "rejoin")
+  _ = tasks.all(
+    () => mal.add("{"invite\nuninvite\n".repeat(100_000)}quit\n".bytes),
+    () => {
+      while mal.next() is not none {}
+    },
+    () => {
+      var heard = List<u8>()
+      while not heard.contains("mal leaves.") {
+        if Net.read(ann, edit heard, 10_000) is not :ok(_) { panic("ann lost her seat") }
+        if heard.size > 200_000 { panic("ann is being flooded") }
+        _ = tasks.sleep(100ms)
+      }
+    },
+  )
+
+  _ = ask(ann, "look\n", "In hall den: ann")
+}
+
 // Runs the check on a server of its own.
 fn with_server<E>(check: fn(net.Port) fails E) {
   program = Env.get("PROGRAM") else panic("PROGRAM isn't set")
@@ -142,4 +166,5 @@ fn main() {
 
   with_server(port => check_who_makes_room(port, hall => hall, closed: 0))
   with_server(port => check_who_makes_room(port, hall => min(hall, 1), closed: 1))
+  with_server(check_flood)
 }
