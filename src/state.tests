@@ -447,3 +447,34 @@ test "through long evenings, just the first play within 5 seconds of a band's re
 
   expect late_plays > 0
 }
+
+// ann reads nothing for a whole second, in which the others repeat their deeds for as long as she's
+// told of any. One who reads 100 KB a second empties a full outbox sooner than that.
+test "nothing that the others keep doing disconnects a player, or keeps out their key" (
+  is_in_a_game: Bool,
+  deeds: List<(Guest, Deed)>,
+) {
+  var state = State { turn_time: 90s }, tx = Tx.for_test()
+  var ann = Neighbor { name: "ann", client: state.connect() }
+  var others = List.filled_by(4, guest => Neighbor { name: "p{guest}", client: state.connect() })
+  ann.act(edit state, edit tx, :join)
+  for edit other in others { other.act(edit state, edit tx, :join) }
+  if is_in_a_game { ann.act(edit state, edit tx, :start) }
+
+  for _ in 0..2 {
+    _ = ann.listen(edit state, edit tx)
+    _ = tasks.sleep(1s)
+    var unread = -1
+    while state.outboxes.at(ann.client).text.size > unread {
+      unread = state.outboxes.at(ann.client).text.size
+      for (guest, deed) in deeds {
+        for edit other in others { _ = other.listen(edit state, edit tx) }
+        others[guest].act(edit state, edit tx, deed)
+      }
+    }
+
+    expect not state.is_dismissed(ann.client)
+    ann.act(edit state, edit tx, :rejoin)
+    expect state.has_joined(ann.client)
+  }
+}
