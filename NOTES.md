@@ -21,6 +21,7 @@
 15. When a game ends level on points, the last numbers shown agree with who won.
 16. From the moment I join, and for as long as my seat is kept, I have a key to it that nobody else is told.
 17. The limit of 1,000 never closes my hall while another address has more halls waiting than mine.
+18. Nothing that others in my hall send can disconnect me while I read 100 KB a second, or make my own rejoin too fast, unless they have my key.
 
 ## Other rules that a player would notice
 src/rules.txt has the rules of play.
@@ -49,5 +50,6 @@ src/rules.txt has the rules of play.
 - Nobody can join a hall during a game, even one that's waiting. Afterward, those who are still there can start another.
 - A player in a hall with no game on is closed after 15 minutes of silence, and the others see them leave. That's counted from their own last whole line, even a blank or refused one, or from the end of the hall's last game, whichever is later.
 - A person's or a hall's name is 1 to 10 ASCII letters or digits. Case is ignored in all input, and the default hall is `main`.
+- In any one second, a hall accepts at most 30 of `join`, `invite` and `uninvite` together, and each seat at most 10 rejoins. Any other refusal comes before "too fast", and no refused line counts. Leaving is never refused. A hall that has closed and opened again, or a seat that's new, starts from none.
 - A line that's refused gets a reply that begins with "Sorry", and costs neither the turn nor the connection, since people mistype.
 - A connection is closed for a line of over 256 bytes, for 10 minutes of silence before it joins a hall or partway through a line, or for falling 64 KB behind in reading, or leaving a write blocked for a minute.

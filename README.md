@@ -20,7 +20,7 @@ Each player connects with any line-by-line client, such as `nc 127.0.0.1 7777`, 
 
 When your turn runs out, the band adds a rest for you. Your first play in the next 5 seconds of that game is refused as too late, so that it can't spend a turn that you haven't seen.
 
-Anyone who knows a hall's name can join it and start its game, so a private party should pick a name that's hard to guess.
+Anyone who knows a hall's name can join it and start its game, so a private party should pick a name that's hard to guess. So that nobody can flood a neighbor, in any one second a hall accepts at most 30 of `join`, `invite` and `uninvite` together, and each seat at most 10 rejoins. One more is refused as too fast, and can be tried again.
 
 If everyone is cut off from a game, the hall waits for 5 minutes, and any player's `rejoin` finds the game as it was left. The wait begins once the server has seen the last connection end, and the hall then counts against that connection's address, or its /48 for IPv6. At most 1,000 halls wait at once. One more closes the hall that has waited longest, among those of the addresses with the most. A full server turns away even a player who comes to rejoin. Between games, a player who types no line for 15 minutes is sent home.
 
@@ -93,18 +93,19 @@ Most of these proofs are about one game or one hall. The server around them is o
 **Seats**
 - A newcomer is told the key to their seat as they join, and the others hear only of the arrival. A seat's key doesn't change during a game.
 - While a hall stays open, joining, leaving, `invite` and `uninvite` cost no other person their seat, and no leaving or rejoining changes its game, though a computer's turn may follow. But leaving can close a hall, with its seats and its game: the leaver's own, or one that's waiting if 1,000 are waiting already.
+- A `join`, `invite`, `uninvite` or `rejoin` that's refused as too fast changes nothing in its hall. Whether a rejoin is too fast depends only on its own seat's count, which no other key changes. The counting is only tested, against a plain list, and so is that the limits keep a neighbor's flood from disconnecting you.
 - The end of a game frees just the seats of those who are away.
 - When the server sends a connection away, as when its seat is taken by a rejoin, its commands change nothing while the goodbye is waiting to be sent. That it then closes is only tested.
 
 **Computers**
-- `invite` works exactly between games, in a hall with a free seat, and gives the next seat and the lowest free number. `uninvite` works exactly between games, when there's a computer neighbor, and removes just the highest-numbered one. A `join` displaces that one only from a full hall, and a refused `join` displaces nobody. A computer neighbor has no key, and keeps its seat when a game ends.
+- Unless it's too fast, `invite` works exactly between games, in a hall with a free seat, and gives the next seat and the lowest free number. `uninvite` likewise works exactly between games, when there's a computer neighbor, and removes just the highest-numbered one. A `join` displaces that one only from a full hall, and a refused `join` displaces nobody. A computer neighbor has no key, and keeps its seat when a game ends.
 - A computer makes the same play in any two games that look alike from its seat.
 - Its play is always allowed, and has just the effect that a person's would. No allowed play is worth more, and ties go in the order given under "How a computer chooses". Working out what a play is worth is only tested, against a plain model.
 - It plays only while a person is connected, and only in a computer neighbor's seat, or that of a player who typed `quit` and hasn't come back since.
 - No command, lost connection or timer leaves a game on a computer's turn while a person is connected to it. The computers' run of plays always ends.
 
 **Waiting and silence**
-- While nobody is connected to a hall, the check for a late turn changes nothing there, and nor does a wrong key or a `join` to its game. Any seat's key finds that game as it was left, and starts its turn afresh. That the player is shown it before a computer plays is only tested.
+- While nobody is connected to a hall, the check for a late turn changes nothing there, and nor does a wrong key or a `join` to its game. Unless it's too fast, any seat's key finds that game as it was left, and starts its turn afresh. That the player is shown it before a computer plays is only tested.
 - A hall is due to close exactly when no person is connected, and either no game is on, or every person's latest departure was by `quit`, or the last of them left 5 minutes ago. So it isn't due within 5 minutes of anyone's being cut off from its game. That the server closes the halls that are due, and closes others only for the limit of 1,000, is only tested.
 - Given the waiting halls' addresses, longest wait first, the hall that's picked to close is the first of those whose address has the most. So no address has more than its own. Keeping that list, and closing the hall that was picked, is only tested. That an IPv6 /48 is one address is left to the listener's library.
 - A player counts as too quiet exactly when no game is on, and 15 minutes have passed since both their last line and the end of the hall's last game. Noting the time of each line, and sending home just those players, is only tested.
@@ -121,7 +122,7 @@ Three things are proved never to panic, that is, to stop on an internal error: a
 A connection that joins or rejoins a hall doesn't already hold a seat there.
 
 ## What's only tested
-Besides what's named above: the parser, which reason a refusal gives, opening and closing halls, that keys differ, the limits on a connection, and players who act at once. test/run.stet plays 40 full games at once on real sockets, then 40 against five computers each, and then deserts 1,001, from one address, from two and from 1,001.
+Besides what's named above: the parser, which reason a refusal gives, opening and closing halls, that keys differ, the limits on a connection, and players who act at once. test/run.stet plays 40 full games at once on real sockets, then 40 against five computers each, and then deserts 1,001, from one address, from two and from 1,001. Last, it floods a hall with 200,000 lines, beside a player who reads 100 KB a second.
 
 ## The code
 The rules are in src/polka.stet, shelf.stet, hall.stet and game.stet, show.stet draws one seat's view of them, and computer.stet chooses a play from that view. party.stet has the people and computers in one hall, state.stet all the halls and outboxes, command.stet the parser, and talk.stet one connection. game_secrecy.stet and party_secrecy.stet state what's proved about secrets, and src/proofs/ has lemmas.

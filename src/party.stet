@@ -2,6 +2,7 @@
 // tell whom.
 part party_secrecy, proofs/party
 
+import rate_limit { Window, WindowLimit }
 import sha256
 import ./command { Name }
 import ./computer
@@ -22,6 +23,11 @@ const wait_time = 5m
 // How long a player may say nothing between games.
 const quiet_time = 15m
 
+// Everyone in a hall is told of each of these, so a flood of them could fill a neighbor's outbox.
+// A seat change is a join, an invite or an uninvite.
+const seat_change_limit = WindowLimit { n: 30, per: 1s }
+const rejoin_limit = WindowLimit { n: 10, per: 1s }
+
 pub type ClientId = Int
 pub data Notice { client: ClientId, text: Text }
 
@@ -36,6 +42,7 @@ pub table Refusal | reason: Str {
   too_few_players | "it takes at least three to dance"
   already_started | "the game has already started"
   not_started     | "the game hasn't started. Type start once everyone is here"
+  too_fast        | "that's too fast. Try again in a second"
 }
 
 pub type Departure = quit | cut_off
@@ -47,7 +54,7 @@ type Presence =
   | computer(number: Size)
 
 // Whoever holds a seat sees its plates, so taking it back needs `key` and not just the name.
-data Member { name: Text, key: Text?, presence: Presence }
+data Member { name: Text, key: Text?, presence: Presence, rejoins: Window = Window.new() }
 
 fn Member.client(self) -> ClientId? {
   if @presence is :here(client) { client } else { none }
@@ -68,6 +75,7 @@ pub type Party {
   game: Game? = none,
   turn_began: MonotonicTime? = none,  // set during a game
   last_game_ended: MonotonicTime? = none,
+  seat_changes: Window = Window.new(),
 
   // When the band last rested for each seat in this game, unless a play has been refused for it.
   rested_at: [MonotonicTime?; max_players] = [none; max_players],
@@ -196,12 +204,28 @@ fn Party.has(self, client: ClientId) -> Bool {
   @members.any(member => member.presence == :here(client))
 }
 
-pub fn Party.join(edit self, client: ClientId, name: Name, key: Str) -> List<Notice> fails Refusal {
+// The window with one more line counted, or none if that line is too fast. Ask after every other
+// reason to refuse, so that a refused line doesn't count.
+fn with_one_more(window: Window, limit: WindowLimit, now: MonotonicTime) -> Window? {
+  var next = copy window
+  if next.try_take(limit, now) is :allowed { next } else { none }
+}
+
+pub fn Party.join(
+  edit self,
+  client: ClientId,
+  name: Name,
+  key: Str,
+  now: MonotonicTime,
+) -> List<Notice> fails Refusal {
   require not @has(client)
+  spec counted = with_one_more(old @seat_changes, seat_change_limit, now)
+  claim if succeeds { @seat_changes == counted }
   claim succeeds
     == (old @game is none
       and (old @members.size < 6 or (old self).has_computer())
-      and (old @members).all(member => member.name != name))
+      and (old @members).all(member => member.name != name)
+      and counted is not none)
   claim if succeeds { @has(client) and @stays_inside(result) } else { self == old self }
 
   // The newcomer gets the last seat and the key that was drawn for them. Nobody leaves, except the
@@ -218,10 +242,12 @@ pub fn Party.join(edit self, client: ClientId, name: Name, key: Str) -> List<Not
 
   // Everyone hears the same news. The newcomer is then told their key, and nobody else hears more.
   claim if succeeds {
-    spec heard = heard_by(client, result)
-    heard.size == 2 and heard[1] == @how_to_rejoin(key) and every member in @members {
-      if member.presence is :here(other) and other != client {
-        heard_by(other, result) == [heard[0]]
+    spec made_room = if old @members.size < 6 { none } else { (old self).highest_computer() }
+    spec news = @arrival_of(name, made_room.map(seat => (old @members)[seat].name))
+    every member in @members {
+      if member.presence is :here(holder) {
+        heard_by(holder, result)
+          == if holder == client { [news, @how_to_rejoin(key)] } else { [news] }
       }
     }
   }
@@ -234,18 +260,21 @@ pub fn Party.join(edit self, client: ClientId, name: Name, key: Str) -> List<Not
   }
 
   if @members.any(member => member.name == name) { fail Refusal.name_taken }
-  news = if displaced is some(seat) {
-    "{@members.remove(seat).name} leaves to make room.\n"
-  } else {
-    ""
-  }
-
+  @seat_changes = with_one_more(@seat_changes, seat_change_limit, now) else fail Refusal.too_fast
+  leaver = displaced.map(seat => @members.remove(seat).name)
   @members.push(Member { name, key, presence: :here(client) })
-  @tell_all("{news}{name} arrives. {@roll_call()}") + [Notice { client, text: @how_to_rejoin(key) }]
+  @tell_all(@arrival_of(name, leaver)) + [Notice { client, text: @how_to_rejoin(key) }]
 }
 
-pub fn Party.invite(edit self, client: ClientId) -> List<Notice> fails Refusal {
-  claim succeeds == (old @game is none and old @members.size < 6)
+fn Party.arrival_of(self, name: Str, displaced: Text?) -> Text {
+  news = if displaced is some(leaver) { "{leaver} leaves to make room.\n" } else { "" }
+  "{news}{name} arrives. {@roll_call()}"
+}
+
+pub fn Party.invite(edit self, client: ClientId, now: MonotonicTime) -> List<Notice> fails Refusal {
+  spec counted = with_one_more(old @seat_changes, seat_change_limit, now)
+  claim if succeeds { @seat_changes == counted }
+  claim succeeds == (old @game is none and old @members.size < 6 and counted is not none)
   claim if succeeds { @game is none and @stays_inside(result) } else { self == old self }
 
   // The computer neighbor gets the next seat, and nobody else moves.
@@ -255,6 +284,7 @@ pub fn Party.invite(edit self, client: ClientId) -> List<Notice> fails Refusal {
 
   if @game is not none { fail Refusal.already_started }
   if @members.size >= max_players { fail Refusal.no_free_seat }
+  @seat_changes = with_one_more(@seat_changes, seat_change_limit, now) else fail Refusal.too_fast
   host = @members[@seat_of(client)].name
   guest = computer_neighbor(@free_number())
   @members.push(guest)
@@ -280,16 +310,28 @@ fn Party.has_number(self, number: Int) -> Bool {
   @members.any(member => member.presence is :computer(own) and own == number)
 }
 
-pub fn Party.uninvite(edit self) -> List<Notice> fails Refusal {
-  claim succeeds == (old @game is none and (old self).has_computer())
+pub fn Party.uninvite(edit self, now: MonotonicTime) -> List<Notice> fails Refusal {
+  spec counted = with_one_more(old @seat_changes, seat_change_limit, now)
+  claim if succeeds { @seat_changes == counted }
+  claim succeeds == (old @game is none and (old self).has_computer() and counted is not none)
   claim if succeeds {
     @members == (old self).without_highest_computer() and @game is none and @stays_inside(result)
   } else {
     self == old self
   }
 
+  // Everyone hears the same news.
+  claim if succeeds and (old self).highest_computer() is some(seat) {
+    spec news = @departure_of((old @members)[seat].name)
+    every member in @members {
+      if member.presence is :here(holder) { heard_by(holder, result) == [news] }
+    }
+  }
+
   if @game is not none { fail Refusal.already_started }
-  @free_seat(@highest_computer() else fail Refusal.no_computer)
+  seat = @highest_computer() else fail Refusal.no_computer
+  @seat_changes = with_one_more(@seat_changes, seat_change_limit, now) else fail Refusal.too_fast
+  @free_seat(seat)
 }
 
 // The seat of the highest-numbered computer neighbor.
@@ -311,8 +353,10 @@ fn Party.free_seat(edit self, seat: Seat) -> List<Notice> {
   proved require @game is none, seat < @members.size
 
   member = @members.remove(seat)
-  @tell_all("{member.name} leaves. {@roll_call()}")
+  @tell_all(@departure_of(member.name))
 }
+
+fn Party.departure_of(self, name: Str) -> Text { "{name} leaves. {@roll_call()}" }
 
 pub fn Party.leave(
   edit self,
@@ -355,27 +399,47 @@ pub fn Party.leave(
 pub data Rejoined { notices: List<Notice>, replaced: ClientId? }
 
 // Returns none if the key isn't any member's.
-pub fn Party.rejoin(edit self, client: ClientId, key: Str, now: MonotonicTime) -> Rejoined? {
+pub fn Party.rejoin(edit self, client: ClientId, key: Str, now: MonotonicTime) -> Rejoined?
+    fails Refusal {
   require not @has(client)
-  claim (result is not none) == (old @members).any(member => member.key == key)
-  claim (result is not none) == @has(client)
+  spec found = (old @members).find_where(holder => holder.key == key)
+  claim if succeeds {
+    (result is not none) == (old @members).any(member => member.key == key)
+  }
+
+  claim @has(client) == (succeeds and result is not none)
   claim @game == old @game and @members.size == old @members.size
-  claim if result is some(rejoined) { @stays_inside(rejoined.notices) }
-  claim if result is none { self == old self }
+  claim if succeeds and result is some(rejoined) {
+    @stays_inside(rejoined.notices)
+  } else {
+    self == old self
+  }
+
+  // Whether it's too fast depends only on that seat's own rejoins.
+  claim fails
+    == (found is some(seat)
+      and with_one_more((old @members)[seat].rejoins, rejoin_limit, now) is none)
+
+  claim if succeeds and found is some(seat) {
+    @members[seat].rejoins == with_one_more((old @members)[seat].rejoins, rejoin_limit, now)
+  }
 
   // The first to come back to a deserted game starts its turn afresh, and nobody else does.
   spec was_waiting = old @game is not none and not (old self).has_anyone()
-  claim @turn_began == if was_waiting and result is not none { now } else { old @turn_began }
+  claim @turn_began == if was_waiting and @has(client) { now } else { old @turn_began }
 
   // No seat changes hands but the one whose key was given.
   claim every seat, member in old @members {
-    spec is_taken = (old @members).find_where(holder => holder.key == key) == seat
-    @members[seat] == if is_taken { Member { ..member, presence: :here(client) } } else { member }
+    @members[seat]
+      == if succeeds and found == seat {
+        Member { ..member, presence: :here(client), rejoins: @members[seat].rejoins }
+      } else {
+        member
+      }
   }
 
   // Everyone hears who is back, and only that player is shown the hall.
-  claim if result is some(rejoined)
-      and (old @members).find_where(holder => holder.key == key) is some(taken) {
+  claim if succeeds and result is some(rejoined) and found is some(taken) {
     spec news = return_of(@members[taken].name)
     rejoined.replaced == (old @members)[taken].client() and every seat, member in @members {
       if member.presence is :here(holder) {
@@ -389,6 +453,8 @@ pub fn Party.rejoin(edit self, client: ClientId, key: Str, now: MonotonicTime) -
     member.key is some(own) and sha256.constant_time_eq(own, key)
   })
 
+  @members[seat].rejoins =
+    with_one_more(@members[seat].rejoins, rejoin_limit, now) else fail Refusal.too_fast
   replaced = @members[seat].client()
   if @game is not none and @is_deserted() { @turn_began = now }
   @members[seat].presence = :here(client)

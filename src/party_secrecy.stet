@@ -15,6 +15,7 @@ spec fn look_alike(one: Party, other: Party, viewer: Seat) -> Bool {
     and differ_only_in_keys(one.members, other.members, viewer)
     and one.turn_began == other.turn_began
     and one.last_game_ended == other.last_game_ended
+    and one.seat_changes == other.seat_changes
     and one.rested_at == other.rested_at
     and match one.game {
       none => other.game is none
@@ -27,6 +28,7 @@ spec fn differ_only_in_keys(members: [Member], others: [Member], viewer: Seat) -
   members.size == others.size and every seat, member in members {
     member.name == others[seat].name
       and member.presence == others[seat].presence
+      and member.rejoins == others[seat].rejoins
       and (seat != viewer or member.key == others[seat].key)
   }
 }
@@ -52,9 +54,9 @@ spec fn tell_the_same(
     }
 }
 
-type Outcome<E> = told(List<Notice>) | refused(E)
+type Outcome<T, E> = told(T) | refused(E)
 
-fn outcome<E>(event: fn() -> List<Notice> fails E) -> Outcome<E> {
+fn outcome<T, E>(event: fn() -> T fails E) -> Outcome<T, E> {
   :told(event() catch refusal { return :refused(refusal) })
 }
 
@@ -93,14 +95,15 @@ pub fn joining_keeps_secrets(
   name: Name,
   key: Str,
   other_key: Str,
+  now: MonotonicTime,
 ) -> ProofOnly<Bool> fails nothing {
   proved require look_alike(one, other, viewer), viewer != one.members.size or key == other_key
   claim result
 
   proof computers_agree(one, other, viewer)
   displaced = if one.members.size < max_players { none } else { one.highest_computer() }
-  first = outcome(() => one.join(client, name, key))
-  second = outcome(() => other.join(client, name, other_key))
+  first = outcome(() => one.join(client, name, key, now))
+  second = outcome(() => other.join(client, name, other_key, now))
   seat = if first is :told(_) { seat_after(viewer, displaced) } else { viewer }
   proof views_agree(one, other, seat)
   proof_only(
@@ -123,13 +126,14 @@ pub fn inviting_keeps_secrets(
   edit other: Party,
   viewer: Seat,
   client: ClientId,
+  now: MonotonicTime,
 ) -> ProofOnly<Bool> fails nothing {
   proved require look_alike(one, other, viewer)
   claim result
 
   proof computers_agree(one, other, viewer)
-  first = outcome(() => one.invite(client))
-  second = outcome(() => other.invite(client))
+  first = outcome(() => one.invite(client, now))
+  second = outcome(() => other.invite(client, now))
   proof views_agree(one, other, viewer)
   proof_only(
     match (first, second) {
@@ -140,14 +144,19 @@ pub fn inviting_keeps_secrets(
   )
 }
 
-pub fn uninviting_keeps_secrets(edit one: Party, edit other: Party, viewer: Seat) -> ProofOnly<Bool>
-    fails nothing {
+pub fn uninviting_keeps_secrets(
+  edit one: Party,
+  edit other: Party,
+  viewer: Seat,
+  now: MonotonicTime,
+) -> ProofOnly<Bool> fails nothing {
   proved require look_alike(one, other, viewer)
   claim result
 
+  proof computers_agree(one, other, viewer)
   leaver = one.highest_computer()
-  first = outcome(() => one.uninvite())
-  second = outcome(() => other.uninvite())
+  first = outcome(() => one.uninvite(now))
+  second = outcome(() => other.uninvite(now))
   seat = if first is :told(_) { seat_after(viewer, leaver) } else { viewer }
   proof views_agree(one, other, seat)
   proof_only(
@@ -202,8 +211,8 @@ pub fn rejoining_keeps_secrets(
   prove one.members.find_where(member => member.key == key)
     == other.members.find_where(member => member.key == key)
 
-  first = one.rejoin(client, key, now)
-  second = other.rejoin(client, key, now)
+  first = outcome(() => one.rejoin(client, key, now))
+  second = outcome(() => other.rejoin(client, key, now))
   prove look_alike(one, other, viewer)
   proof if viewer < one.members.size and one.members[viewer].presence == :here(client) {
     looking_keeps_secrets(one, other, viewer, client)
@@ -211,7 +220,8 @@ pub fn rejoining_keeps_secrets(
 
   proof_only(
     match (first, second) {
-      (some(rejoined), some(other_rejoined)) => rejoined.replaced == other_rejoined.replaced
+      (:told(some(rejoined)), :told(some(other_rejoined))) => rejoined.replaced
+          == other_rejoined.replaced
         and tell_the_same(one, other, viewer, rejoined.notices, other_rejoined.notices)
       else => look_alike(one, other, viewer) and first == second
     }

@@ -172,8 +172,8 @@ pub fn State.run(edit self, edit tx: Tx, client: ClientId, request: Command) {
   match request {
     :join(name, hall_name) => @join(edit tx, client, name, hall_name)
     :rejoin(hall_name, key) => @rejoin(edit tx, client, hall_name, key)
-    :invite => @deliver(edit tx, @party_to_edit(client).invite(client))
-    :uninvite => @deliver(edit tx, @party_to_edit(client).uninvite())
+    :invite => @deliver(edit tx, @party_to_edit(client).invite(client, now))
+    :uninvite => @deliver(edit tx, @party_to_edit(client).uninvite(now))
     :start => {
       @deliver(edit tx, @party_to_edit(client).start(client, random_seeds(), now))
       @let_computers_play(edit tx, @hall_name_of(client), now)
@@ -250,7 +250,8 @@ fn random_seeds() -> Seeds {
 fn State.join(edit self, edit tx: Tx, client: ClientId, name: Name, hall_name: Name) {
   if @hall_names.has(client) { fail Refusal.already_joined }
   key = codec.hex(Random.bytes(16))
-  notices = @parties.get_or_insert(hall_name, Party(hall_name, @turn_time)).join(client, name, key)
+  edit party = @parties.get_or_insert(hall_name, Party(hall_name, @turn_time))
+  notices = party.join(client, name, key, Clock.monotonic())
   @hall_names.put(client, hall_name)
   @deliver(edit tx, notices)
 }

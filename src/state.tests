@@ -18,6 +18,7 @@ test "a client that stops reading is dismissed, and its outbox stops growing" {
   slow = state.connect()
   state.run(edit tx, slow, :join("slow", "main"))
   for _ in 0..1000 {
+    _ = tasks.sleep(100ms)
     guest = state.connect()
     state.run(edit tx, guest, :join("guest", "main"))
     state.disconnect(edit tx, guest)
@@ -477,4 +478,50 @@ test "nothing that the others keep doing disconnects a player, or keeps out thei
     ann.act(edit state, edit tx, :rejoin)
     expect state.has_joined(ann.client)
   }
+}
+
+// Each line would work, if it weren't for the limits.
+test "a line is too fast just when its hall has had 30 in the last second, or its seat 10" {
+  var rng = random.new(each(0..4)), state = State { turn_time: 90s }, tx = Tx.for_test()
+  var clients = List.filled_by(2, _ => state.connect())
+  for seat, client in clients { state.run(edit tx, client, :join("p{seat}", "den")) }
+  keys = clients.map(client => state.read_key(client))
+  _ = tasks.sleep(1s)
+
+  // These are for the two seats, and then for the hall.
+  limits = [10, 10, 30]
+  var accepted = List.filled(3, List<MonotonicTime>()), refusals = [0; 3]
+  for _ in 0..1000 {
+    _ = tasks.sleep(5ms * rng.below(5))
+    kind = min(rng.below(4), 2)
+    newcomer = state.connect()
+    has_computer = state.party_of(clients[0]).look(clients[0]).contains("bot-")
+    (client, request) = if kind < 2 {
+      (newcomer, Command.rejoin("den", keys[kind]))
+    } else if rng.below(3) == 0 {
+      (newcomer, Command.join("di", "den"))
+    } else {
+      (clients[rng.below(2)], if has_computer { Command.uninvite } else { Command.invite })
+    }
+
+    now = Clock.monotonic()
+    if accepted[kind].count(time => now - time < 1s) == limits[kind] {
+      expect state.run(edit tx, client, request) fails Refusal.too_fast
+      refusals[kind] += 1
+    } else {
+      expect state.run(edit tx, client, request) succeeds
+      accepted[kind].push(now)
+    }
+
+    leaver = if kind < 2 and state.has_joined(newcomer) {
+      replace(edit clients[kind], newcomer)
+    } else {
+      newcomer
+    }
+
+    state.disconnect(edit tx, leaver)
+    for seated in clients { _ = state.take_output(seated) }
+  }
+
+  expect refusals.all(count => count > 0)
 }
