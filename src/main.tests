@@ -1266,3 +1266,59 @@ test "a seat accepts 10 rejoins in a second, and another seat's key still works"
     expect receive("mal 9") == seat_taken
   })
 }
+
+// The three in these seats rest until the game is over, and hear all of it.
+fn finish_game(seats: [Text]) {
+  for round in 0..6 {
+    for turn in 0..seats.size { _ = send(seats[(round + turn) % seats.size], "rest\n") }
+  }
+
+  for name in seats { _ = receive(name) }
+}
+
+test "each later game moves the first seat's player to the last, with their key" with scenarios {
+  with_server(() => {
+    lines = start_game().map(screen => rejoin_line(screen))
+    finish_game(trio)
+    expect send("ann", "look\n") == "In hall main: ann, bo, cy. Type start to dance.\n"
+
+    opening = send("ann", "start\n")
+    expect opening.starts_with("ann starts the game") and rejoin_line(opening) == lines[0]
+    expect opening.contains("\nScores: bo 0, cy 0, ann 0\n") and opening.ends_with("bo's turn.\n")
+    expect receive("bo").contains("Your turn")
+    expect send("cy", "start\n").ends_with("Sorry, the game has already started.\n")
+
+    back = arrive("again", lines[0])
+    expect back.starts_with("ann is back.\n") and back.contains("\nScores: bo 0, cy 0, ann 0\n")
+    expect plates_marked(back, "yours") == plates_marked(opening, "yours")
+
+    finish_game(["bo", "cy", "again"])
+    expect send("bo", "start\n").contains("\nScores: cy 0, ann 0, bo 0\n")
+  })
+}
+
+test "someone who joins between games moves up too, and a refused start moves nobody"
+    with scenarios {
+  with_server(() => {
+    _ = start_game()
+    finish_game(trio)
+    if each(false, true) {
+      _ = send("cy", "quit\n")
+      close("cy")
+      expect send("ann", "start\n").ends_with("Sorry, it takes at least three to dance.\n")
+      _ = arrive("cy", "join cy\n")
+    }
+
+    expect arrive("di", "join di\nstart\n").contains("\nScores: bo 0, cy 0, di 0, ann 0\n")
+  })
+}
+
+test "in a second game against two computers, they play as soon as it starts" with scenarios {
+  with_the_deal(() => {
+    _ = play_alone("stamp")
+    opening = send("ann", "start\n")
+    expect opening.contains("\nScores: bot-1 0, bot-2 0, ann 0\n")
+    expect plays_in(opening).map(play => Text(play.cut(' ').0)) == ["bot-1", "bot-2"]
+    expect opening.ends_with("Your turn: stamp, hop, rest, or move PLATE SHELF (2 left).\n")
+  })
+}
