@@ -469,9 +469,15 @@ fn names_of(members: [Member]) -> List<Text> { members.map(member => member.name
 pub fn Party.start(edit self, client: ClientId, seeds: Seeds, now: MonotonicTime) -> List<Notice> {
   claim succeeds == (old @game is none and old @members.size >= 3)
   claim if succeeds {
-    @members == old @members and @game == Game.new(names_of(@members), seeds) and @turn_began == now
+    @game == Game.new(names_of(@members), seeds) and @turn_began == now
   } else {
     self == old self
+  }
+
+  // After a hall's first game, the first seat's player goes last and the others move up.
+  spec before = old @members
+  claim if succeeds {
+    @members == if old @last_game_ended is none { before } else { before[1..] + [before[0]] }
   }
 
   // Each player hears one opening, which is drawn from their own view.

@@ -525,3 +525,34 @@ test "a line is too fast just when its hall has had 30 in the last second, or it
 
   expect refusals.all(count => count > 0)
 }
+
+test "in as many games as there are players, everyone has each seat once" {
+  size = each(3..=6)
+  var rng = random.new(each(0..4)), state = State { turn_time: 90s }, tx = Tx.for_test()
+  var clients = List<ClientId>()
+  for seat in 0..size {
+    if seat > 0 and rng.below(2) == 0 {
+      state.run(edit tx, clients[0], :invite)
+    } else {
+      clients.push(state.connect())
+      state.run(edit tx, clients[clients.size - 1], :join("p{seat}", "den"))
+    }
+  }
+
+  var seats_had = Set<(Text, Int)>()
+  for _ in 0..size {
+    for client in clients { _ = state.take_output(client) }
+    state.run(edit tx, clients[rng.below(clients.size)], :start)
+    var heard = state.take_output(clients[0]).text
+    scores = heard.cut_text("Scores: ").1?.cut('\n') else panic("no scores")
+    for seat, score in scores.0.split_text(", ").list() { seats_had.add((score, seat)) }
+
+    while not heard.contains("The ball is over.") {
+      for client in clients { state.attempt(edit tx, client, :play(:add(:rest))) }
+      heard = state.take_output(clients[0]).text
+      for client in clients { _ = state.take_output(client) }
+    }
+  }
+
+  expect seats_had.size == size * size
+}
