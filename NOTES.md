@@ -26,7 +26,7 @@
 ## Other rules that a player would notice
 src/rules.txt has the rules of play.
 - Three or six players have 6 rounds, four have 8 and five have 5, so that everyone plays last equally often. A game ends early only if every plate is broken.
-- Seats go in order of arrival, and the lead passes one seat along in each round.
+- Seats go in order of arrival, and the lead passes one seat along in each round. Each game after a hall's first starts by moving whoever has the first seat, person or computer, to the last. Everyone keeps their name and key, and a refused `start` moves nobody.
 - A player whose plates are all broken keeps taking turns.
 - The plates are dealt evenly over the shelves. A shelf holds one more than the fullest shelf starts with.
 - A look, a rejoin and the end of a game list the broken plates, and whose they were.

@@ -18,6 +18,8 @@ Each player connects with any line-by-line client, such as `nc 127.0.0.1 7777`, 
 | `rejoin HALL KEY` | take your seat back, with the key that you got when you joined |
 | `look`, `rules`, `help`, `quit` | |
 
+The last seat has an edge, so each game after a hall's first begins by moving the first seat's player to the last, and the others up.
+
 When your turn runs out, the band adds a rest for you. Your first play in the next 5 seconds of that game is refused as too late, so that it can't spend a turn that you haven't seen.
 
 Anyone who knows a hall's name can join it and start its game, so a private party should pick a name that's hard to guess. So that nobody can flood a neighbor, in any one second a hall accepts at most 30 of `join`, `invite` and `uninvite` together, and each seat at most 10 rejoins. One more is refused as too fast, and can be tried again.
@@ -94,6 +96,7 @@ Most of these proofs are about one game or one hall. The server around them is o
 - A newcomer is told the key to their seat as they join, and the others hear only of the arrival. A seat's key doesn't change during a game.
 - While a hall stays open, joining, leaving, `invite` and `uninvite` cost no other person their seat, and no leaving or rejoining changes its game, though a computer's turn may follow. But leaving can close a hall, with its seats and its game: the leaver's own, or one that's waiting if 1,000 are waiting already.
 - A `join`, `invite`, `uninvite` or `rejoin` that's refused as too fast changes nothing in its hall. Whether a rejoin is too fast depends only on its own seat's count, which no other key changes. The counting is only tested, against a plain list, and so is that the limits keep a neighbor's flood from disconnecting you.
+- Each game after a hall's first moves the first seat's player to the last, and the others up, with their names and keys. A refused `start` moves nobody.
 - The end of a game frees just the seats of those who are away.
 - When the server sends a connection away, as when its seat is taken by a rejoin, its commands change nothing while the goodbye is waiting to be sent. That it then closes is only tested.
 

@@ -864,7 +864,8 @@ test "one person can play two computers, who stay for the next game" with scenar
     )
     expect heard.contains("\nann wins with 10 points!\n")
     expect heard.ends_with("In hall den: ann, bot-1, bot-2. Type start to dance.\n")
-    expect send("ann", "start\nstamp\n").contains("bot-1 carries saucer 1 to shelf B.")
+    expect plays_in(send("ann", "start\n"))
+      == ["bot-1 adds a stamp: [X]", "bot-2 carries saucer 1 to shelf B."]
   })
 }
 

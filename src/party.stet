@@ -494,6 +494,9 @@ pub fn Party.start(edit self, client: ClientId, seeds: Seeds, now: MonotonicTime
 
   if @game is not none { fail Refusal.already_started }
   if @members.size < min_players { fail Refusal.too_few_players }
+
+  // The last seat has an edge, so everyone gets it in turn.
+  if @last_game_ended is not none { @members.push(@members.remove(0)) }
   game = Game.new(names_of(@members), seeds)
   @game = game
   @turn_began = now

@@ -242,19 +242,26 @@ pub fn starting_keeps_secrets(
   claim result
 
   proof views_agree(one, other, viewer)
+  seat = one.seat_in_next_game(viewer)
   first = outcome(() => one.start(client, seeds, now))
   second = outcome(() => other.start(client, other_seeds, now))
-  proof if first is :told(_) and not differ_openly(one, other, viewer) {
-    views_agree(one, other, viewer)
+  proof if first is :told(_) and not differ_openly(one, other, seat) {
+    views_agree(one, other, seat)
   }
 
   proof_only(
     match (first, second) {
-      (:told(notices), :told(other_notices)) => differ_openly(one, other, viewer)
-        or tell_the_same(one, other, viewer, notices, other_notices)
+      (:told(notices), :told(other_notices)) =>
+        differ_openly(one, other, seat) or tell_the_same(one, other, seat, notices, other_notices)
       else => look_alike(one, other, viewer) and first == second
     }
   )
+}
+
+// After a hall's first game, the first seat's player goes last and the others move up.
+fn Party.seat_in_next_game(self, viewer: Seat) -> Seat {
+  if @last_game_ended is none or viewer >= @members.size { return viewer }
+  if viewer == 0 { @members.size - 1 } else { viewer - 1 }
 }
 
 // The play that ends a game names all the owners.
