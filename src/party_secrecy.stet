@@ -220,9 +220,8 @@ pub fn rejoining_keeps_secrets(
 
   proof_only(
     match (first, second) {
-      (:told(some(rejoined)), :told(some(other_rejoined))) => rejoined.replaced
-          == other_rejoined.replaced
-        and tell_the_same(one, other, viewer, rejoined.notices, other_rejoined.notices)
+      (:told(some(back)), :told(some(other_back))) => back.replaced == other_back.replaced
+        and tell_the_same(one, other, viewer, back.notices, other_back.notices)
       else => look_alike(one, other, viewer) and first == second
     }
   )
@@ -302,16 +301,13 @@ pub fn hurrying_keeps_secrets(
 
   spec before = one
   spec other_before = other
-  prove one.is_overdue(now) == other.is_overdue(now)
   first = one.hurry(now)
   second = other.hurry(now)
   spec is_revealed = (one.game is none and other.game is none) or differ_openly(one, other, viewer)
   proof if before.is_overdue(now) and before.game is some(game) {
-    turns_agree(before, other_before, one, other, viewer, game.seat_to_play(), :add(:rest), now)
     plays_agree(before, other_before, viewer, game.seat_to_play(), :add(:rest))
   }
 
-  prove is_revealed or one.rested_at == other.rested_at
   prove is_revealed or look_alike(one, other, viewer)
   proof if not is_revealed { views_agree(one, other, viewer) }
   proof_only(is_revealed or tell_the_same(one, other, viewer, first, second))
