@@ -1,7 +1,7 @@
 # Notes
 
 ## Open questions
-- **Should everyone see everyone's notches left during a game, at the cost of secret plates?** The ticket "Show the notches left" asks for every player's number wherever the scores are shown. But everyone sees where each plate is, so a total can tell whose it is, which rule 4 forbids. After the first dance of the game in README.md, "bo 30" would tell ann that bo owns saucer 2 and platter 7. The ticket doesn't name rule 4, so it's kept, and a number that would hint at an owner is shown as `?`. Once plates have crept, that's often every number but your own, until the last dance. To show them all, rule 4 would have to go.
+- **Should a shared hall count against only the last to leave it?** It does, as the ticket asks, so "mine" in rule 17 is the address that my hall counts against. If ann is cut off and mal leaves their game after her, mal can then desert 1,000 games and close it, though ann's own address has no other hall waiting.
 
 ## Rules that must always hold
 1. Shelves with the same interval and stiffness respond identically to the same dance.

@@ -24,6 +24,8 @@ When your turn runs out, the band adds a rest for you. Your first play in the ne
 
 Anyone who knows a hall's name can join it and start its game, so a private party should pick a name that's hard to guess. So that nobody can flood a neighbor, in any one second a hall accepts at most 30 of `join`, `invite` and `uninvite` together, and each seat at most 10 rejoins. One more is refused as too fast, and can be tried again.
 
+You're told your key as you join, and it works for as long as your seat is kept. Between games, a connection that's seen to end gives up its seat.
+
 If everyone is cut off from a game, the hall waits for 5 minutes, and any player's `rejoin` finds the game as it was left. The wait begins once the server has seen the last connection end, and the hall then counts against that connection's address, or its /48 for IPv6. At most 1,000 halls wait at once. One more closes the hall that has waited longest, among those of the addresses with the most. A full server turns away even a player who comes to rejoin. Between games, a player who types no line for 15 minutes is sent home.
 
 [The rules](src/rules.txt) fit on one screen. On your turn you see what each step would do to each plate, if the dance came next. After each round, the polka is danced:
@@ -93,7 +95,7 @@ Most of these proofs are about one game or one hall. The server around them is o
 - A rest for a late turn is noted for just that seat, and forgotten when the game ends. A play within 5 seconds of a noted rest is never made. Only its player hears the refusal, which clears that note. That nothing else makes or clears a note is only tested.
 
 **Seats**
-- A newcomer is told the key to their seat as they join, and the others hear only of the arrival. A seat's key doesn't change during a game.
+- A newcomer is sent a line made from their seat's key as they join, and the others hear only of the arrival. That the line, typed back, takes the seat is only tested. A seat's key doesn't change during a game.
 - While a hall stays open, joining, leaving, `invite` and `uninvite` cost no other person their seat, and no leaving or rejoining changes its game, though a computer's turn may follow. But leaving can close a hall, with its seats and its game: the leaver's own, or one that's waiting if 1,000 are waiting already.
 - A `join`, `invite`, `uninvite` or `rejoin` that's refused as too fast changes nothing in its hall. Whether a rejoin is too fast depends only on its own seat's count, which no other key changes. The counting is only tested, against a plain list, and so is that the limits keep a neighbor's flood from disconnecting you.
 - Each game after a hall's first moves the first seat's player to the last, and the others up, with their names and keys. A refused `start` moves nobody.
