@@ -1,8 +1,5 @@
 # Notes
 
-## Open questions
-- **Should a shared hall count against only the last to leave it?** It does, as the ticket asks, so "mine" in rule 17 is the address that my hall counts against. If ann is cut off and mal leaves their game after her, mal can then desert 1,000 games and close it, though ann's own address has no other hall waiting.
-
 ## Rules that must always hold
 1. Shelves with the same interval and stiffness respond identically to the same dance.
 2. My plate creeps only when its shelf's swing exceeds its grip, and falls only on passing the edge.
@@ -20,7 +17,7 @@
 14. Any number of notches that I'm shown for a player is the one that would settle a tie if the game ended now.
 15. When a game ends level on points, the last numbers shown agree with who won.
 16. From the moment I join, and for as long as my seat is kept, I have a key to it that nobody else is told.
-17. The limit of 1,000 never closes my hall while another address has more halls waiting than mine.
+17. The limit of 1,000 never closes my hall while some address has more halls waiting than the address of the last player to leave my hall. That player may be a hall-mate, and not me.
 18. Nothing that others in my hall send can disconnect me while I read 100 KB a second, or make my own rejoin too fast, unless they have my key.
 
 ## Other rules that a player would notice
