@@ -1323,3 +1323,80 @@ test "in a second game against two computers, they play as soon as it starts" wi
     expect opening.ends_with("Your turn: stamp, hop, rest, or move PLATE SHELF (2 left).\n")
   })
 }
+
+test "a bad option exits with 2, and a port that's in use with 1" with scenarios {
+  with_server(() => {
+    bare = scenarios.run_command("")
+    expect bare.exit_code == 2 and bare.stderr.starts_with("error: --listen is needed\n")
+
+    hasty = scenarios.run_command("--listen 127.0.0.1:8091 --turn-time 500ms")
+    expect hasty.exit_code == 2
+    expect hasty.stderr.starts_with("error: --turn-time must be at least 1s\n")
+
+    expect scenarios.run_command("--listen 127.0.0.1:8090").exit_code == 1
+  })
+}
+
+test "a shutdown during a game says good night, and exits with 0" with scenarios {
+  scenarios.run(main, settings: ["--listen", "127.0.0.1:8090", "--turn-time", "3m"], () => {
+    host_computers(2)
+    expect send("ann", "start\n")
+      .starts_with("ann starts the game, with 180s for each turn. Only you know your plates.\n")
+
+    since = checkpoint()
+    send_sigterm()
+    reply = write_bytes("ann", "", 1s)
+    expect reply.bytes() == "The server is shutting down. Good night!\n" and reply.is_closed()
+    expect since.exit_codes() == [0]
+  })
+}
+
+test "a line of 256 bytes or a telnet keepalive costs no turn, and 257 bytes close the connection"
+    with scenarios {
+  with_server(() => {
+    _ = start_game()
+    not_a_command = "Sorry, that isn't a command. Type help for a list.\n"
+    expect send("ann", "{"x".repeat(256)}\n") == not_a_command
+
+    keepalive: [u8] = [255, 241]
+    expect write_bytes("ann", concat([keepalive, "stamp\n"]), 1s).bytes() == not_a_command
+    expect send("ann", "stamp\n") == "ann adds a stamp: [X]\nIt's bo's turn.\n"
+
+    reply = write_bytes("ann", "{"x".repeat(257)}\n", 1s)
+    expect reply.bytes() == "That line is too long. Good night!\n" and reply.is_closed()
+  })
+}
+
+test "a rejoin works in capitals, key and all" with scenarios {
+  with_server(() => {
+    line = rejoin_line(start_game()[0])
+    close("ann")
+    expect arrive("again", line.upper_ascii()).starts_with("ann is back.\n")
+  })
+}
+
+test "a play is still too late after a rejoin, and after a line that isn't understood"
+    with scenarios {
+  with_server(() => {
+    host_computers(2)
+    line = rejoin_line(send("ann", "start\n"))
+    let_turn_run_out("ann")
+    expect arrive("again", line).starts_with("ann is back.\n")
+    expect send("again", "stmap\n") == "Sorry, that isn't a command. Type help for a list.\n"
+    expect send("again", "stamp\n") == too_late
+    expect send("again", "stamp\n").starts_with("ann adds a stamp")
+  })
+}
+
+test "a hall that closes and opens again starts its 30 afresh" with scenarios {
+  with_server(() => {
+    for name in ["ann", "bo"] { connect(name) }
+    began = checkpoint()
+    news = send("ann", "join ann inn\n{"invite\nuninvite\n".repeat(14)}invite\n")
+    expect news.count("ann invites bot-1.") == 15 and news.count("bot-1 leaves.") == 14
+    expect send("ann", "invite\n") == too_fast
+    expect send("ann", "quit\n") == "Good night!\n"
+    expect send("bo", "join bo inn\n").starts_with("bo arrives. In hall inn: bo.")
+    expect checkpoint().at - began.at < 1000
+  })
+}

@@ -91,8 +91,8 @@ test "no order of events panics, or leaves anything behind" (actions: List<(Gues
 }
 
 // Three players start a game and are cut off. Returns the first one's key.
-fn State.desert_a_game(edit self, edit tx: Tx, hall_name: Name) -> Text {
-  clients = List.filled_by(3, _ => @connect())
+fn State.desert_a_game(edit self, edit tx: Tx, hall_name: Name, address: Address = 0) -> Text {
+  clients = List.filled_by(3, _ => @connect(address))
   for seat, client in clients { @run(edit tx, client, :join("p{seat}", hall_name)) }
   @run(edit tx, clients[0], :start)
   key = @read_key(clients[0])
@@ -220,6 +220,30 @@ test "the limit closes the longest wait of the addresses that have the most" {
     expect charges.size <= state.max_waiting_halls and state.parties.size() == charges.size
     expect state.left_from.size() == charges.size
   }
+}
+
+test "a shared hall counts against the address of the last to leave it" {
+  var state = State { turn_time: 90s }, tx = Tx.for_test()
+  mals_address: Address = 2
+  ann = state.connect(1)
+  mal = state.connect(mals_address)
+  state.run(edit tx, ann, :join("ann", "den"))
+  state.run(edit tx, mal, :join("mal", "den"))
+  for request in [Command.invite, :start] { state.run(edit tx, ann, request) }
+  key = state.read_key(ann)
+
+  is_mal_last = each(true, false)
+  for client in if is_mal_last { [ann, mal] } else { [mal, ann] } {
+    state.disconnect(edit tx, client)
+  }
+
+  for hall in 0..1000 { _ = state.desert_a_game(edit tx, "hall{hall}", mals_address) }
+
+  again = state.connect(1)
+  state.run(edit tx, again, :rejoin("den", key))
+  expect state.take_output(again).text.starts_with(
+    if is_mal_last { "Sorry, no seat is kept for that key.\n" } else { "ann is back.\n" }
+  )
 }
 
 test "a player who is sent home isn't dealt in while their connection is closing" {
