@@ -1,6 +1,6 @@
 // How a computer chooses its play. It's given only its seat's View, as a person's screens are.
 import ./game { Play, View }
-import ./hall { Hall, Plate, can_carry }
+import ./board { Board, Plate, can_carry }
 import ./polka { Polka, Step }
 import ./shelf { Shelf }
 
@@ -10,14 +10,14 @@ const move_cost = 30
 
 // The view has a player for its seat, and says of each plate whether it's theirs.
 spec fn is_seated(view: View) -> Bool {
-  view.viewer < view.players.size and view.owners.size == view.hall.plates.size <= 18
+  view.viewer < view.players.size and view.owners.size == view.board.plates.size <= 18
 }
 
 pub spec fn may_play(view: View, play: Play) -> Bool {
   match play {
     :add(_) => true
     :move(plate, shelf) =>
-      view.players[view.viewer].moves_left > 0 and can_carry(view.hall, plate, shelf)
+      view.players[view.viewer].moves_left > 0 and can_carry(view.board, plate, shelf)
   }
 }
 
@@ -45,7 +45,7 @@ pub fn choose(view: View) -> Play {
   }
 
   var best: Play = :add(:stamp), most = worth(view, best) else panic("a step is always allowed")
-  plays = every_play(view.hall)
+  plays = every_play(view.board)
   for at, play in plays {
     invariant worth(view, best) == most and tie_rank(best) <= at
     invariant every earlier in 0..at {
@@ -68,12 +68,12 @@ pub fn choose(view: View) -> Play {
 }
 
 // They're listed in the order that settles a tie.
-fn every_play(hall: Hall) -> List<Play> {
-  claim result.size == 3 + 6 * hall.plates.size
+fn every_play(board: Board) -> List<Play> {
+  claim result.size == 3 + 6 * board.plates.size
   claim every at, play in result { tie_rank(play) == at }
 
   shelves = Shelf.all.size
-  Step.all.map(step => Play.add(step)) + List.filled_by(hall.plates.size * shelves, at => {
+  Step.all.map(step => Play.add(step)) + List.filled_by(board.plates.size * shelves, at => {
     Play.move(at / shelves, Shelf.all[at % shelves])
   })
 }
@@ -85,19 +85,19 @@ fn worth(view: View, play: Play) -> Int? {
   claim (result is not none) == may_play(view, play)
 
   match play {
-    :add(step) => worth_of_dance(view, view.hall, view.polka.followed_by([step]))
+    :add(step) => worth_of_dance(view, view.board, view.polka.followed_by([step]))
     :move(plate, shelf) => {
       if view.players[view.viewer].moves_left == 0 { return none }
-      var hall = copy view.hall
-      hall.move(plate, shelf) catch _ { return none }
-      worth_of_dance(view, hall, view.polka) - move_cost
+      var board = copy view.board
+      board.move(plate, shelf) catch _ { return none }
+      worth_of_dance(view, board, view.polka) - move_cost
     }
   }
 }
 
-fn worth_of_dance(view: View, hall: Hall, polka: Polka) -> Int {
+fn worth_of_dance(view: View, board: Board, polka: Polka) -> Int {
   var total = 0
-  for index, plate in hall.plates {
+  for index, plate in board.plates {
     weight = if view.owners[index] == view.viewer { -own_plate_weight } else { 1 }
     total += weight * harm(plate, polka)
   }

@@ -12,7 +12,7 @@ fn game_after(seeds: Seeds, plays: [Play]) -> Game {
 }
 
 fn owners_in(game: Game) -> List<Seat> {
-  List.filled_by(game.hall.plates.size, plate => {
+  List.filled_by(game.board.plates.size, plate => {
     seats = List<Seat>.filled_by(game.players.size, seat => seat)
     seats.first_where(seat => game.seen_by(seat).owners[plate] == seat) else panic("no owner")
   })
@@ -21,7 +21,7 @@ fn owners_in(game: Game) -> List<Seat> {
 test "the deal that these tests share is as it's described" {
   game = game_after(the_deal, [])
   for plate, shelf in [Shelf.a, :e, :b, :d, :f, :f, :d, :c, :e] {
-    expect game.hall.plates[plate].is_on(shelf)
+    expect game.board.plates[plate].is_on(shelf)
   }
 
   expect owners_in(game) == [1, 0, 2, 1, 2, 0, 1, 0, 2]
@@ -50,7 +50,7 @@ fn plain_worth(game: Game, owners: [Seat], play: Play) -> Int? {
   dance = next.play(seat, play) catch _ { return none }
   polka = dance?.polka else next.polka
   var to_others = 0, to_own = 0
-  for index, plate in (dance?.hall else next.hall).plates {
+  for index, plate in (dance?.board else next.board).plates {
     :on(shelf, notch) = plate.place else continue
     creep = shelf.swings(polka).count(swing => swing > plate.china.grip)
     damage = if notch + creep > 24 { 30 } else { creep }
@@ -62,7 +62,7 @@ fn plain_worth(game: Game, owners: [Seat], play: Play) -> Int? {
 
 fn plain_choice(game: Game) -> Play {
   var plays: List<Play> = [:add(:stamp), :add(:hop), :add(:rest)]
-  for plate in 0..game.hall.plates.size {
+  for plate in 0..game.board.plates.size {
     for shelf in [Shelf.a, :b, :c, :d, :e, :f] { plays.push(:move(plate, shelf)) }
   }
 

@@ -3,7 +3,7 @@
 part proofs/game, game_secrecy
 
 import random
-import ./hall { China, Hall, MoveRefusal, Notch, Plate, can_carry, edge, is_carried }
+import ./board { China, Board, MoveRefusal, Notch, Plate, can_carry, edge, is_carried }
 import ./polka { Polka, Step }
 import ./shelf { Shelf }
 
@@ -17,19 +17,19 @@ pub data Player { name: Text, score: Size = 0, moves_left: Size = moves_per_game
 
 pub type Game {
   pub readonly players: List<Player>,
-  pub readonly hall: Hall,
+  pub readonly board: Board,
   pub readonly polka: Polka = Polka {},
   pub readonly round: Size = 1,
   pub readonly is_over: Bool = false,
   turns_taken: Size = 0,  // in this round
-  owners: List<Seat>,     // for each of the hall's plates
+  owners: List<Seat>,     // for each of the board's plates
 }
   claim min_players <= @players.size <= max_players
-  claim @owners.size == @hall.plates.size and @owners.size == 3 * @players.size
+  claim @owners.size == @board.plates.size and @owners.size == 3 * @players.size
   claim every owner in @owners { owner < @players.size }
 
   // Everyone owns one plate of each kind. The plates are listed kind by kind.
-  claim every index, plate in @hall.plates { Int(plate.china) == index / @players.size }
+  claim every index, plate in @board.plates { Int(plate.china) == index / @players.size }
   claim is_fair_deal(@owners, @players.size, 3)
 
   claim 1 <= @round <= rounds_for(@players.size) and @turns_taken < @players.size
@@ -80,15 +80,15 @@ pub fn Game.new(names: [Text], seeds: Seeds) -> Game {
     player.name == names[seat] and player.score == 0 and player.moves_left == 2
   }
 
-  claim result.polka.steps.is_empty() and result.hall.plates.all(plate => plate.place is :on(_, 0))
-  claim result.hall.plates_per_shelf == if names.size <= 4 { 3 } else { 4 }
+  claim result.polka.steps.is_empty() and result.board.plates.all(plate => plate.place is :on(_, 0))
+  claim result.board.plates_per_shelf == if names.size <= 4 { 3 } else { 4 }
   claim result.round == 1 and result.turns_taken == 0 and not result.is_over
   claim result.seat_to_play() == 0
 
   var layout_rng = random.new(seeds.layout)
   Game {
     players: names.map(name => Player { name }),
-    hall: Hall.new(names.size, edit layout_rng),
+    board: Board.new(names.size, edit layout_rng),
     owners: deal(names.size, seeds.owners),
   }
 }
@@ -127,10 +127,10 @@ pub fn Game.seat_to_play(self) -> Seat { (@round - 1 + @turns_taken) % @players.
 fn Game.known_owner(self, plate: Size, viewer: Seat) -> Seat? {
   claim if result is some(owner) { owner == @owners[plate] }
   claim (result is not none)
-    == (@owners[plate] == viewer or @hall.plates[plate].place is :broken or @is_over)
+    == (@owners[plate] == viewer or @board.plates[plate].place is :broken or @is_over)
 
   owner = @owners[plate]
-  if owner == viewer or @is_over or not @hall.plates[plate].is_standing() { owner } else { none }
+  if owner == viewer or @is_over or not @board.plates[plate].is_standing() { owner } else { none }
 }
 
 // All that one seat may know of a game. Every screen is drawn from a View, so no screen can give
@@ -138,7 +138,7 @@ fn Game.known_owner(self, plate: Size, viewer: Seat) -> Seat? {
 pub data View {
   viewer: Seat,
   players: List<Player>,
-  hall: Hall,
+  board: Board,
   polka: Polka,
   round: Size,
   last_round: Int,
@@ -152,13 +152,13 @@ pub fn View.is_over(self) -> Bool { not @winners.is_empty() }
 // Each seat has a plate of each kind that's known to be theirs, or whose owner is a secret.
 pub spec fn View.is_fully_dealt(self) -> Bool {
   opaque
-  @owners.size == @hall.plates.size and every seat in 0..@players.size {
+  @owners.size == @board.plates.size and every seat in 0..@players.size {
     every china: China { @may_own(seat, china) }
   }
 }
 
 spec fn View.may_own(self, seat: Int, china: China) -> Bool {
-  any index, plate in @hall.plates {
+  any index, plate in @board.plates {
     plate.china == china and @owners.get(index) is some(known) and (known is none or known == seat)
   }
 }
@@ -189,20 +189,20 @@ fn View.notches_left_of(self, seat: Seat, china: China) -> Notch? {
 
 // The plates of one kind that are known to have that owner, or for none, whose owner is a secret.
 fn View.plates_of(self, owner: Seat?, china: China) -> List<Plate> {
-  proved require @owners.size == @hall.plates.size
+  proved require @owners.size == @board.plates.size
   claim never panics
-  claim every index, plate in @hall.plates {
+  claim every index, plate in @board.plates {
     if plate.china == china and @owners[index] == owner { result.has(plate) }
   }
 
   claim every found in result {
-    any index, plate in @hall.plates {
+    any index, plate in @board.plates {
       plate == found and plate.china == china and @owners[index] == owner
     }
   }
 
   var found = List<Plate>()
-  for index, plate in @hall.plates {
+  for index, plate in @board.plates {
     if plate.china == china and @owners[index] == owner { found.push(plate) }
   }
 
@@ -210,12 +210,12 @@ fn View.plates_of(self, owner: Seat?, china: China) -> List<Plate> {
 }
 
 pub fn Game.seen_by(self, viewer: Seat) -> View {
-  claim result.viewer == viewer and result.players == @players and result.hall == @hall
+  claim result.viewer == viewer and result.players == @players and result.board == @board
   claim result.polka == @polka and result.round == @round and result.seat_to_play == @seat_to_play()
   claim result.last_round == rounds_for(@players.size) and result.is_over() == @is_over
   claim result.owners.size == @owners.size
   claim every plate, owner in @owners {
-    spec is_known = owner == viewer or @hall.plates[plate].place is :broken or @is_over
+    spec is_known = owner == viewer or @board.plates[plate].place is :broken or @is_over
     result.owners[plate] == if is_known { owner } else { none }
   }
 
@@ -225,7 +225,7 @@ pub fn Game.seen_by(self, viewer: Seat) -> View {
   prove every seat in 0..@players.size {
     every china: China {
       spec index = plate_of(self, seat, china)
-      0 <= index < @owners.size and @owners[index] == seat and @hall.plates[index].china == china
+      0 <= index < @owners.size and @owners[index] == seat and @board.plates[index].china == china
     }
   } by {
     one_plate_of_kind(self, seat, :saucer)
@@ -236,7 +236,7 @@ pub fn Game.seen_by(self, viewer: Seat) -> View {
   View {
     viewer,
     players: @players,
-    hall: @hall,
+    board: @board,
     polka: @polka,
     round: @round,
     last_round: @last_round(),
@@ -254,8 +254,8 @@ pub table TurnRefusal | reason: Str {
   no_moves_left       | "you've no moves left. Add a stamp, hop or rest"
 }
 
-// What the hall was like as a round's dance began.
-pub data Dance { round: Size, polka: Polka, hall: Hall }
+// What the board was like as a round's dance began.
+pub data Dance { round: Size, polka: Polka, board: Board }
 
 // Takes a turn. If it's the round's last, the polka is danced, and this returns that dance.
 pub fn Game.play(edit self, seat: Seat, play: Play) -> Dance? fails TurnRefusal | MoveRefusal {
@@ -266,8 +266,8 @@ pub fn Game.play(edit self, seat: Seat, play: Play) -> Dance? fails TurnRefusal 
   // A play does just what it says, and any dance starts from what it left.
   claim if succeeds {
     match result {
-      none => is_made(play, old self, @polka, @hall)
-      some(dance) => is_made(play, old self, dance.polka, dance.hall)
+      none => is_made(play, old self, @polka, @board)
+      some(dance) => is_made(play, old self, dance.polka, dance.board)
     }
   }
 
@@ -286,7 +286,7 @@ pub fn Game.play(edit self, seat: Seat, play: Play) -> Dance? fails TurnRefusal 
   // The last round's dance ends the game, and so does one that leaves no plate standing. After any
   // other, the lead passes one seat along.
   claim if succeeds and result is some(dance) {
-    spec is_all_broken = @hall.plates.all(plate => plate.place is :broken)
+    spec is_all_broken = @board.plates.all(plate => plate.place is :broken)
     @is_over == (dance.round == rounds_for(@players.size) or is_all_broken)
   }
 
@@ -312,21 +312,21 @@ pub fn Game.play(edit self, seat: Seat, play: Play) -> Dance? fails TurnRefusal 
     }
   }
 
-  claim @hall.plates_per_shelf == old @hall.plates_per_shelf
+  claim @board.plates_per_shelf == old @board.plates_per_shelf
 
   // No plate appears, vanishes, changes hands or is mended.
-  claim @owners == old @owners and @hall.plates.size == old @hall.plates.size
-  claim every index, plate in old @hall.plates {
-    if plate.place is :broken { @hall.plates[index].place is :broken }
+  claim @owners == old @owners and @board.plates.size == old @board.plates.size
+  claim every index, plate in old @board.plates {
+    if plate.place is :broken { @board.plates[index].place is :broken }
   }
 
   // Only the dance that's shown brings a plate nearer to the edge.
   claim if succeeds {
-    every index, plate in old @hall.plates {
+    every index, plate in old @board.plates {
       match result {
-        none => is_as_near_the_edge(@hall.plates[index], plate)
-        some(dance) => is_as_near_the_edge(dance.hall.plates[index], plate)
-          and @hall.plates[index] == dance.hall.plates[index].after(dance.polka)
+        none => is_as_near_the_edge(@board.plates[index], plate)
+        some(dance) => is_as_near_the_edge(dance.board.plates[index], plate)
+          and @board.plates[index] == dance.board.plates[index].after(dance.polka)
       }
     }
   }
@@ -336,7 +336,7 @@ pub fn Game.play(edit self, seat: Seat, play: Play) -> Dance? fails TurnRefusal 
   claim if succeeds {
     every other, player in old @players {
       @players[other].score
-        == player.score + if result is none { 0 } else { survivors(@hall, @owners, other) }
+        == player.score + if result is none { 0 } else { survivors(@board, @owners, other) }
     }
   }
 
@@ -347,7 +347,7 @@ pub fn Game.play(edit self, seat: Seat, play: Play) -> Dance? fails TurnRefusal 
     :add(step) => polka.steps.push(step)
     :move(plate, shelf) => {
       if @players[seat].moves_left == 0 { fail TurnRefusal.no_moves_left }
-      @hall.move(plate, shelf)
+      @board.move(plate, shelf)
       @players[seat].moves_left -= 1
     }
   }
@@ -372,16 +372,16 @@ pub fn Game.after(self, seat: Seat, play: Play) -> Game? {
 pub spec fn is_allowed(game: Game, seat: Int, play: Play) -> Bool {
   not game.is_over and seat == game.seat_to_play() and match play {
     :add(_) => true
-    :move(plate, shelf) => game.players[seat].moves_left > 0 and can_carry(game.hall, plate, shelf)
+    :move(plate, shelf) => game.players[seat].moves_left > 0 and can_carry(game.board, plate, shelf)
   }
 }
 
 // A step goes on the end of the polka and touches no plate. A move carries one plate and leaves the
 // polka alone.
-spec fn is_made(play: Play, before: Game, polka: Polka, hall: Hall) -> Bool {
+spec fn is_made(play: Play, before: Game, polka: Polka, board: Board) -> Bool {
   match play {
-    :add(step) => polka.steps == before.polka.steps + [step] and hall == before.hall
-    :move(plate, shelf) => polka == before.polka and is_carried(before.hall, hall, plate, shelf)
+    :add(step) => polka.steps == before.polka.steps + [step] and board == before.board
+    :move(plate, shelf) => polka == before.polka and is_carried(before.board, board, plate, shelf)
   }
 }
 
@@ -392,63 +392,63 @@ spec fn is_as_near_the_edge(one: Plate, other: Plate) -> Bool {
   }
 }
 
-spec fn survivors(hall: Hall, owners: [Seat], seat: Int) -> Int {
-  range_list(0, hall.plates.size).count(index => {
-    owners.get(index) is some(owner) and owner == seat and hall.plates[index].place is not :broken
+spec fn survivors(board: Board, owners: [Seat], seat: Int) -> Int {
+  range_list(0, board.plates.size).count(index => {
+    owners.get(index) is some(owner) and owner == seat and board.plates[index].place is not :broken
   })
 }
 
 fn Game.end_round(edit self, polka: Polka) -> Dance {
   proved require not @is_over
   claim never panics
-  claim result == Dance { round: old @round, polka, hall: old @hall }
-  claim @owners == old @owners and @hall.plates_per_shelf == old @hall.plates_per_shelf
-  claim every index, plate in old @hall.plates { @hall.plates[index] == plate.after(polka) }
+  claim result == Dance { round: old @round, polka, board: old @board }
+  claim @owners == old @owners and @board.plates_per_shelf == old @board.plates_per_shelf
+  claim every index, plate in old @board.plates { @board.plates[index] == plate.after(polka) }
   claim @players.size == old @players.size
   claim every seat, player in old @players {
     @players[seat].name == player.name
       and @players[seat].moves_left == player.moves_left
-      and @players[seat].score == player.score + survivors(@hall, @owners, seat)
+      and @players[seat].score == player.score + survivors(@board, @owners, seat)
   }
 
   claim @is_over
     == (old @round == rounds_for(@players.size)
-      or @hall.plates.all(plate => plate.place is :broken))
+      or @board.plates.all(plate => plate.place is :broken))
   claim if not @is_over {
     @round == old @round + 1 and @turns_taken == 0 and @polka == polka.remembered()
   }
 
-  dance = Dance { round: @round, polka, hall: @hall }
+  dance = Dance { round: @round, polka, board: @board }
   is_last_round = @round == @last_round()
-  @hall.dance(polka)
-  prove every seat in 0..@players.size { survivors(@hall, @owners, seat) <= 3 } by {
+  @board.dance(polka)
+  prove every seat in 0..@players.size { survivors(@board, @owners, seat) <= 3 } by {
     everyone_has_three_plates(self, seat)
   }
 
-  score_survivors(edit @players, @hall, @owners)
+  score_survivors(edit @players, @board, @owners)
 
   @turns_taken = 0
-  @is_over = is_last_round or @hall.broken_count() == @hall.plates.size
+  @is_over = is_last_round or @board.broken_count() == @board.plates.size
   @polka = if @is_over { polka } else { polka.remembered() }
   if not @is_over { @round += 1 }
   dance
 }
 
-fn score_survivors(edit players: [Player], hall: Hall, owners: [Seat]) {
+fn score_survivors(edit players: [Player], board: Board, owners: [Seat]) {
   claim every seat, player in old players {
     players[seat].name == player.name
       and players[seat].moves_left == player.moves_left
-      and players[seat].score == player.score + survivors(hall, owners, seat)
+      and players[seat].score == player.score + survivors(board, owners, seat)
   }
 
-  for seat in 0..players.size { players[seat].score += standing_count(hall, owners, seat) }
+  for seat in 0..players.size { players[seat].score += standing_count(board, owners, seat) }
 }
 
-fn standing_count(hall: Hall, owners: [Seat], seat: Seat) -> Size {
-  claim result == survivors(hall, owners, seat)
+fn standing_count(board: Board, owners: [Seat], seat: Seat) -> Size {
+  claim result == survivors(board, owners, seat)
 
   var count = 0
-  for index, plate in hall.plates {
+  for index, plate in board.plates {
     if owners[index] == seat and plate.is_standing() { count += 1 }
   }
 
@@ -470,7 +470,7 @@ pub proof fn shown_notches_are_true(game: Game, viewer: Seat, seat: Seat) {
 
   claim if game.seen_by(viewer).notches_left(seat) returns shown {
     match shown {
-      some(left) => left == notches_left(game.hall.plates, game.owners, seat)
+      some(left) => left == notches_left(game.board.plates, game.owners, seat)
       none => seat != viewer and not game.is_over
     }
   }
@@ -485,7 +485,7 @@ pub proof fn shown_notches_are_true(game: Game, viewer: Seat, seat: Seat) {
 spec fn Game.beats(self, one: Int, other: Int) -> Bool {
   lead = @players[one].score - @players[other].score
   if lead != 0 { return lead > 0 }
-  notches_left(@hall.plates, @owners, one) > notches_left(@hall.plates, @owners, other)
+  notches_left(@board.plates, @owners, one) > notches_left(@board.plates, @owners, other)
 }
 
 // Anyone can check the result against the last view: of those with the most points, the winners
@@ -526,10 +526,10 @@ fn Game.winners(self) -> List<Seat> {
   }
 
   var ranks = @players.map(player => (player.score, 0))
-  for index, plate in @hall.plates {
+  for index, plate in @board.plates {
     invariant every seat, rank in ranks {
       rank.0 == @players[seat].score
-        and rank.1 == notches_left(@hall.plates[..index], @owners, seat)
+        and rank.1 == notches_left(@board.plates[..index], @owners, seat)
     }
 
     if plate.place is :on(_, notch) { ranks[@owners[index]].1 += edge - notch }

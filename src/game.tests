@@ -13,7 +13,7 @@ fn Game.add(edit self, step: Step) -> Dance? { @play(@seat_to_play(), :add(step)
 test "everyone is dealt one plate of each kind" (player_count: PlayerCount, seed: Int) {
   game = new_game(player_count, seed)
   dealt =
-    List.filled_by(game.owners.size, index => (game.owners[index], game.hall.plates[index].china))
+    List.filled_by(game.owners.size, index => (game.owners[index], game.board.plates[index].china))
   expect dealt.size == 3 * player_count
   for seat in 0..player_count { expect China.all.all(china => dealt.has((seat, china))) }
 }
@@ -46,14 +46,14 @@ test "a player may move two plates in a game, and a refused move isn't counted" 
   for moves_left in [2, 1, 0] {
     while game.seat_to_play() != 0 { _ = game.add(:rest) }
     shelf = Shelf.all.first_where(shelf => {
-      not game.hall.plates[0].is_on(shelf) and game.hall.count_on(shelf) < 3
+      not game.board.plates[0].is_on(shelf) and game.board.count_on(shelf) < 3
     }) else panic("no room")
 
     if moves_left == 0 {
       expect game.play(0, :move(0, shelf)) fails TurnRefusal.no_moves_left
     } else {
       _ = game.play(0, :move(0, shelf))
-      expect game.hall.plates[0].is_on(shelf)
+      expect game.board.plates[0].is_on(shelf)
     }
   }
 }
@@ -62,7 +62,7 @@ test "the game ends early when all the china is broken" {
   var game = new_game(3)
   for shelf in Shelf.all {
     in_time = Polka { steps: [:stamp] }.followed_by(List.filled(shelf.interval - 1, Step.rest))
-    for _ in 0..2 { game.hall.dance(in_time) }
+    for _ in 0..2 { game.board.dance(in_time) }
   }
 
   for _ in 0..3 { _ = game.add(:rest) }
@@ -72,9 +72,9 @@ test "the game ends early when all the china is broken" {
 
 test "points decide the winner, and then distance from the edge" (seed: Int) {
   var game = new_game(3, seed), crept = List.filled(3, 0)
-  game.hall.dance(Polka { steps: [:stamp, :rest, :rest] })
+  game.board.dance(Polka { steps: [:stamp, :rest, :rest] })
   game.is_over = true
-  for index, plate in game.hall.plates {
+  for index, plate in game.board.plates {
     if plate.place is :on(_, notch) { crept[game.owners[index]] += notch }
   }
 
@@ -105,14 +105,14 @@ test "any game keeps to the rules" (player_count: PlayerCount, seed: Int, tries:
 
     if dance is some(danced) {
       expect danced.polka.steps == before.polka.steps + if play is :add(step) { [step] } else { [] }
-      expect game.hall.plates == danced.hall.plates.map(plate => plate.after(danced.polka))
-      for index, plate in game.hall.plates {
+      expect game.board.plates == danced.board.plates.map(plate => plate.after(danced.polka))
+      for index, plate in game.board.plates {
         if plate.place is not :broken { scores[game.owners[index]] += 1 }
       }
     }
 
     expect game.players.map(player => Int(player.score)) == scores
-    expect Shelf.all.all(shelf => game.hall.count_on(shelf) <= game.hall.plates_per_shelf)
+    expect Shelf.all.all(shelf => game.board.count_on(shelf) <= game.board.plates_per_shelf)
     expect game.polka.steps.size <= 12
   }
 
@@ -135,7 +135,7 @@ test "a tie goes to the most notches in all, and not to the plate that's furthes
 
   game = Game {
     players: [("ann", 12), ("bo", 12), ("cy", 9)].map(((name, score)) => Player { name, score }),
-    hall: hall.hall_with(plates),
+    board: board.board_with(plates),
     round: 6,
     is_over: true,
     owners: [0, 1, 2, 0, 1, 2, 0, 1, 2],
@@ -163,7 +163,7 @@ fn possible_totals(view: View, seat: Seat, orders: [List<Seat>]) -> Set<Int> {
       var fits = true, left = 0
       for at, owner in order {
         if view.owners[first + at] is some(known) and known != owner { fits = false }
-        if owner == seat and view.hall.plates[first + at].place is :on(_, notch) {
+        if owner == seat and view.board.plates[first + at].place is :on(_, notch) {
           left = 24 - notch
         }
       }

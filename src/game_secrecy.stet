@@ -5,7 +5,7 @@ part of game
 // The two games have the same owner for each plate that the viewer may know about: their own, the
 // broken ones, and at the end all of them.
 pub spec fn reveal_the_same(one: Game, other: Game, viewer: Int) -> Bool {
-  one.owners.size == other.owners.size and every index, plate in one.hall.plates {
+  one.owners.size == other.owners.size and every index, plate in one.board.plates {
     spec is_own = one.owners[index] == viewer or other.owners[index] == viewer
     if is_own or plate.place is :broken or one.is_over { one.owners[index] == other.owners[index] }
   }
@@ -13,7 +13,7 @@ pub spec fn reveal_the_same(one: Game, other: Game, viewer: Int) -> Bool {
 
 pub spec fn differ_only_in_secrets(one: Game, other: Game, viewer: Int) -> Bool {
   one.players == other.players
-    and one.hall == other.hall
+    and one.board == other.board
     and one.polka == other.polka
     and one.round == other.round
     and one.is_over == other.is_over
@@ -66,7 +66,7 @@ pub proof fn a_play_keeps_secrets(one: Game, other: Game, viewer: Seat, seat: Se
   }
 
   if one.after(seat, play) is some(next) and other.after(seat, play) is some(other_next) {
-    prove next.hall == other_next.hall
+    prove next.board == other_next.board
     if reveal_the_same(next, other_next, viewer) {
       scores_keep_secrets(next, other_next, viewer)
       prove next.players == other_next.players
@@ -76,10 +76,10 @@ pub proof fn a_play_keeps_secrets(one: Game, other: Game, viewer: Seat, seat: Se
 
 // Everyone has three plates, so a score follows from whose plates have broken.
 proof fn scores_keep_secrets(one: Game, other: Game, viewer: Seat) {
-  require one.hall == other.hall, reveal_the_same(one, other, viewer)
+  require one.board == other.board, reveal_the_same(one, other, viewer)
 
   claim every seat in 0..one.players.size {
-    survivors(one.hall, one.owners, seat) == survivors(other.hall, other.owners, seat)
+    survivors(one.board, one.owners, seat) == survivors(other.board, other.owners, seat)
   } by {
     everyone_has_three_plates(one, seat)
     everyone_has_three_plates(other, seat)

@@ -1,12 +1,12 @@
 // What the players see, as plain ASCII in 80 columns. No text here ends with a newline.
 import ./game { Dance, Play, Seat, View }
-import ./hall { China, Hall, Notch, Plate, edge }
+import ./board { China, Board, Notch, Plate, edge }
 import ./polka { Polka, Step, beats_per_dance }
 import ./shelf { Shelf }
 
 // Players count the plates from 1.
 fn plate_name(view: View, index: Size) -> Text {
-  "{view.hall.plates[index].china.name} {index + 1}"
+  "{view.board.plates[index].china.name} {index + 1}"
 }
 
 fn pattern(polka: Polka) -> Text {
@@ -24,9 +24,9 @@ fn plate_label(view: View, index: Size) -> Text {
 }
 
 // The index and the notch of each plate on the shelf.
-fn plates_on(hall: Hall, shelf: Shelf) -> List<(Size, Notch)> {
+fn plates_on(board: Board, shelf: Shelf) -> List<(Size, Notch)> {
   var found = List<(Size, Notch)>()
-  for index, plate in hall.plates {
+  for index, plate in board.plates {
     if plate.place is :on(own, notch) and own == shelf { found.push((index, notch)) }
   }
 
@@ -61,14 +61,14 @@ pub fn shelves(view: View) -> Text {
   ]
 
   for shelf in Shelf.all {
-    room = view.hall.plates_per_shelf - view.hall.count_on(shelf)
+    room = view.board.plates_per_shelf - view.board.count_on(shelf)
     lines.push(
       "Shelf {shelf.letter()}: interval {shelf.interval}, stiffness {shelf.stiffness}, "
         + if room == 0 { "full" } else { "room for {room}" }
     )
 
-    for (index, notch) in plates_on(view.hall, shelf) {
-      plate = view.hall.plates[index]
+    for (index, notch) in plates_on(view.board, shelf) {
+      plate = view.board.plates[index]
       forecast = Step.all.map(step => outcome(notch, plate.after(view.polka.followed_by([step]))))
       lines.push("    {plate_label(view, index)}{track(notch, plate)}{columns(forecast)}")
     }
@@ -80,8 +80,10 @@ pub fn shelves(view: View) -> Text {
 
 // A player who was away from the dance has no other way to learn whose these were.
 fn broken_plates(view: View) -> Text {
-  var lines: List<Text> = ["Broken: {view.hall.broken_count()} of {view.hall.plates.size} plates."]
-  for index, plate in view.hall.plates {
+  var lines: List<Text> = [
+    "Broken: {view.board.broken_count()} of {view.board.plates.size} plates.",
+  ]
+  for index, plate in view.board.plates {
     if not plate.is_standing() { lines.push("    {plate_label(view, index).trim_end()}") }
   }
 
@@ -129,9 +131,9 @@ pub fn danced(view: View, dance: Dance) -> Text {
 
   var trails = List<Text>()
   for shelf in Shelf.all {
-    for (index, from) in plates_on(dance.hall, shelf) {
-      plate = view.hall.plates[index]
-      if plate == dance.hall.plates[index] { continue }
+    for (index, from) in plates_on(dance.board, shelf) {
+      plate = view.board.plates[index]
+      if plate == dance.board.plates[index] { continue }
       label = plate_label(view, index)
       trails.push("  {shelf.letter()} {label}{track(from, plate)} {outcome(from, plate)}")
     }
@@ -164,9 +166,9 @@ pub fn ending(view: View) -> Text {
 
   var lines: List<Text> = ["\nThe ball is over."]
   for shelf in Shelf.all {
-    for (index, notch) in plates_on(view.hall, shelf) {
+    for (index, notch) in plates_on(view.board, shelf) {
       label = plate_label(view, index)
-      lines.push("  {shelf.letter()} {label}{track(notch, view.hall.plates[index])}")
+      lines.push("  {shelf.letter()} {label}{track(notch, view.board.plates[index])}")
     }
   }
 

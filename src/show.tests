@@ -128,7 +128,7 @@ test "a look or an ending lists every plate once, with just the owners that its 
     for viewer, view in views {
       expected = List.filled_by(3 * player_count, index => {
         owner = views.find_where(own => own.owners[index] == own.viewer) else panic("no owner")
-        is_named = game.is_over or game.hall.plates[index].place is :broken
+        is_named = game.is_over or game.board.plates[index].place is :broken
         label: Text = if owner == viewer { "yours" } else if is_named { "p{owner}'s" } else { "" }
         (index + 1, label)
       })

@@ -5,7 +5,7 @@ import tasks
 import server/listener
 import ./command
 import ./game { TurnRefusal }
-import ./hall { MoveRefusal }
+import ./board { MoveRefusal }
 import ./party { ClientId, Refusal }
 import ./state { Shared }
 

@@ -1,37 +1,37 @@
 // Lemmas for game.stet.
 part of game
 
-spec fn casualties(hall: Hall, owners: [Seat], seat: Int) -> Int {
-  range_list(0, hall.plates.size).count(index => {
-    owners.get(index) is some(owner) and owner == seat and hall.plates[index].place is :broken
+spec fn casualties(board: Board, owners: [Seat], seat: Int) -> Int {
+  range_list(0, board.plates.size).count(index => {
+    owners.get(index) is some(owner) and owner == seat and board.plates[index].place is :broken
   })
 }
 
 proof fn everyone_has_three_plates(game: Game, seat: Seat) {
   require seat < game.players.size
 
-  claim survivors(game.hall, game.owners, seat) + casualties(game.hall, game.owners, seat) == 3
+  claim survivors(game.board, game.owners, seat) + casualties(game.board, game.owners, seat) == 3
 
   spec seats = game.players.size
   spec owners = game.owners
   prove owned_of_kind(owners, seats, 0, seat) == 1
   prove owned_of_kind(owners, seats, 1, seat) == 1
   prove owned_of_kind(owners, seats, 2, seat) == 1
-  owned_plates_stand_or_break(game.hall, owners, seat, owners.size)
+  owned_plates_stand_or_break(game.board, owners, seat, owners.size)
 }
 
-proof fn owned_plates_stand_or_break(hall: Hall, owners: [Seat], seat: Seat, end: Size) {
-  require end <= owners.size, owners.size == hall.plates.size
+proof fn owned_plates_stand_or_break(board: Board, owners: [Seat], seat: Seat, end: Size) {
+  require end <= owners.size, owners.size == board.plates.size
 
   claim range_list(0, end).count(index => {
-    owners.get(index) is some(owner) and owner == seat and hall.plates[index].place is not :broken
+    owners.get(index) is some(owner) and owner == seat and board.plates[index].place is not :broken
   })
       + range_list(0, end).count(index => {
-        owners.get(index) is some(owner) and owner == seat and hall.plates[index].place is :broken
+        owners.get(index) is some(owner) and owner == seat and board.plates[index].place is :broken
       })
     == owners[..end].count(owner => owner == seat)
 
-  if end > 0 { owned_plates_stand_or_break(hall, owners, seat, end - 1) }
+  if end > 0 { owned_plates_stand_or_break(board, owners, seat, end - 1) }
 }
 
 // The index of the seat's plate of that kind.
@@ -45,7 +45,7 @@ proof fn one_plate_of_kind(game: Game, seat: Seat, china: China) {
   require seat < game.players.size
 
   claim 0 <= plate_of(game, seat, china) < game.owners.size
-  claim every index, plate in game.hall.plates {
+  claim every index, plate in game.board.plates {
     (plate.china == china and game.owners[index] == seat) == (index == plate_of(game, seat, china))
   }
 
@@ -55,16 +55,16 @@ proof fn one_plate_of_kind(game: Game, seat: Seat, china: China) {
 proof fn notches_by_kind(game: Game, seat: Seat) {
   require seat < game.players.size
 
-  claim notches_left(game.hall.plates, game.owners, seat)
-    == game.hall.plates[plate_of(game, seat, :saucer)].notches_left()
-      + game.hall.plates[plate_of(game, seat, :dish)].notches_left()
-      + game.hall.plates[plate_of(game, seat, :platter)].notches_left()
+  claim notches_left(game.board.plates, game.owners, seat)
+    == game.board.plates[plate_of(game, seat, :saucer)].notches_left()
+      + game.board.plates[plate_of(game, seat, :dish)].notches_left()
+      + game.board.plates[plate_of(game, seat, :platter)].notches_left()
 
   one_plate_of_kind(game, seat, :saucer)
   one_plate_of_kind(game, seat, :dish)
   one_plate_of_kind(game, seat, :platter)
   three_plates_add_up(
-    game.hall.plates,
+    game.board.plates,
     game.owners,
     seat,
     plate_of(game, seat, :saucer),
@@ -96,7 +96,7 @@ proof fn shown_for_kind(game: Game, viewer: Seat, seat: Seat, china: China) {
 
   claim if game.seen_by(viewer).notches_left_of(seat, china) returns shown {
     match shown {
-      some(left) => left == game.hall.plates[plate_of(game, seat, china)].notches_left()
+      some(left) => left == game.board.plates[plate_of(game, seat, china)].notches_left()
       none => seat != viewer and not game.is_over
     }
   }

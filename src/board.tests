@@ -27,27 +27,27 @@ test "plates on the twin shelves creep together" (china: China, notch: Notch, po
   expect on_c.place == if on_b.place is :on(_, reached) { :on(:c, reached) } else { :broken }
 }
 
-test "a new hall has its plates by the wall, and room on every shelf" (sets: Sets, seed: Int) {
+test "a new board has its plates by the wall, and room on every shelf" (sets: Sets, seed: Int) {
   var rng = random.new(seed)
-  hall = Hall.new(sets, edit rng)
-  expect China.all.all(china => hall.plates.count(plate => plate.china == china) == sets)
-  expect hall.plates.all(plate => plate.place is :on(_, 0))
-  expect Shelf.all.all(shelf => 1 <= hall.count_on(shelf) < hall.plates_per_shelf)
+  board = Board.new(sets, edit rng)
+  expect China.all.all(china => board.plates.count(plate => plate.china == china) == sets)
+  expect board.plates.all(plate => plate.place is :on(_, 0))
+  expect Shelf.all.all(shelf => 1 <= board.count_on(shelf) < board.plates_per_shelf)
 }
 
 test "a standing plate can be moved to another shelf that has room" {
-  var hall = Hall {
+  var board = Board {
     plates: [saucer(:a, 7), saucer(:b, 0), saucer(:c, 0), Plate { china: :dish, place: :broken }],
     plates_per_shelf: 2,
   }
 
-  hall.move(0, :b)
-  expect hall.plates[0] == saucer(:b, 7)
-  expect hall.move(0, :b) fails :already_there
-  expect hall.move(2, :b) fails :shelf_is_full
-  expect hall.move(3, :a) fails :plate_is_broken
-  expect hall.move(each(-1, 4), :a) fails :no_such_plate
+  board.move(0, :b)
+  expect board.plates[0] == saucer(:b, 7)
+  expect board.move(0, :b) fails :already_there
+  expect board.move(2, :b) fails :shelf_is_full
+  expect board.move(3, :a) fails :plate_is_broken
+  expect board.move(each(-1, 4), :a) fails :no_such_plate
 }
 
-// A hall for other modules' tests, with each plate just where it's given.
-pub fn hall_with(plates: List<Plate>) -> Hall { Hall { plates, plates_per_shelf: 3 } }
+// A board for other modules' tests, with each plate just where it's given.
+pub fn board_with(plates: List<Plate>) -> Board { Board { plates, plates_per_shelf: 3 } }

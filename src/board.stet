@@ -1,4 +1,4 @@
-// The plates on their shelves. Nothing here knows who owns them.
+// The board, which is the plates on their shelves. Nothing here knows who owns them.
 import random { Rng }
 import ./polka { Polka }
 import ./shelf { Shelf, Swing }
@@ -46,7 +46,7 @@ pub fn Plate.after(self, polka: Polka) -> Plate {
 }
 
 // A plate is known by its index in `plates`, which never changes.
-pub type Hall { pub readonly plates: List<Plate>, pub readonly plates_per_shelf: Size }
+pub type Board { pub readonly plates: List<Plate>, pub readonly plates_per_shelf: Size }
   // No shelf is ever overfull.
   claim every shelf: Shelf { load(@plates, shelf) <= @plates_per_shelf }
 
@@ -56,7 +56,7 @@ spec fn load(plates: [Plate], shelf: Shelf) -> Int {
 }
 
 // Sets out `sets` plates of each kind, evenly over the shelves. They're listed kind by kind.
-pub fn Hall.new(sets: Size, edit rng: Rng) -> Hall {
+pub fn Board.new(sets: Size, edit rng: Rng) -> Board {
   claim result.plates.size == 3 * sets
   claim every index, plate in result.plates {
     Int(plate.china) == index / sets and plate.place is :on(_, 0)
@@ -82,7 +82,7 @@ pub fn Hall.new(sets: Size, edit rng: Rng) -> Hall {
   })
 
   prove every shelf: Shelf { load(plates, shelf) == spots.count_of(shelf) }
-  Hall { plates, plates_per_shelf: plate_count.ceil_div(shelves.size) + 1 }
+  Board { plates, plates_per_shelf: plate_count.ceil_div(shelves.size) + 1 }
 }
 
 // Going round and round the shelves gives none of them more than its share.
@@ -95,26 +95,26 @@ proof fn dealt_evenly(spots: [Shelf], shelves: [Shelf], shelf: Shelf) {
   if spots.size > 6 { dealt_evenly(spots[6..], shelves, shelf) }
 }
 
-pub fn Hall.count_on(self, shelf: Shelf) -> Size {
+pub fn Board.count_on(self, shelf: Shelf) -> Size {
   claim result == load(@plates, shelf)
 
   @plates.count(plate => plate.is_on(shelf))
 }
 
-pub fn Hall.broken_count(self) -> Size { @plates.count(plate => plate.place is :broken) }
+pub fn Board.broken_count(self) -> Size { @plates.count(plate => plate.place is :broken) }
 
-pub proof fn every_plate_is_counted_once(hall: Hall) {
-  claim hall.plates.size
-    == hall.broken_count()
-      + hall.count_on(:a)
-      + hall.count_on(:b)
-      + hall.count_on(:c)
-      + hall.count_on(:d)
-      + hall.count_on(:e)
-      + hall.count_on(:f)
+pub proof fn every_plate_is_counted_once(board: Board) {
+  claim board.plates.size
+    == board.broken_count()
+      + board.count_on(:a)
+      + board.count_on(:b)
+      + board.count_on(:c)
+      + board.count_on(:d)
+      + board.count_on(:e)
+      + board.count_on(:f)
 }
 
-pub fn Hall.dance(edit self, polka: Polka) {
+pub fn Board.dance(edit self, polka: Polka) {
   claim @plates.size == old @plates.size and @plates_per_shelf == old @plates_per_shelf
   claim every index, plate in old @plates { @plates[index] == plate.after(polka) }
 
@@ -142,22 +142,22 @@ pub table MoveRefusal | reason: Str {
 }
 
 // Any standing plate can go to another shelf that has room.
-pub spec fn can_carry(hall: Hall, index: Int, shelf: Shelf) -> Bool {
-  0 <= index < hall.plates.size
-    and hall.plates[index].place is :on(from, _)
+pub spec fn can_carry(board: Board, index: Int, shelf: Shelf) -> Bool {
+  0 <= index < board.plates.size
+    and board.plates[index].place is :on(from, _)
     and from != shelf
-    and load(hall.plates, shelf) < hall.plates_per_shelf
+    and load(board.plates, shelf) < board.plates_per_shelf
 }
 
 // The plate is on that shelf now, just as far from the edge, and nothing else has changed.
-pub spec fn is_carried(before: Hall, after: Hall, index: Int, shelf: Shelf) -> Bool {
+pub spec fn is_carried(before: Board, after: Board, index: Int, shelf: Shelf) -> Bool {
   after.plates_per_shelf == before.plates_per_shelf
     and 0 <= index < before.plates.size
     and before.plates[index] is Plate { china, place: :on(_, notch) }
     and after.plates == before.plates.with_item_at(index, Plate { china, place: :on(shelf, notch) })
 }
 
-pub fn Hall.move(edit self, index: Int, shelf: Shelf) fails MoveRefusal {
+pub fn Board.move(edit self, index: Int, shelf: Shelf) fails MoveRefusal {
   claim succeeds == can_carry(old self, index, shelf)
   claim if succeeds { is_carried(old self, self, index, shelf) } else { self == old self }
 
