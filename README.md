@@ -130,4 +130,4 @@ A connection that joins or rejoins a hall doesn't already hold a seat there.
 Besides what's named above: the parser, which reason a refusal gives, opening and closing halls, that keys differ, the limits on a connection, and players who act at once. test/run.stet plays 40 full games at once on real sockets, then 40 against five computers each, and then deserts 1,001, from one address, from two and from 1,001. Last, it floods a hall with 200,000 lines, beside a player who reads 100 KB a second.
 
 ## The code
-The rules are in src/polka.stet, shelf.stet, board.stet and game.stet, show.stet draws one seat's view of them, and computer.stet chooses a play from that view. party.stet has the people and computers in one hall, state.stet all the halls and outboxes, command.stet the parser, and talk.stet one connection. game_secrecy.stet and party_secrecy.stet state what's proved about secrets, and src/proofs/ has lemmas.
+The rules are in src/polka.stet, shelf.stet, board.stet and game.stet, show.stet draws one seat's view of them, and computer.stet chooses a play from that view. hall.stet has the people and computers in one hall, state.stet all the halls and outboxes, command.stet the parser, and talk.stet one connection. game_secrecy.stet and hall_secrecy.stet state what's proved about secrets, and src/proofs/ has lemmas.

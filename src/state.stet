@@ -5,7 +5,7 @@ import shared_state { KeyQueue, SharedState, Table, Tx, Visitor }
 import tasks
 import ./command { Command, Name }
 import ./game { Seeds }
-import ./party { ClientId, Departure, Notice, Party, Refusal }
+import ./hall { ClientId, Departure, Hall, Notice, Refusal }
 import ./polka { Polka }
 import ./show
 
@@ -33,7 +33,7 @@ pub type State {
   hall_names: Table<ClientId, Name> = Table(),  // for each client that has joined a hall
 
   // A hall exists only while a client is in it, or while its game waits for someone to come back.
-  parties: Table<Name, Party> = Table(),
+  halls: Table<Name, Hall> = Table(),
   waiting_halls: KeyQueue<Name> = KeyQueue(),  // the deserted ones, longest wait first
   left_from: Table<Name, Address> = Table(),   // where each waiting hall's last connection was from
 }
@@ -43,7 +43,7 @@ fn State.visit_tables(edit self, edit visitor: Visitor) {
   @last_lines.visit(edit visitor)
   @addresses.visit(edit visitor)
   @hall_names.visit(edit visitor)
-  @parties.visit(edit visitor)
+  @halls.visit(edit visitor)
   @waiting_halls.visit(edit visitor)
   @left_from.visit(edit visitor)
 }
@@ -51,7 +51,7 @@ fn State.visit_tables(edit self, edit visitor: Visitor) {
 // No game that somebody is connected to is waiting for a computer.
 spec fn State.computers_have_played(self) -> Bool {
   every hall_name: Name {
-    if @parties.get(hall_name) is some(party) { not party.is_computers_turn() }
+    if @halls.get(hall_name) is some(hall) { not hall.is_computers_turn() }
   }
 }
 
@@ -91,10 +91,10 @@ fn State.leave(edit self, edit tx: Tx, client: ClientId, departure: Departure) {
   hall_name = copy (@hall_names.get(client) else return)
   now = Clock.monotonic()
   @hall_names.remove(client)
-  @deliver(edit tx, @parties.at_to_edit(hall_name).leave(client, departure, now))
-  if @parties.at(hall_name).is_abandoned(now) {
+  @deliver(edit tx, @halls.at_to_edit(hall_name).leave(client, departure, now))
+  if @halls.at(hall_name).is_abandoned(now) {
     @close_hall(hall_name)
-  } else if @parties.at(hall_name).is_deserted() {
+  } else if @halls.at(hall_name).is_deserted() {
     @begin_wait(hall_name, @addresses.at(client))
   } else {
     @let_computers_play(edit tx, hall_name, now)
@@ -104,15 +104,15 @@ fn State.leave(edit self, edit tx: Tx, client: ClientId, departure: Departure) {
 // Call this after anything that can give a computer the turn, or end a hall's wait.
 fn State.let_computers_play(edit self, edit tx: Tx, hall_name: Name, now: MonotonicTime) {
   claim terminates
-  claim @parties.get(hall_name) is some(party) and not party.is_computers_turn()
+  claim @halls.get(hall_name) is some(hall) and not hall.is_computers_turn()
   claim every other: Name {
-    other == hall_name or @parties.get(other) == (old @parties).get(other)
+    other == hall_name or @halls.get(other) == (old @halls).get(other)
   }
 
-  while @parties.at(hall_name).is_computers_turn() {
-    decreases if @parties.get(hall_name) is some(party) { party.turns_left() } else { 0 }
+  while @halls.at(hall_name).is_computers_turn() {
+    decreases if @halls.get(hall_name) is some(hall) { hall.turns_left() } else { 0 }
 
-    @deliver(edit tx, @parties.at_to_edit(hall_name).play_for_computer(now))
+    @deliver(edit tx, @halls.at_to_edit(hall_name).play_for_computer(now))
   }
 }
 
@@ -120,8 +120,8 @@ fn State.begin_wait(edit self, hall_name: Name, address: Address) {
   @waiting_halls.push_back(hall_name)
   @left_from.put(hall_name, address)
   if @waiting_halls.size() > @max_waiting_halls {
-    halls = @waiting_halls.keys()
-    @close_hall(halls[first_of_the_most(halls.map(hall => @left_from.at(hall)))])
+    names = @waiting_halls.keys()
+    @close_hall(names[first_of_the_most(names.map(name => @left_from.at(name)))])
   }
 }
 
@@ -155,7 +155,7 @@ fn State.end_wait(edit self, hall_name: Name) {
 }
 
 fn State.close_hall(edit self, hall_name: Name) {
-  @parties.remove(hall_name)
+  @halls.remove(hall_name)
   @end_wait(hall_name)
 }
 
@@ -172,21 +172,21 @@ pub fn State.run(edit self, edit tx: Tx, client: ClientId, request: Command) {
   match request {
     :join(name, hall_name) => @join(edit tx, client, name, hall_name)
     :rejoin(hall_name, key) => @rejoin(edit tx, client, hall_name, key)
-    :invite => @deliver(edit tx, @party_to_edit(client).invite(client, now))
-    :uninvite => @deliver(edit tx, @party_to_edit(client).uninvite(now))
+    :invite => @deliver(edit tx, @hall_to_edit(client).invite(client, now))
+    :uninvite => @deliver(edit tx, @hall_to_edit(client).uninvite(now))
     :start => {
-      @deliver(edit tx, @party_to_edit(client).start(client, random_seeds(), now))
+      @deliver(edit tx, @hall_to_edit(client).start(client, random_seeds(), now))
       @let_computers_play(edit tx, @hall_name_of(client), now)
     }
     :play(play) => {
-      @deliver(edit tx, @party_to_edit(client).play(client, play, now))
+      @deliver(edit tx, @hall_to_edit(client).play(client, play, now))
       @let_computers_play(edit tx, @hall_name_of(client), now)
     }
     :rehearse(steps) => {
-      polka = if @has_joined(client) { @party_of(client).polka() } else { Polka {} }
+      polka = if @has_joined(client) { @hall_of(client).polka() } else { Polka {} }
       @tell(edit tx, client, show.rehearsal(polka.followed_by(steps)))
     }
-    :look => @tell(edit tx, client, @party_of(client).look(client))
+    :look => @tell(edit tx, client, @hall_of(client).look(client))
     :rules => @tell(edit tx, client, command.rules.trim_end())
     :help => @tell(edit tx, client, command.help)
     :quit => {
@@ -211,15 +211,15 @@ pub fn keep_time() {
 }
 
 fn State.halls_to_tend(self, now: MonotonicTime) -> List<Name> {
-  @parties.keys_where((_, party) => {
-    party.late_seat(now) is not none
-      or party.is_abandoned(now)
-      or not @quiet_clients(party, now).is_empty()
+  @halls.keys_where((_, hall) => {
+    hall.late_seat(now) is not none
+      or hall.is_abandoned(now)
+      or not @quiet_clients(hall, now).is_empty()
   })
 }
 
-fn State.quiet_clients(self, party: Party, now: MonotonicTime) -> List<ClientId> {
-  party.clients().filter(client => party.is_too_quiet(@last_lines.at(client), now))
+fn State.quiet_clients(self, hall: Hall, now: MonotonicTime) -> List<ClientId> {
+  hall.clients().filter(client => hall.is_too_quiet(@last_lines.at(client), now))
 }
 
 // Anyone may have spoken, left or come back since the hall was found to need this.
@@ -227,14 +227,14 @@ fn State.tend(edit self, edit tx: Tx, hall_name: Name) {
   claim if (old self).computers_have_played() { @computers_have_played() }
 
   now = Clock.monotonic()
-  edit party = @parties.get_to_edit(hall_name) else return
-  if party.is_abandoned(now) { return @close_hall(hall_name) }
-  notices = party.hurry(now)
+  edit hall = @halls.get_to_edit(hall_name) else return
+  if hall.is_abandoned(now) { return @close_hall(hall_name) }
+  notices = hall.hurry(now)
   @deliver(edit tx, notices)
   @let_computers_play(edit tx, hall_name, now)
 
   // They leave now, and not as their connections end, so that no game can deal them in meanwhile.
-  quiet = @quiet_clients(@parties.at(hall_name), now)
+  quiet = @quiet_clients(@halls.at(hall_name), now)
   for client in quiet { @dismiss(edit tx, client, too_quiet) }
   for client in quiet {
     invariant if (old self).computers_have_played() { @computers_have_played() }
@@ -250,8 +250,8 @@ fn random_seeds() -> Seeds {
 fn State.join(edit self, edit tx: Tx, client: ClientId, name: Name, hall_name: Name) {
   if @hall_names.has(client) { fail Refusal.already_joined }
   key = codec.hex(Random.bytes(16))
-  edit party = @parties.get_or_insert(hall_name, Party(hall_name, @turn_time))
-  notices = party.join(client, name, key, Clock.monotonic())
+  edit hall = @halls.get_or_insert(hall_name, Hall(hall_name, @turn_time))
+  notices = hall.join(client, name, key, Clock.monotonic())
   @hall_names.put(client, hall_name)
   @deliver(edit tx, notices)
 }
@@ -260,8 +260,8 @@ fn State.join(edit self, edit tx: Tx, client: ClientId, name: Name, hall_name: N
 fn State.rejoin(edit self, edit tx: Tx, client: ClientId, hall_name: Name, key: Str) {
   if @hall_names.has(client) { fail Refusal.already_joined }
   now = Clock.monotonic()
-  found = if edit @parties.get_to_edit(hall_name) is some(party) {
-    party.rejoin(client, key, now)
+  found = if edit @halls.get_to_edit(hall_name) is some(hall) {
+    hall.rejoin(client, key, now)
   } else {
     none
   }
@@ -283,10 +283,10 @@ fn State.hall_name_of(self, client: ClientId) -> Name {
   @hall_names.get(client) else fail Refusal.not_joined
 }
 
-fn State.party_of(self, client: ClientId) -> read Party { @parties.at(@hall_name_of(client)) }
+fn State.hall_of(self, client: ClientId) -> read Hall { @halls.at(@hall_name_of(client)) }
 
-fn State.party_to_edit(edit self, client: ClientId) -> edit Party fails Refusal {
-  @parties.at_to_edit(@hall_name_of(client))
+fn State.hall_to_edit(edit self, client: ClientId) -> edit Hall fails Refusal {
+  @halls.at_to_edit(@hall_name_of(client))
 }
 
 pub fn State.has_joined(self, client: ClientId) -> Bool { @hall_names.has(client) }

@@ -79,13 +79,13 @@ test "no order of events panics, or leaves anything behind" (actions: List<(Gues
     var draft = copy state
     draft.run(edit tx, clients[guest], request) catch _ { continue }
     state = draft
-    expect state.waiting_halls.has("main") == (state.parties.get("main")?.is_deserted() else false)
+    expect state.waiting_halls.has("main") == (state.halls.get("main")?.is_deserted() else false)
   }
 
   for client in clients { state.disconnect(edit tx, client) }
   _ = tasks.sleep(5m)
   state.tend_all(edit tx)
-  expect state.outboxes.is_empty() and state.hall_names.is_empty() and state.parties.is_empty()
+  expect state.outboxes.is_empty() and state.hall_names.is_empty() and state.halls.is_empty()
   expect state.waiting_halls.is_empty() and state.left_from.is_empty()
   expect state.last_lines.is_empty() and state.addresses.is_empty()
 }
@@ -112,7 +112,7 @@ test "1,000 halls can wait, and one more closes the one that has waited longest"
   den_key = state.desert_a_game(edit tx, "den")
   keys = List.filled_by(each(999, 1000), hall => state.desert_a_game(edit tx, "hall{hall}"))
 
-  expect state.parties.size() == 1000
+  expect state.halls.size() == 1000
   expect state.try_key(edit tx, "den", den_key) == (keys.size == 999)
   for hall, key in keys { expect state.try_key(edit tx, "hall{hall}", key) }
 }
@@ -124,13 +124,13 @@ test "a hall that's back in use isn't counted as waiting, and waits last if it e
   state.run(edit tx, client, :rejoin("den", den_key))
   barn_key = state.desert_a_game(edit tx, "barn")
   _ = state.desert_a_game(edit tx, "inn")
-  expect state.parties.keys().sorted() == ["barn", "den", "inn"]
+  expect state.halls.keys().sorted() == ["barn", "den", "inn"]
 
   expect not state.try_key(edit tx, "barn", "not {barn_key}")
   state.disconnect(edit tx, client)
-  expect state.parties.keys().sorted() == ["den", "inn"]
+  expect state.halls.keys().sorted() == ["den", "inn"]
   _ = state.desert_a_game(edit tx, "mill")
-  expect state.parties.keys().sorted() == ["den", "mill"]
+  expect state.halls.keys().sorted() == ["den", "mill"]
 }
 
 type HallName = den | barn | inn
@@ -172,7 +172,7 @@ test "the halls that wait agree with a plain list" (visits: List<(Minutes, HallN
 
     state.disconnect(edit tx, client)
     expect state.waiting_halls.keys() == waits.map(wait => wait.hall_name)
-    expect state.parties.keys().sorted() == waits.map(wait => wait.hall_name).sorted()
+    expect state.halls.keys().sorted() == waits.map(wait => wait.hall_name).sorted()
   }
 }
 
@@ -210,14 +210,14 @@ test "the limit closes the longest wait of the addresses that have the most" {
 
     charges.push(Charge { hall_name, key, address: addresses[addresses.size - 1] })
     counts = charges.map(charge => charges.count(other => other.address == charge.address))
-    if charges.find_where(charge => not state.parties.has(charge.hall_name)) is some(closed) {
+    if charges.find_where(charge => not state.halls.has(charge.hall_name)) is some(closed) {
       expect counts.all(count => count <= counts[closed])
       expect counts[..closed].all(count => count < counts[closed])
       expect charges.size == state.max_waiting_halls + 1
       _ = charges.remove(closed)
     }
 
-    expect charges.size <= state.max_waiting_halls and state.parties.size() == charges.size
+    expect charges.size <= state.max_waiting_halls and state.halls.size() == charges.size
     expect state.left_from.size() == charges.size
   }
 }
@@ -294,7 +294,7 @@ test "through long evenings, computers play just when they should, and keep no h
     at = rng.below(3)
     actor = people[at]
     was_seated = state.has_joined(actor.client)
-    polka = state.parties.get("den")?.polka()
+    polka = state.halls.get("den")?.polka()
     requests: List<Command> = [
       :join(actor.name, "den"),
       :rejoin("den", actor.key),
@@ -342,11 +342,11 @@ test "through long evenings, computers play just when they should, and keep no h
     }
 
     if people.first_where(person => state.has_joined(person.client)) is some(person) {
-      screen = state.party_of(person.client).look(person.client)
+      screen = state.hall_of(person.client).look(person.client)
       expect not screen.contains("It's bot-")
         and quitters.all(name => not screen.contains("It's {name}'s"))
-    } else if state.parties.get("den") is some(party) {
-      expect state.waiting_halls.has("den") and party.polka() == polka
+    } else if state.halls.get("den") is some(hall) {
+      expect state.waiting_halls.has("den") and hall.polka() == polka
     }
   }
 
@@ -354,7 +354,7 @@ test "through long evenings, computers play just when they should, and keep no h
   for person in people { state.disconnect(edit tx, person.client) }
   _ = tasks.sleep(5m)
   state.tend_all(edit tx)
-  expect state.parties.is_empty() and state.waiting_halls.is_empty()
+  expect state.halls.is_empty() and state.waiting_halls.is_empty()
 }
 
 // Runs the command as the server does, so that a refused one changes nothing.
@@ -442,10 +442,10 @@ test "through long evenings, just the first play within 5 seconds of a band's re
       state.tend_all(edit tx)
     } else if deed is :play and state.has_joined(actor.client) {
       is_late = rests.swap_remove(actor.name) is some(rested) and Clock.monotonic() - rested < 5s
-      before = state.party_of(actor.client).look(actor.client)
+      before = state.hall_of(actor.client).look(actor.client)
       people[at].act(edit state, edit tx, deed)
       if is_late {
-        expect state.party_of(actor.client).look(actor.client) == before
+        expect state.hall_of(actor.client).look(actor.client) == before
       }
     } else {
       people[at].act(edit state, edit tx, deed)
@@ -467,7 +467,7 @@ test "through long evenings, just the first play within 5 seconds of a band's re
       }
     }
 
-    if all_news.contains("The ball is over.") or not state.parties.has("den") { rests.clear() }
+    if all_news.contains("The ball is over.") or not state.halls.has("den") { rests.clear() }
   }
 
   expect late_plays > 0
@@ -519,7 +519,7 @@ test "a line is too fast just when its hall has had 30 in the last second, or it
     _ = tasks.sleep(5ms * rng.below(5))
     kind = min(rng.below(4), 2)
     newcomer = state.connect()
-    has_computer = state.party_of(clients[0]).look(clients[0]).contains("bot-")
+    has_computer = state.hall_of(clients[0]).look(clients[0]).contains("bot-")
     (client, request) = if kind < 2 {
       (newcomer, Command.rejoin("den", keys[kind]))
     } else if rng.below(3) == 0 {

@@ -6,7 +6,7 @@ import server/listener
 import ./command
 import ./game { TurnRefusal }
 import ./board { MoveRefusal }
-import ./party { ClientId, Refusal }
+import ./hall { ClientId, Refusal }
 import ./state { Shared }
 
 const max_line_size = 256

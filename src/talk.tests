@@ -1,4 +1,4 @@
-// party_secrecy.stet proves that a hall keeps its secrets. This tests the rest of the way, from the
+// hall_secrecy.stet proves that a hall keeps its secrets. This tests the rest of the way, from the
 // line that's typed to each client's outbox, by playing one evening with every possible deal.
 import ./game { Game, Seeds }
 

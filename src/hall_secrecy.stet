@@ -1,15 +1,15 @@
 // Proves that nothing which a hall tells a player depends on who else owns the standing plates, or
 // on another seat's key, which would show its plates. Each function has the same thing happen in
 // two halls that differ only in those, and compares what the player is told. No code calls this.
-// Add a function here for each new method of Party.
-part of party
+// Add a function here for each new method of Hall.
+part of hall
 
 import ./game {
   a_play_keeps_secrets, a_view_keeps_secrets, differ_only_in_secrets, reveal_the_same,
 }
 
 // The halls are the same, apart from owners and keys that are a secret from the viewer.
-spec fn look_alike(one: Party, other: Party, viewer: Seat) -> Bool {
+spec fn look_alike(one: Hall, other: Hall, viewer: Seat) -> Bool {
   one.hall_name == other.hall_name
     and one.turn_time == other.turn_time
     and differ_only_in_keys(one.members, other.members, viewer)
@@ -34,7 +34,7 @@ spec fn differ_only_in_keys(members: [Member], others: [Member], viewer: Seat) -
 }
 
 // The halls differ in an owner that the viewer is entitled to know.
-spec fn differ_openly(one: Party, other: Party, viewer: Seat) -> Bool {
+spec fn differ_openly(one: Hall, other: Hall, viewer: Seat) -> Bool {
   one.game is some(game)
     and other.game is some(other_game)
     and not reveal_the_same(game, other_game, viewer)
@@ -42,8 +42,8 @@ spec fn differ_openly(one: Party, other: Party, viewer: Seat) -> Bool {
 
 // Whoever holds the viewer's seat hears the same text, and the halls still look alike.
 spec fn tell_the_same(
-  one: Party,
-  other: Party,
+  one: Hall,
+  other: Hall,
   viewer: Seat,
   first: [Notice],
   second: [Notice],
@@ -60,7 +60,7 @@ fn outcome<T, E>(event: fn() -> T fails E) -> Outcome<T, E> {
   :told(event() catch refusal { return :refused(refusal) })
 }
 
-pub proof fn looking_keeps_secrets(one: Party, other: Party, viewer: Seat, client: ClientId) {
+pub proof fn looking_keeps_secrets(one: Hall, other: Hall, viewer: Seat, client: ClientId) {
   require look_alike(one, other, viewer)
   require viewer < one.members.size, one.members[viewer].presence == :here(client)
 
@@ -72,8 +72,8 @@ pub proof fn looking_keeps_secrets(one: Party, other: Party, viewer: Seat, clien
 
 // Whether a hall waits, closes, lets a computer play or sends someone home gives nothing away.
 pub proof fn closing_keeps_secrets(
-  one: Party,
-  other: Party,
+  one: Hall,
+  other: Hall,
   viewer: Seat,
   last_line: MonotonicTime,
   now: MonotonicTime,
@@ -88,8 +88,8 @@ pub proof fn closing_keeps_secrets(
 }
 
 pub fn joining_keeps_secrets(
-  edit one: Party,
-  edit other: Party,
+  edit one: Hall,
+  edit other: Hall,
   viewer: Seat,
   client: ClientId,
   name: Name,
@@ -122,8 +122,8 @@ fn seat_after(viewer: Seat, freed: Seat?) -> Seat {
 }
 
 pub fn inviting_keeps_secrets(
-  edit one: Party,
-  edit other: Party,
+  edit one: Hall,
+  edit other: Hall,
   viewer: Seat,
   client: ClientId,
   now: MonotonicTime,
@@ -145,8 +145,8 @@ pub fn inviting_keeps_secrets(
 }
 
 pub fn uninviting_keeps_secrets(
-  edit one: Party,
-  edit other: Party,
+  edit one: Hall,
+  edit other: Hall,
   viewer: Seat,
   now: MonotonicTime,
 ) -> ProofOnly<Bool> fails nothing {
@@ -169,8 +169,8 @@ pub fn uninviting_keeps_secrets(
 }
 
 pub fn leaving_keeps_secrets(
-  edit one: Party,
-  edit other: Party,
+  edit one: Hall,
+  edit other: Hall,
   viewer: Seat,
   client: ClientId,
   departure: Departure,
@@ -193,8 +193,8 @@ pub fn leaving_keeps_secrets(
 
 // A client does learn whether the key that it tried was right.
 pub fn rejoining_keeps_secrets(
-  edit one: Party,
-  edit other: Party,
+  edit one: Hall,
+  edit other: Hall,
   viewer: Seat,
   client: ClientId,
   key: Str,
@@ -229,8 +229,8 @@ pub fn rejoining_keeps_secrets(
 
 // The two halls are dealt the same layout, and any owners at all.
 pub fn starting_keeps_secrets(
-  edit one: Party,
-  edit other: Party,
+  edit one: Hall,
+  edit other: Hall,
   viewer: Seat,
   client: ClientId,
   seeds: Seeds,
@@ -258,15 +258,15 @@ pub fn starting_keeps_secrets(
 }
 
 // After a hall's first game, the first seat's player goes last and the others move up.
-fn Party.seat_in_next_game(self, viewer: Seat) -> Seat {
+fn Hall.seat_in_next_game(self, viewer: Seat) -> Seat {
   if @last_game_ended is none or viewer >= @members.size { return viewer }
   if viewer == 0 { @members.size - 1 } else { viewer - 1 }
 }
 
 // The play that ends a game names all the owners.
 pub fn playing_keeps_secrets(
-  edit one: Party,
-  edit other: Party,
+  edit one: Hall,
+  edit other: Hall,
   viewer: Seat,
   client: ClientId,
   play: Play,
@@ -291,8 +291,8 @@ pub fn playing_keeps_secrets(
 }
 
 pub fn hurrying_keeps_secrets(
-  edit one: Party,
-  edit other: Party,
+  edit one: Hall,
+  edit other: Hall,
   viewer: Seat,
   now: MonotonicTime,
 ) -> ProofOnly<Bool> fails nothing {
@@ -325,8 +325,8 @@ pub proof fn a_computer_never_peeks(one: Game, other: Game) {
 
 // A computer's play may hint at its own plates. Beyond which play it made, nothing is given away.
 pub fn a_computers_turn_keeps_secrets(
-  edit one: Party,
-  edit other: Party,
+  edit one: Hall,
+  edit other: Hall,
   viewer: Seat,
   now: MonotonicTime,
 ) -> ProofOnly<Bool> fails nothing {

@@ -1,7 +1,7 @@
-// Lemmas for party_secrecy.stet.
-part of party
+// Lemmas for hall_secrecy.stet.
+part of hall
 
-proof fn views_agree(one: Party, other: Party, viewer: Seat) {
+proof fn views_agree(one: Hall, other: Hall, viewer: Seat) {
   require look_alike(one, other, viewer)
 
   claim names_of(one.members) == names_of(other.members)
@@ -10,7 +10,7 @@ proof fn views_agree(one: Party, other: Party, viewer: Seat) {
   }
 }
 
-proof fn computers_agree(one: Party, other: Party, viewer: Seat) {
+proof fn computers_agree(one: Hall, other: Hall, viewer: Seat) {
   require look_alike(one, other, viewer)
 
   claim one.highest_computer() == other.highest_computer()
@@ -19,7 +19,7 @@ proof fn computers_agree(one: Party, other: Party, viewer: Seat) {
   prove every number: Int { one.has_number(number) == other.has_number(number) }
 }
 
-proof fn plays_agree(one: Party, other: Party, viewer: Seat, seat: Seat, play: Play) {
+proof fn plays_agree(one: Hall, other: Hall, viewer: Seat, seat: Seat, play: Play) {
   require look_alike(one, other, viewer)
 
   claim if one.game is some(game) and other.game is some(other_game) {
@@ -38,10 +38,10 @@ proof fn plays_agree(one: Party, other: Party, viewer: Seat, seat: Seat, play: P
 }
 
 proof fn turns_agree(
-  before: Party,
-  other_before: Party,
-  one: Party,
-  other: Party,
+  before: Hall,
+  other_before: Hall,
+  one: Hall,
+  other: Hall,
   viewer: Seat,
   seat: Seat,
   play: Play,

@@ -1,6 +1,6 @@
 // The people and computers in one hall. Nothing here waits or sends: each method returns what to
 // tell whom.
-part party_secrecy, proofs/party
+part hall_secrecy, proofs/hall
 
 import rate_limit { Window, WindowLimit }
 import sha256
@@ -68,7 +68,7 @@ fn Member.computer_number(self) -> Size? {
 fn Member.is_played_by_computer(self) -> Bool { @presence is :computer(_) | :away(_, :quit) }
 
 // During a game, a member's index is their seat, and one who leaves is only marked as away.
-pub type Party {
+pub type Hall {
   hall_name: Name,
   turn_time: Duration,
   members: List<Member> = [],
@@ -126,21 +126,21 @@ pub type Party {
     @hall_name == old @hall_name and @turn_time == old @turn_time
   }
 
-pub spec fn Party.turns_left(self) -> Int {
+pub spec fn Hall.turns_left(self) -> Int {
   if @game is some(game) { game.turns_left() } else { 0 }
 }
 
-spec fn Party.has_anyone(self) -> Bool { @members.any(member => member.presence is :here(_)) }
+spec fn Hall.has_anyone(self) -> Bool { @members.any(member => member.presence is :here(_)) }
 
-spec fn Party.has_computer(self) -> Bool { @members.any(member => member.presence is :computer(_)) }
+spec fn Hall.has_computer(self) -> Bool { @members.any(member => member.presence is :computer(_)) }
 
-spec fn Party.without_highest_computer(self) -> [Member] {
+spec fn Hall.without_highest_computer(self) -> [Member] {
   seat = @highest_computer() else return @members
   @members[..seat] + @members[seat + 1..]
 }
 
 // Somebody is waiting, and the player has had their whole turn or been away for 15 seconds of it.
-spec fn Party.is_overdue(self, now: MonotonicTime) -> Bool {
+spec fn Hall.is_overdue(self, now: MonotonicTime) -> Bool {
   if not @has_anyone() { return false }
   game = @game else return false
   began = @turn_began else return false
@@ -151,13 +151,7 @@ spec fn Party.is_overdue(self, now: MonotonicTime) -> Bool {
 }
 
 // That seat has made the play and no other, and the next turn has all of its time.
-spec fn has_played(
-  before: Party,
-  after: Party,
-  seat: Seat,
-  play: Play,
-  now: MonotonicTime,
-) -> Bool {
+spec fn has_played(before: Hall, after: Hall, seat: Seat, play: Play, now: MonotonicTime) -> Bool {
   game = before.game else return false
   next = game.after(seat, play) else return false
   if next.is_over { return after.game is none and after.last_game_ended == now }
@@ -165,7 +159,7 @@ spec fn has_played(
 }
 
 // Everyone keeps their seat, except that the end of a game frees the seats of those who are away.
-spec fn keeps_seats(before: Party, after: Party) -> Bool {
+spec fn keeps_seats(before: Hall, after: Hall) -> Bool {
   if before.game is not none and after.game is none {
     after.members == before.members.filter(member => member.presence is not :away(_, _))
   } else {
@@ -173,20 +167,20 @@ spec fn keeps_seats(before: Party, after: Party) -> Bool {
   }
 }
 
-pub fn Party.new(hall_name: Name, turn_time: Duration) -> Party {
+pub fn Hall.new(hall_name: Name, turn_time: Duration) -> Hall {
   claim result.turn_time == turn_time
 
-  Party { hall_name, turn_time }
+  Hall { hall_name, turn_time }
 }
 
-pub fn Party.is_deserted(self) -> Bool {
+pub fn Hall.is_deserted(self) -> Bool {
   claim result == not @has_anyone()
 
   @members.all(member => member.presence is not :here(_))
 }
 
 // Nobody is expected back, so the hall can close. A hall with no people is abandoned too.
-pub fn Party.is_abandoned(self, now: MonotonicTime) -> Bool {
+pub fn Hall.is_abandoned(self, now: MonotonicTime) -> Bool {
   spec was_cut_off = @members.any(member => member.presence is :away(_, :cut_off))
   spec has_just_left =
     @members.any(member => member.presence is :away(since, _) and now - since < 5m)
@@ -200,7 +194,7 @@ pub fn Party.is_abandoned(self, now: MonotonicTime) -> Bool {
     })
 }
 
-fn Party.has(self, client: ClientId) -> Bool {
+fn Hall.has(self, client: ClientId) -> Bool {
   @members.any(member => member.presence == :here(client))
 }
 
@@ -211,7 +205,7 @@ fn with_one_more(window: Window, limit: WindowLimit, now: MonotonicTime) -> Wind
   if next.try_take(limit, now) is :allowed { next } else { none }
 }
 
-pub fn Party.join(
+pub fn Hall.join(
   edit self,
   client: ClientId,
   name: Name,
@@ -266,12 +260,12 @@ pub fn Party.join(
   @tell_all(@arrival_of(name, leaver)) + [Notice { client, text: @how_to_rejoin(key) }]
 }
 
-fn Party.arrival_of(self, name: Str, displaced: Text?) -> Text {
+fn Hall.arrival_of(self, name: Str, displaced: Text?) -> Text {
   news = if displaced is some(leaver) { "{leaver} leaves to make room.\n" } else { "" }
   "{news}{name} arrives. {@roll_call()}"
 }
 
-pub fn Party.invite(edit self, client: ClientId, now: MonotonicTime) -> List<Notice> fails Refusal {
+pub fn Hall.invite(edit self, client: ClientId, now: MonotonicTime) -> List<Notice> fails Refusal {
   spec counted = with_one_more(old @seat_changes, seat_change_limit, now)
   claim if succeeds { @seat_changes == counted }
   claim succeeds == (old @game is none and old @members.size < 6 and counted is not none)
@@ -297,7 +291,7 @@ fn computer_neighbor(number: Size) -> Member {
 }
 
 // The lowest number that no computer neighbor has.
-fn Party.free_number(self) -> Size {
+fn Hall.free_number(self) -> Size {
   claim result >= 1 and not @has_number(result)
   claim every lower in 1..result { @has_number(lower) }
 
@@ -306,11 +300,11 @@ fn Party.free_number(self) -> Size {
   number
 }
 
-fn Party.has_number(self, number: Int) -> Bool {
+fn Hall.has_number(self, number: Int) -> Bool {
   @members.any(member => member.presence is :computer(own) and own == number)
 }
 
-pub fn Party.uninvite(edit self, now: MonotonicTime) -> List<Notice> fails Refusal {
+pub fn Hall.uninvite(edit self, now: MonotonicTime) -> List<Notice> fails Refusal {
   spec counted = with_one_more(old @seat_changes, seat_change_limit, now)
   claim if succeeds { @seat_changes == counted }
   claim succeeds == (old @game is none and (old self).has_computer() and counted is not none)
@@ -335,7 +329,7 @@ pub fn Party.uninvite(edit self, now: MonotonicTime) -> List<Notice> fails Refus
 }
 
 // The seat of the highest-numbered computer neighbor.
-fn Party.highest_computer(self) -> Seat? {
+fn Hall.highest_computer(self) -> Seat? {
   claim (result is not none) == @has_computer()
   claim if result is some(seat) {
     seat < @members.size
@@ -349,16 +343,16 @@ fn Party.highest_computer(self) -> Seat? {
   @members.find_where(member => member.presence == :computer(highest))
 }
 
-fn Party.free_seat(edit self, seat: Seat) -> List<Notice> {
+fn Hall.free_seat(edit self, seat: Seat) -> List<Notice> {
   proved require @game is none, seat < @members.size
 
   member = @members.remove(seat)
   @tell_all(@departure_of(member.name))
 }
 
-fn Party.departure_of(self, name: Str) -> Text { "{name} leaves. {@roll_call()}" }
+fn Hall.departure_of(self, name: Str) -> Text { "{name} leaves. {@roll_call()}" }
 
-pub fn Party.leave(
+pub fn Hall.leave(
   edit self,
   client: ClientId,
   departure: Departure,
@@ -399,7 +393,7 @@ pub fn Party.leave(
 pub data Rejoined { notices: List<Notice>, replaced: ClientId? }
 
 // Returns none if the key isn't any member's.
-pub fn Party.rejoin(edit self, client: ClientId, key: Str, now: MonotonicTime) -> Rejoined?
+pub fn Hall.rejoin(edit self, client: ClientId, key: Str, now: MonotonicTime) -> Rejoined?
     fails Refusal {
   require not @has(client)
   spec found = (old @members).find_where(holder => holder.key == key)
@@ -466,7 +460,7 @@ fn return_of(name: Str) -> Text { "{name} is back." }
 
 fn names_of(members: [Member]) -> List<Text> { members.map(member => member.name) }
 
-pub fn Party.start(edit self, client: ClientId, seeds: Seeds, now: MonotonicTime) -> List<Notice> {
+pub fn Hall.start(edit self, client: ClientId, seeds: Seeds, now: MonotonicTime) -> List<Notice> {
   claim succeeds == (old @game is none and old @members.size >= 3)
   claim if succeeds {
     @game == Game.new(names_of(@members), seeds) and @turn_began == now
@@ -504,7 +498,7 @@ pub fn Party.start(edit self, client: ClientId, seeds: Seeds, now: MonotonicTime
   @tell_each(seat => @opening(starter, game.seen_by(seat)))
 }
 
-fn Party.opening(self, starter: Str, view: View) -> Text {
+fn Hall.opening(self, starter: Str, view: View) -> Text {
   proved require view.is_fully_dealt()
 
   key = @members[view.viewer].key else panic("every person has a key")
@@ -513,11 +507,11 @@ fn Party.opening(self, starter: Str, view: View) -> Text {
     + full_view(view)
 }
 
-fn Party.how_to_rejoin(self, key: Str) -> Text {
+fn Hall.how_to_rejoin(self, key: Str) -> Text {
   "If you're cut off, type: rejoin {@hall_name} {key}"
 }
 
-pub fn Party.play(edit self, client: ClientId, play: Play, now: MonotonicTime) -> List<Notice> {
+pub fn Hall.play(edit self, client: ClientId, play: Play, now: MonotonicTime) -> List<Notice> {
   spec own_seat = (old self).seat_of(client)
   spec is_late = old @rested_at[own_seat] is some(rested) and now - rested < 5s
   claim if fails { self == old self }
@@ -527,7 +521,7 @@ pub fn Party.play(edit self, client: ClientId, play: Play, now: MonotonicTime) -
   // Only its player hears of a play that's too late. All it changes is that their next one isn't.
   claim if succeeds and is_late {
     result == [Notice { client, text: too_late }]
-      and self == Party { ..old self, rested_at: @rested_at }
+      and self == Hall { ..old self, rested_at: @rested_at }
       and every seat, time in old @rested_at {
         @rested_at[seat] == if seat == own_seat { none } else { time }
       }
@@ -547,7 +541,7 @@ pub fn Party.play(edit self, client: ClientId, play: Play, now: MonotonicTime) -
 }
 
 // The seat whose time has run out, if any. Nobody is late while the hall is deserted.
-pub fn Party.late_seat(self, now: MonotonicTime) -> Seat? {
+pub fn Hall.late_seat(self, now: MonotonicTime) -> Seat? {
   claim (result is not none) == @is_overdue(now)
 
   if @is_deserted() { return none }
@@ -559,7 +553,7 @@ pub fn Party.late_seat(self, now: MonotonicTime) -> Seat? {
 }
 
 // Adds a rest for a player whose time has run out.
-pub fn Party.hurry(edit self, now: MonotonicTime) -> List<Notice> {
+pub fn Hall.hurry(edit self, now: MonotonicTime) -> List<Notice> {
   claim never panics  // A panic would undo the rest, and leave the game stuck on this turn.
   claim (old self).stays_inside(result)
   claim keeps_seats(old self, self)
@@ -602,7 +596,7 @@ pub fn Party.hurry(edit self, now: MonotonicTime) -> List<Notice> {
 fn warning_for(name: Str) -> Text { "The band can't wait for {name}." }
 
 // Whether it's a computer's turn. No computer plays while the hall is deserted.
-pub fn Party.is_computers_turn(self) -> Bool {
+pub fn Hall.is_computers_turn(self) -> Bool {
   claim result
     == (@has_anyone()
       and @game is some(game)
@@ -614,7 +608,7 @@ pub fn Party.is_computers_turn(self) -> Bool {
 }
 
 // Makes one play, if it's a computer's turn.
-pub fn Party.play_for_computer(edit self, now: MonotonicTime) -> List<Notice> {
+pub fn Hall.play_for_computer(edit self, now: MonotonicTime) -> List<Notice> {
   claim never panics  // A panic would undo whatever gave the computer its turn.
   claim (old self).stays_inside(result)
   claim keeps_seats(old self, self)
@@ -649,7 +643,7 @@ fn choice_in(game: Game) -> Play {
   computer.choose(game.seen_by(game.seat_to_play()))
 }
 
-fn Party.take_turn(edit self, seat: Seat, play: Play, now: MonotonicTime) -> List<Notice> {
+fn Hall.take_turn(edit self, seat: Seat, play: Play, now: MonotonicTime) -> List<Notice> {
   claim succeeds == (old @game is some(game) and is_allowed(game, seat, play))
   claim if succeeds {
     has_played(old self, self, seat, play, now) and @turns_left() < (old self).turns_left()
@@ -695,7 +689,7 @@ fn turn_report(view: View, seat: Seat, play: Play, dance: Dance?) -> Text {
 }
 
 // Those who are still here stay in the hall for another game, and so do computer neighbors.
-fn Party.end_game(edit self, now: MonotonicTime) -> List<Notice> {
+fn Hall.end_game(edit self, now: MonotonicTime) -> List<Notice> {
   proved require @game is not none
 
   @game = none
@@ -707,7 +701,7 @@ fn Party.end_game(edit self, now: MonotonicTime) -> List<Notice> {
 }
 
 // Whether a player whose last line came at that time has said nothing for too long.
-pub fn Party.is_too_quiet(self, last_line: MonotonicTime, now: MonotonicTime) -> Bool {
+pub fn Hall.is_too_quiet(self, last_line: MonotonicTime, now: MonotonicTime) -> Bool {
   claim result
     == (@game is none
       and now - last_line >= 15m
@@ -717,15 +711,15 @@ pub fn Party.is_too_quiet(self, last_line: MonotonicTime, now: MonotonicTime) ->
   @game is none and now - max(last_line, @last_game_ended else last_line) >= quiet_time
 }
 
-pub fn Party.clients(self) -> List<ClientId> {
+pub fn Hall.clients(self) -> List<ClientId> {
   claim every client: ClientId { result.has(client) == @has(client) }
 
   @members.filter_map(member => member.client())
 }
 
-pub fn Party.polka(self) -> Polka { @game?.polka else Polka {} }
+pub fn Hall.polka(self) -> Polka { @game?.polka else Polka {} }
 
-pub fn Party.look(self, client: ClientId) -> Text {
+pub fn Hall.look(self, client: ClientId) -> Text {
   if @game is some(game) { full_view(game.seen_by(@seat_of(client))) } else { @roll_call() }
 }
 
@@ -735,7 +729,7 @@ fn full_view(view: View) -> Text {
   "\n{show.shelves(view)}\n{show.scores(view)}\n{show.turn(view)}"
 }
 
-fn Party.roll_call(self) -> Text {
+fn Hall.roll_call(self) -> Text {
   missing = min_players - @members.size
   next = if missing > 0 {
     "Waiting for {missing} more, or type invite."
@@ -746,7 +740,7 @@ fn Party.roll_call(self) -> Text {
   "In hall {@hall_name}: {names_of(@members).join(", ")}. {next}"
 }
 
-fn Party.seat_of(self, client: ClientId) -> Seat {
+fn Hall.seat_of(self, client: ClientId) -> Seat {
   claim result < @members.size and @members[result].presence == :here(client)
 
   @members.find_where(member => member.presence == :here(client))
@@ -754,7 +748,7 @@ fn Party.seat_of(self, client: ClientId) -> Seat {
 }
 
 // Nothing is addressed to a connection that isn't in this hall.
-spec fn Party.stays_inside(self, notices: [Notice]) -> Bool {
+spec fn Hall.stays_inside(self, notices: [Notice]) -> Bool {
   every notice in notices { @has(notice.client) }
 }
 
@@ -763,7 +757,7 @@ spec fn heard_by(client: ClientId, notices: [Notice]) -> [Text] {
 }
 
 // Anything that depends on who is looking goes through here, so that it reaches only that seat.
-fn Party.tell_each(self, text_for: fn(Seat) -> Text) -> List<Notice> {
+fn Hall.tell_each(self, text_for: fn(Seat) -> Text) -> List<Notice> {
   claim @stays_inside(result)
   claim every seat, member in @members {
     if member.presence is :here(client) { heard_by(client, result) == [text_for(seat)] }
@@ -788,4 +782,4 @@ fn Party.tell_each(self, text_for: fn(Seat) -> Text) -> List<Notice> {
   notices
 }
 
-fn Party.tell_all(self, text: Str) -> List<Notice> { @tell_each(_ => text) }
+fn Hall.tell_all(self, text: Str) -> List<Notice> { @tell_each(_ => text) }
