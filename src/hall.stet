@@ -6,7 +6,7 @@ import rate_limit { Window, WindowLimit }
 import sha256
 import ./command { Name }
 import ./computer
-import ./game { Dance, Game, Play, Seat, Seeds, View, is_allowed, max_players, min_players }
+import ./game { Game, Play, Seat, Seeds, View, is_allowed, max_players, min_players }
 import ./polka { Polka }
 import ./show
 
@@ -237,11 +237,11 @@ pub fn Hall.join(
   // Everyone hears the same news. The newcomer is then told their key, and nobody else hears more.
   claim if succeeds {
     spec made_room = if old @members.size < 6 { none } else { (old self).highest_computer() }
-    spec news = @arrival_of(name, made_room.map(seat => (old @members)[seat].name))
+    spec news = show.arrival(name, made_room.map(seat => (old @members)[seat].name), @roll_call())
     every member in @members {
       if member.presence is :here(holder) {
         heard_by(holder, result)
-          == if holder == client { [news, @how_to_rejoin(key)] } else { [news] }
+          == if holder == client { [news, show.how_to_rejoin(@hall_name, key)] } else { [news] }
       }
     }
   }
@@ -257,12 +257,8 @@ pub fn Hall.join(
   @seat_changes = with_one_more(@seat_changes, seat_change_limit, now) else fail Refusal.too_fast
   leaver = displaced.map(seat => @members.remove(seat).name)
   @members.push(Member { name, key, presence: :here(client) })
-  @tell_all(@arrival_of(name, leaver)) + [Notice { client, text: @how_to_rejoin(key) }]
-}
-
-fn Hall.arrival_of(self, name: Str, displaced: Text?) -> Text {
-  news = if displaced is some(leaver) { "{leaver} leaves to make room.\n" } else { "" }
-  "{news}{name} arrives. {@roll_call()}"
+  news = @tell_all(show.arrival(name, leaver, @roll_call()))
+  news + [Notice { client, text: show.how_to_rejoin(@hall_name, key) }]
 }
 
 pub fn Hall.invite(edit self, client: ClientId, now: MonotonicTime) -> List<Notice> fails Refusal {
@@ -282,7 +278,7 @@ pub fn Hall.invite(edit self, client: ClientId, now: MonotonicTime) -> List<Noti
   host = @members[@seat_of(client)].name
   guest = computer_neighbor(@free_number())
   @members.push(guest)
-  @tell_all("{host} invites {guest.name}. {@roll_call()}")
+  @tell_all(show.invitation(host, guest.name, @roll_call()))
 }
 
 // A person's name can't have a hyphen, so this one is never taken.
@@ -316,7 +312,7 @@ pub fn Hall.uninvite(edit self, now: MonotonicTime) -> List<Notice> fails Refusa
 
   // Everyone hears the same news.
   claim if succeeds and (old self).highest_computer() is some(seat) {
-    spec news = @departure_of((old @members)[seat].name)
+    spec news = show.departure((old @members)[seat].name, @roll_call())
     every member in @members {
       if member.presence is :here(holder) { heard_by(holder, result) == [news] }
     }
@@ -347,10 +343,8 @@ fn Hall.free_seat(edit self, seat: Seat) -> List<Notice> {
   proved require @game is none, seat < @members.size
 
   member = @members.remove(seat)
-  @tell_all(@departure_of(member.name))
+  @tell_all(show.departure(member.name, @roll_call()))
 }
-
-fn Hall.departure_of(self, name: Str) -> Text { "{name} leaves. {@roll_call()}" }
 
 pub fn Hall.leave(
   edit self,
@@ -384,8 +378,8 @@ pub fn Hall.leave(
   @members[seat].presence = :away(now, departure)
   name = @members[seat].name
   @tell_all(match departure {
-    :quit => "{name} goes home, and a computer takes the seat."
-    :cut_off => "{name} has stepped outside."
+    :quit => show.stand_in(name)
+    :cut_off => show.absence(name)
   })
 }
 
@@ -434,7 +428,7 @@ pub fn Hall.rejoin(edit self, client: ClientId, key: Str, now: MonotonicTime) ->
 
   // Everyone hears who is back, and only that player is shown the hall.
   claim if succeeds and result is some(rejoined) and found is some(taken) {
-    spec news = return_of(@members[taken].name)
+    spec news = show.comeback(@members[taken].name)
     rejoined.replaced == (old @members)[taken].client() and every seat, member in @members {
       if member.presence is :here(holder) {
         heard_by(holder, rejoined.notices)
@@ -452,11 +446,9 @@ pub fn Hall.rejoin(edit self, client: ClientId, key: Str, now: MonotonicTime) ->
   replaced = @members[seat].client()
   if @game is not none and @is_deserted() { @turn_began = now }
   @members[seat].presence = :here(client)
-  news = @tell_all(return_of(@members[seat].name))
+  news = @tell_all(show.comeback(@members[seat].name))
   Rejoined { notices: news + [Notice { client, text: @look(client) }], replaced }
 }
-
-fn return_of(name: Str) -> Text { "{name} is back." }
 
 fn names_of(members: [Member]) -> List<Text> { members.map(member => member.name) }
 
@@ -479,7 +471,7 @@ pub fn Hall.start(edit self, client: ClientId, seeds: Seeds, now: MonotonicTime)
     spec starter = @members[@seat_of(client)].name
     every seat, member in @members {
       if member.presence is :here(holder) {
-        heard_by(holder, result) == [@opening(starter, game.seen_by(seat))]
+        heard_by(holder, result) == [@opening_for(game.seen_by(seat), starter)]
       }
     }
   }
@@ -495,20 +487,14 @@ pub fn Hall.start(edit self, client: ClientId, seeds: Seeds, now: MonotonicTime)
   @game = game
   @turn_began = now
   starter = @members[@seat_of(client)].name
-  @tell_each(seat => @opening(starter, game.seen_by(seat)))
+  @tell_each(seat => @opening_for(game.seen_by(seat), starter))
 }
 
-fn Hall.opening(self, starter: Str, view: View) -> Text {
+fn Hall.opening_for(self, view: View, starter: Str) -> Text {
   proved require view.is_fully_dealt()
 
   key = @members[view.viewer].key else panic("every person has a key")
-  "{starter} starts the game, with {@turn_time} for each turn. Only you know your plates.\n"
-    + "{@how_to_rejoin(key)}\n"
-    + full_view(view)
-}
-
-fn Hall.how_to_rejoin(self, key: Str) -> Text {
-  "If you're cut off, type: rejoin {@hall_name} {key}"
+  show.opening(view, starter, @turn_time, @hall_name, key)
 }
 
 pub fn Hall.play(edit self, client: ClientId, play: Play, now: MonotonicTime) -> List<Notice> {
@@ -572,8 +558,8 @@ pub fn Hall.hurry(edit self, now: MonotonicTime) -> List<Notice> {
     before.reply_to(late, :add(:rest)) is :played(dance) and every viewer, member in @members {
       if member.presence is :here(client) {
         heard_by(client, result) == [
-          warning_for(@members[late].name),
-          turn_report(game.seen_by(viewer), late, :add(:rest), dance),
+          show.late_turn(@members[late].name),
+          show.turn_report(game.seen_by(viewer), late, :add(:rest), dance),
         ]
       }
     }
@@ -588,12 +574,10 @@ pub fn Hall.hurry(edit self, now: MonotonicTime) -> List<Notice> {
 
   seat = @late_seat(now) else return []
   @rested_at[seat] = now
-  warning = @tell_all(warning_for(@members[seat].name))
+  warning = @tell_all(show.late_turn(@members[seat].name))
   warning
     + (@take_turn(seat, :add(:rest), now) catch _ { panic("a rest in turn is never refused") })
 }
-
-fn warning_for(name: Str) -> Text { "The band can't wait for {name}." }
 
 // Whether it's a computer's turn. No computer plays while the hall is deserted.
 pub fn Hall.is_computers_turn(self) -> Bool {
@@ -659,7 +643,7 @@ fn Hall.take_turn(edit self, seat: Seat, play: Play, now: MonotonicTime) -> List
       and before.reply_to(seat, play) is :played(dance)
       and every viewer, member in @members {
         if member.presence is :here(client) {
-          heard_by(client, result) == [turn_report(game.seen_by(viewer), seat, play, dance)]
+          heard_by(client, result) == [show.turn_report(game.seen_by(viewer), seat, play, dance)]
         }
       }
   }
@@ -669,23 +653,12 @@ fn Hall.take_turn(edit self, seat: Seat, play: Play, now: MonotonicTime) -> List
 
   var game = copy (@game else fail Refusal.not_started)
   dance = game.play(seat, play)
-  reports = @tell_each(viewer => turn_report(game.seen_by(viewer), seat, play, dance))
+  reports = @tell_each(viewer => show.turn_report(game.seen_by(viewer), seat, play, dance))
   if game.is_over { return reports + @end_game(now) }
 
   @game = game
   @turn_began = now
   reports
-}
-
-// Only the player whose turn is next needs the whole picture again.
-fn turn_report(view: View, seat: Seat, play: Play, dance: Dance?) -> Text {
-  proved require view.is_fully_dealt()
-
-  var report = show.played(view, seat, play, dance)
-  if dance is some(danced) { report.add("\n{show.danced(view, danced)}") }
-  if view.is_over() { return "{report}\n{show.ending(view)}" }
-  next = if view.viewer == view.seat_to_play { full_view(view) } else { show.turn(view) }
-  "{report}\n{next}"
 }
 
 // Those who are still here stay in the hall for another game, and so do computer neighbors.
@@ -720,25 +693,10 @@ pub fn Hall.clients(self) -> List<ClientId> {
 pub fn Hall.polka(self) -> Polka { @game?.polka else Polka {} }
 
 pub fn Hall.look(self, client: ClientId) -> Text {
-  if @game is some(game) { full_view(game.seen_by(@seat_of(client))) } else { @roll_call() }
+  if @game is some(game) { show.full_view(game.seen_by(@seat_of(client))) } else { @roll_call() }
 }
 
-fn full_view(view: View) -> Text {
-  proved require view.is_fully_dealt()
-
-  "\n{show.shelves(view)}\n{show.scores(view)}\n{show.turn(view)}"
-}
-
-fn Hall.roll_call(self) -> Text {
-  missing = min_players - @members.size
-  next = if missing > 0 {
-    "Waiting for {missing} more, or type invite."
-  } else {
-    "Type start to dance."
-  }
-
-  "In hall {@hall_name}: {names_of(@members).join(", ")}. {next}"
-}
+fn Hall.roll_call(self) -> Text { show.roll_call(@hall_name, names_of(@members)) }
 
 fn Hall.seat_of(self, client: ClientId) -> Seat {
   claim result < @members.size and @members[result].presence == :here(client)

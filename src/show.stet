@@ -1,8 +1,69 @@
-// What the players see, as plain ASCII in 80 columns. No text here ends with a newline.
-import ./game { Dance, Play, Seat, View }
+// What the players see: first the news of a hall, and then the screens of a game, which are plain
+// ASCII in 80 columns. No text here ends with a newline.
+import ./game { Dance, Play, Seat, View, min_players }
 import ./board { China, Board, Notch, Plate, edge }
 import ./polka { Polka, Step, beats_per_dance }
 import ./shelf { Shelf }
+
+pub fn roll_call(hall_name: Str, names: [Text]) -> Text {
+  missing = min_players - names.size
+  next = if missing > 0 {
+    "Waiting for {missing} more, or type invite."
+  } else {
+    "Type start to dance."
+  }
+
+  "In hall {hall_name}: {names.join(", ")}. {next}"
+}
+
+// `who_is_in` is the roll call after the change, here and in the next two.
+pub fn arrival(name: Str, displaced: Text?, who_is_in: Str) -> Text {
+  news = if displaced is some(leaver) { "{leaver} leaves to make room.\n" } else { "" }
+  "{news}{name} arrives. {who_is_in}"
+}
+
+pub fn invitation(host: Str, guest: Str, who_is_in: Str) -> Text {
+  "{host} invites {guest}. {who_is_in}"
+}
+
+pub fn departure(name: Str, who_is_in: Str) -> Text { "{name} leaves. {who_is_in}" }
+
+pub fn stand_in(name: Str) -> Text { "{name} goes home, and a computer takes the seat." }
+
+pub fn absence(name: Str) -> Text { "{name} has stepped outside." }
+
+pub fn comeback(name: Str) -> Text { "{name} is back." }
+
+pub fn late_turn(name: Str) -> Text { "The band can't wait for {name}." }
+
+pub fn how_to_rejoin(hall_name: Str, key: Str) -> Text {
+  "If you're cut off, type: rejoin {hall_name} {key}"
+}
+
+pub fn opening(view: View, starter: Str, turn_time: Duration, hall_name: Str, key: Str) -> Text {
+  proved require view.is_fully_dealt()
+
+  "{starter} starts the game, with {turn_time} for each turn. Only you know your plates.\n"
+    + "{how_to_rejoin(hall_name, key)}\n"
+    + full_view(view)
+}
+
+// Only the player whose turn is next needs the whole picture again.
+pub fn turn_report(view: View, seat: Seat, play: Play, dance: Dance?) -> Text {
+  proved require view.is_fully_dealt()
+
+  var report = played(view, seat, play, dance)
+  if dance is some(latest) { report.add("\n{danced(view, latest)}") }
+  if view.is_over() { return "{report}\n{ending(view)}" }
+  next = if view.viewer == view.seat_to_play { full_view(view) } else { turn(view) }
+  "{report}\n{next}"
+}
+
+pub fn full_view(view: View) -> Text {
+  proved require view.is_fully_dealt()
+
+  "\n{shelves(view)}\n{scores(view)}\n{turn(view)}"
+}
 
 // Players count the plates from 1.
 fn plate_name(view: View, index: Size) -> Text {
@@ -53,7 +114,7 @@ fn outcome(from: Notch, to: Plate) -> Text {
 }
 
 // The shelves and their plates, with what each step would do to them if the dance came next.
-pub fn shelves(view: View) -> Text {
+fn shelves(view: View) -> Text {
   var lines: List<Text> = [
     "Round {view.round} of {view.last_round}. The polka: {pattern(view.polka)}",
     "if danced with one more".pad_start(78),
@@ -90,7 +151,7 @@ fn broken_plates(view: View) -> Text {
   lines.join("\n")
 }
 
-pub fn turn(view: View) -> Text {
+fn turn(view: View) -> Text {
   player = view.players[view.seat_to_play]
   if view.viewer != view.seat_to_play { return "It's {player.name}'s turn." }
   if player.moves_left == 0 { return "Your turn: stamp, hop or rest." }
@@ -98,7 +159,7 @@ pub fn turn(view: View) -> Text {
 }
 
 // A play that has just been made, and that may have led to a dance.
-pub fn played(view: View, seat: Seat, play: Play, dance: Dance?) -> Text {
+fn played(view: View, seat: Seat, play: Play, dance: Dance?) -> Text {
   name = view.players[seat].name
   match play {
     :add(step) => "{name} adds a {step.name}: {pattern(dance?.polka else view.polka)}"
@@ -126,7 +187,7 @@ fn swing_chart(polka: Polka) -> Text {
 pub fn rehearsal(polka: Polka) -> Text { "Rehearsing: {pattern(polka)}\n{swing_chart(polka)}" }
 
 // A dance that has just ended, leaving the game as `view` shows it.
-pub fn danced(view: View, dance: Dance) -> Text {
+fn danced(view: View, dance: Dance) -> Text {
   proved require view.is_fully_dealt()
 
   var trails = List<Text>()
@@ -148,7 +209,7 @@ pub fn danced(view: View, dance: Dance) -> Text {
 }
 
 // The points, and under them the notches that would settle a tie.
-pub fn scores(view: View) -> Text {
+fn scores(view: View) -> Text {
   proved require view.is_fully_dealt()
 
   points = view.players.map(player => "{player.name} {player.score}")
