@@ -238,12 +238,8 @@ pub fn Hall.join(
   claim if succeeds {
     spec made_room = if old @members.size < 6 { none } else { (old self).highest_computer() }
     spec news = show.arrival(name, made_room.map(seat => (old @members)[seat].name), @roll_call())
-    every member in @members {
-      if member.presence is :here(holder) {
-        heard_by(holder, result)
-          == if holder == client { [news, show.how_to_rejoin(@hall_name, key)] } else { [news] }
-      }
-    }
+    spec own_key = show.how_to_rejoin(@hall_name, key)
+    @each_hears(result, seat => if seat == @members.size - 1 { [news, own_key] } else { [news] })
   }
 
   if @game is not none { fail Refusal.hall_busy }
@@ -313,9 +309,7 @@ pub fn Hall.uninvite(edit self, now: MonotonicTime) -> List<Notice> fails Refusa
   // Everyone hears the same news.
   claim if succeeds and (old self).highest_computer() is some(seat) {
     spec news = show.departure((old @members)[seat].name, @roll_call())
-    every member in @members {
-      if member.presence is :here(holder) { heard_by(holder, result) == [news] }
-    }
+    @each_hears(result, _ => [news])
   }
 
   if @game is not none { fail Refusal.already_started }
@@ -429,12 +423,9 @@ pub fn Hall.rejoin(edit self, client: ClientId, key: Str, now: MonotonicTime) ->
   // Everyone hears who is back, and only that player is shown the hall.
   claim if succeeds and result is some(rejoined) and found is some(taken) {
     spec news = show.comeback(@members[taken].name)
-    rejoined.replaced == (old @members)[taken].client() and every seat, member in @members {
-      if member.presence is :here(holder) {
-        heard_by(holder, rejoined.notices)
-          == if seat == taken { [news, @look(client)] } else { [news] }
-      }
-    }
+    spec screen = @look(client)
+    rejoined.replaced == (old @members)[taken].client()
+      and @each_hears(rejoined.notices, seat => if seat == taken { [news, screen] } else { [news] })
   }
 
   seat = try @members.find_where(member => {
@@ -469,11 +460,7 @@ pub fn Hall.start(edit self, client: ClientId, seeds: Seeds, now: MonotonicTime)
   // Each player hears one opening, which is drawn from their own view.
   claim if succeeds and @game is some(game) {
     spec starter = @members[@seat_of(client)].name
-    every seat, member in @members {
-      if member.presence is :here(holder) {
-        heard_by(holder, result) == [@opening_for(game.seen_by(seat), starter)]
-      }
-    }
+    @each_hears(result, seat => [@opening_for(game.seen_by(seat), starter)])
   }
 
   claim if succeeds { @stays_inside(result) }
@@ -555,14 +542,10 @@ pub fn Hall.hurry(edit self, now: MonotonicTime) -> List<Notice> {
   // While that game goes on, each player hears a warning, and then a report from their own view.
   claim if (old self).is_overdue(now) and old @game is some(before) and @game is some(game) {
     spec late = before.seat_to_play()
-    before.reply_to(late, :add(:rest)) is :played(dance) and every viewer, member in @members {
-      if member.presence is :here(client) {
-        heard_by(client, result) == [
-          show.late_turn(@members[late].name),
-          show.turn_report(game.seen_by(viewer), late, :add(:rest), dance),
-        ]
-      }
-    }
+    before.reply_to(late, :add(:rest)) is :played(dance) and @each_hears(result, viewer => [
+      show.late_turn(@members[late].name),
+      show.turn_report(game.seen_by(viewer), late, :add(:rest), dance),
+    ])
   }
 
   // The rest is then noted for that seat and no other.
@@ -641,11 +624,7 @@ fn Hall.take_turn(edit self, seat: Seat, play: Play, now: MonotonicTime) -> List
       and @rested_at == old @rested_at
       and old @game is some(before)
       and before.reply_to(seat, play) is :played(dance)
-      and every viewer, member in @members {
-        if member.presence is :here(client) {
-          heard_by(client, result) == [show.turn_report(game.seen_by(viewer), seat, play, dance)]
-        }
-      }
+      and @each_hears(result, viewer => [show.turn_report(game.seen_by(viewer), seat, play, dance)])
   }
 
   claim if succeeds { (old self).stays_inside(result) }
@@ -714,12 +693,17 @@ spec fn heard_by(client: ClientId, notices: [Notice]) -> [Text] {
   notices.filter(notice => notice.client == client).map(notice => notice.text)
 }
 
+// Each player who is connected hears just the texts for their seat, in that order.
+spec fn Hall.each_hears(self, notices: [Notice], texts_for: fn(Seat) -> [Text]) -> Bool {
+  every seat, member in @members {
+    if member.presence is :here(client) { heard_by(client, notices) == texts_for(seat) }
+  }
+}
+
 // Anything that depends on who is looking goes through here, so that it reaches only that seat.
 fn Hall.tell_each(self, text_for: fn(Seat) -> Text) -> List<Notice> {
   claim @stays_inside(result)
-  claim every seat, member in @members {
-    if member.presence is :here(client) { heard_by(client, result) == [text_for(seat)] }
-  }
+  claim @each_hears(result, seat => [text_for(seat)])
 
   var notices = List<Notice>()
   for seat, member in @members {
