@@ -205,6 +205,24 @@ fn with_one_more(window: Window, limit: WindowLimit, now: MonotonicTime) -> Wind
   if next.try_take(limit, now) is :allowed { next } else { none }
 }
 
+fn Hall.count_seat_change(edit self, now: MonotonicTime) fails Refusal {
+  @seat_changes = with_one_more(@seat_changes, seat_change_limit, now) else fail Refusal.too_fast
+}
+
+// A seat change works exactly if it's possible and isn't too fast, and then it's counted. One
+// that's refused changes nothing.
+spec fn keeps_to_the_limit(
+  before: Hall,
+  after: Hall,
+  now: MonotonicTime,
+  is_possible: Bool,
+  has_worked: Bool,
+) -> Bool {
+  counted = with_one_more(before.seat_changes, seat_change_limit, now)
+  has_worked == (is_possible and counted is not none)
+    and if has_worked { after.seat_changes == counted } else { after == before }
+}
+
 pub fn Hall.join(
   edit self,
   client: ClientId,
@@ -213,14 +231,11 @@ pub fn Hall.join(
   now: MonotonicTime,
 ) -> List<Notice> fails Refusal {
   require not @has(client)
-  spec counted = with_one_more(old @seat_changes, seat_change_limit, now)
-  claim if succeeds { @seat_changes == counted }
-  claim succeeds
-    == (old @game is none
-      and (old @members.size < 6 or (old self).has_computer())
-      and (old @members).all(member => member.name != name)
-      and counted is not none)
-  claim if succeeds { @has(client) and @stays_inside(result) } else { self == old self }
+  spec is_possible = old @game is none
+    and (old @members.size < 6 or (old self).has_computer())
+    and (old @members).all(member => member.name != name)
+  claim keeps_to_the_limit(old self, self, now, is_possible, succeeds)
+  claim if succeeds { @has(client) and @stays_inside(result) }
 
   // The newcomer gets the last seat and the key that was drawn for them. Nobody leaves, except the
   // highest-numbered computer neighbor from a full hall.
@@ -250,7 +265,7 @@ pub fn Hall.join(
   }
 
   if @members.any(member => member.name == name) { fail Refusal.name_taken }
-  @seat_changes = with_one_more(@seat_changes, seat_change_limit, now) else fail Refusal.too_fast
+  @count_seat_change(now)
   leaver = displaced.map(seat => @members.remove(seat).name)
   @members.push(Member { name, key, presence: :here(client) })
   news = @tell_all(show.arrival(name, leaver, @roll_call()))
@@ -258,10 +273,9 @@ pub fn Hall.join(
 }
 
 pub fn Hall.invite(edit self, client: ClientId, now: MonotonicTime) -> List<Notice> fails Refusal {
-  spec counted = with_one_more(old @seat_changes, seat_change_limit, now)
-  claim if succeeds { @seat_changes == counted }
-  claim succeeds == (old @game is none and old @members.size < 6 and counted is not none)
-  claim if succeeds { @game is none and @stays_inside(result) } else { self == old self }
+  spec is_possible = old @game is none and old @members.size < 6
+  claim keeps_to_the_limit(old self, self, now, is_possible, succeeds)
+  claim if succeeds { @game is none and @stays_inside(result) }
 
   // The computer neighbor gets the next seat, and nobody else moves.
   claim if succeeds {
@@ -270,7 +284,7 @@ pub fn Hall.invite(edit self, client: ClientId, now: MonotonicTime) -> List<Noti
 
   if @game is not none { fail Refusal.already_started }
   if @members.size >= max_players { fail Refusal.no_free_seat }
-  @seat_changes = with_one_more(@seat_changes, seat_change_limit, now) else fail Refusal.too_fast
+  @count_seat_change(now)
   host = @members[@seat_of(client)].name
   guest = computer_neighbor(@free_number())
   @members.push(guest)
@@ -297,13 +311,10 @@ fn Hall.has_number(self, number: Int) -> Bool {
 }
 
 pub fn Hall.uninvite(edit self, now: MonotonicTime) -> List<Notice> fails Refusal {
-  spec counted = with_one_more(old @seat_changes, seat_change_limit, now)
-  claim if succeeds { @seat_changes == counted }
-  claim succeeds == (old @game is none and (old self).has_computer() and counted is not none)
+  spec is_possible = old @game is none and (old self).has_computer()
+  claim keeps_to_the_limit(old self, self, now, is_possible, succeeds)
   claim if succeeds {
     @members == (old self).without_highest_computer() and @game is none and @stays_inside(result)
-  } else {
-    self == old self
   }
 
   // Everyone hears the same news.
@@ -314,7 +325,7 @@ pub fn Hall.uninvite(edit self, now: MonotonicTime) -> List<Notice> fails Refusa
 
   if @game is not none { fail Refusal.already_started }
   seat = @highest_computer() else fail Refusal.no_computer
-  @seat_changes = with_one_more(@seat_changes, seat_change_limit, now) else fail Refusal.too_fast
+  @count_seat_change(now)
   @free_seat(seat)
 }
 
