@@ -8,6 +8,7 @@ import ./command { Name }
 import ./computer
 import ./game { Game, Play, Seat, Seeds, View, is_allowed, max_players, min_players }
 import ./polka { Polka }
+import ./refusal { Refusal }
 import ./show
 
 // How long the others wait for a player whose connection has ended.
@@ -15,7 +16,6 @@ const away_time = 15s
 
 // How long after the band's rest a play is taken to be meant for the turn that was missed.
 const late_time = 5s
-const too_late = "Sorry, that came too late, and the band rested for you."
 
 // How long a game is kept once its last connection has ended.
 const wait_time = 5m
@@ -30,20 +30,6 @@ const rejoin_limit = WindowLimit { n: 10, per: 1s }
 
 pub type ClientId = Int
 pub data Notice { client: ClientId, text: Text }
-
-pub table Refusal | reason: Str {
-  not_joined      | "you aren't in a hall yet. Type: join NAME"
-  already_joined  | "you're already in a hall"
-  name_taken      | "somebody in that hall has that name"
-  hall_full       | "that hall is full. Pick another with: join NAME HALL"
-  hall_busy       | "a game is on in that hall. Pick another with: join NAME HALL"
-  no_free_seat    | "every seat in this hall is taken"
-  no_computer     | "there's no computer neighbor in this hall"
-  too_few_players | "it takes at least three to dance"
-  already_started | "the game has already started"
-  not_started     | "the game hasn't started. Type start once everyone is here"
-  too_fast        | "that's too fast. Try again in a second"
-}
 
 pub type Departure = quit | cut_off
 
@@ -391,27 +377,23 @@ pub fn Hall.leave(
 // `replaced` is the connection that still held the seat, if there was one.
 pub data Rejoined { notices: List<Notice>, replaced: ClientId? }
 
-// Returns none if the key isn't any member's.
-pub fn Hall.rejoin(edit self, client: ClientId, key: Str, now: MonotonicTime) -> Rejoined?
+pub fn Hall.rejoin(edit self, client: ClientId, key: Str, now: MonotonicTime) -> Rejoined
     fails Refusal {
   require not @has(client)
   spec found = (old @members).find_where(holder => holder.key == key)
-  claim if succeeds {
-    (result is not none) == (old @members).any(member => member.key == key)
-  }
-
-  claim @has(client) == (succeeds and result is not none)
+  claim @has(client) == succeeds
   claim @game == old @game and @members.size == old @members.size
-  claim if succeeds and result is some(rejoined) {
-    @stays_inside(rejoined.notices)
-  } else {
-    self == old self
-  }
+  claim if succeeds { @stays_inside(result.notices) } else { self == old self }
 
-  // Whether it's too fast depends only on that seat's own rejoins.
-  claim fails
-    == (found is some(seat)
-      and with_one_more((old @members)[seat].rejoins, rejoin_limit, now) is none)
+  // Any seat's key works unless it's too fast, which depends only on that seat's own rejoins.
+  claim match found {
+    none => fails Refusal.wrong_key
+    some(seat) => if with_one_more((old @members)[seat].rejoins, rejoin_limit, now) is none {
+      fails Refusal.too_fast
+    } else {
+      succeeds
+    }
+  }
 
   claim if succeeds and found is some(seat) {
     @members[seat].rejoins == with_one_more((old @members)[seat].rejoins, rejoin_limit, now)
@@ -432,16 +414,16 @@ pub fn Hall.rejoin(edit self, client: ClientId, key: Str, now: MonotonicTime) ->
   }
 
   // Everyone hears who is back, and only that player is shown the hall.
-  claim if succeeds and result is some(rejoined) and found is some(taken) {
+  claim if succeeds and found is some(taken) {
     spec news = show.comeback(@members[taken].name)
     spec screen = @look(client)
-    rejoined.replaced == (old @members)[taken].client()
-      and @each_hears(rejoined.notices, seat => if seat == taken { [news, screen] } else { [news] })
+    result.replaced == (old @members)[taken].client()
+      and @each_hears(result.notices, seat => if seat == taken { [news, screen] } else { [news] })
   }
 
-  seat = try @members.find_where(member => {
+  seat = @members.find_where(member => {
     member.key is some(own) and sha256.constant_time_eq(own, key)
-  })
+  }) else fail Refusal.wrong_key
 
   @members[seat].rejoins =
     with_one_more(@members[seat].rejoins, rejoin_limit, now) else fail Refusal.too_fast
@@ -498,27 +480,27 @@ fn Hall.opening_for(self, view: View, starter: Str) -> Text {
 pub fn Hall.play(edit self, client: ClientId, play: Play, now: MonotonicTime) -> List<Notice> {
   spec own_seat = (old self).seat_of(client)
   spec is_late = old @rested_at[own_seat] is some(rested) and now - rested < 5s
-  claim if fails { self == old self }
-  claim succeeds == (is_late or (old @game is some(game) and is_allowed(game, own_seat, play)))
-  claim if succeeds and not is_late { has_played(old self, self, own_seat, play, now) }
-
-  // Only its player hears of a play that's too late. All it changes is that their next one isn't.
-  claim if succeeds and is_late {
-    result == [Notice { client, text: too_late }]
-      and self == Hall { ..old self, rested_at: @rested_at }
-      and every seat, time in old @rested_at {
-        @rested_at[seat] == if seat == own_seat { none } else { time }
-      }
+  claim succeeds == (not is_late and old @game is some(game) and is_allowed(game, own_seat, play))
+  claim (fails Refusal.too_late) == is_late
+  claim if succeeds {
+    has_played(old self, self, own_seat, play, now) and (old self).stays_inside(result)
   }
 
-  claim if succeeds { (old self).stays_inside(result) }
+  // All that a late play changes is that its player's next one isn't. Any other refusal changes
+  // nothing.
+  claim if fails and not is_late { self == old self }
+  claim if is_late {
+    self == Hall { ..old self, rested_at: @rested_at } and every seat, time in old @rested_at {
+      @rested_at[seat] == if seat == own_seat { none } else { time }
+    }
+  }
+
   claim keeps_seats(old self, self)
 
   seat = @seat_of(client)
   if @rested_at[seat] is some(rested) and now - rested < late_time {
-    // This refusal isn't a failure, since the server would undo a failure's change.
     @rested_at[seat] = none
-    return [Notice { client, text: too_late }]
+    fail Refusal.too_late
   }
 
   @take_turn(seat, play, now)

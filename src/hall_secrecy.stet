@@ -220,7 +220,7 @@ pub fn rejoining_keeps_secrets(
 
   proof_only(
     match (first, second) {
-      (:told(some(back)), :told(some(other_back))) => back.replaced == other_back.replaced
+      (:told(back), :told(other_back)) => back.replaced == other_back.replaced
         and tell_the_same(one, other, viewer, back.notices, other_back.notices)
       else => look_alike(one, other, viewer) and first == second
     }

@@ -5,6 +5,8 @@ import ./board { China, Board, Notch, Plate, edge }
 import ./polka { Polka, Step, beats_per_dance }
 import ./shelf { Shelf }
 
+pub fn sorry(reason: Str) -> Text { "Sorry, {reason}." }
+
 pub fn roll_call(hall_name: Str, names: [Text]) -> Text {
   missing = min_players - names.size
   next = if missing > 0 {

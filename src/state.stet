@@ -5,8 +5,9 @@ import shared_state { KeyQueue, SharedState, Table, Tx, Visitor }
 import tasks
 import ./command { Command, Name }
 import ./game { Seeds }
-import ./hall { ClientId, Departure, Hall, Notice, Refusal }
+import ./hall { ClientId, Departure, Hall, Notice }
 import ./polka { Polka }
+import ./refusal { Refusal }
 import ./show
 
 // A client that falls further behind than this is disconnected.
@@ -159,15 +160,29 @@ fn State.close_hall(edit self, hall_name: Name) {
   @end_wait(hall_name)
 }
 
+// If this fails, the draft is dropped, and it's for the caller to tell the client why.
 pub fn State.run(edit self, edit tx: Tx, client: ClientId, request: Command) {
   // A client that has been dismissed can do nothing more, to anyone.
   claim if (old self).is_dismissed(client) { identical(self, old self) }
   claim if succeeds and (old self).computers_have_played() { @computers_have_played() }
 
+  // A refusal that has an effect mustn't be dropped with the draft.
+  claim if fails Refusal(refusal) { refusal.effect is :no_change }
+
   // Its connection may read one more line before it sees its outbox.
   if @is_dismissed(client) { return }
 
   @hear_from(client)
+  @carry_out(edit tx, client, request) catch Refusal(refusal) {
+    match refusal.effect {
+      :no_change => fail refusal
+      :clears_rest => @tell(edit tx, client, show.sorry(refusal.reason))
+      :hangs_up => @dismiss(edit tx, client, show.sorry(refusal.reason))
+    }
+  }
+}
+
+fn State.carry_out(edit self, edit tx: Tx, client: ClientId, request: Command) {
   now = Clock.monotonic()
   match request {
     :join(name, hall_name) => @join(edit tx, client, name, hall_name)
@@ -256,18 +271,11 @@ fn State.join(edit self, edit tx: Tx, client: ClientId, name: Name, hall_name: N
   @deliver(edit tx, notices)
 }
 
-// A wrong key ends the connection, so that guessing is slow.
 fn State.rejoin(edit self, edit tx: Tx, client: ClientId, hall_name: Name, key: Str) {
   if @hall_names.has(client) { fail Refusal.already_joined }
   now = Clock.monotonic()
-  found = if edit @halls.get_to_edit(hall_name) is some(hall) {
-    hall.rejoin(client, key, now)
-  } else {
-    none
-  }
-
-  rejoined = found else return @dismiss(edit tx, client, "Sorry, no seat is kept for that key.")
-
+  edit hall = @halls.get_to_edit(hall_name) else fail Refusal.wrong_key
+  rejoined = hall.rejoin(client, key, now)
   if rejoined.replaced is some(previous) {
     @hall_names.remove(previous)
     @dismiss(edit tx, previous, "You've taken your seat from another connection.")

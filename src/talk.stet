@@ -3,10 +3,12 @@ import net
 import shared_state
 import tasks
 import server/listener
+import ./board { MoveRefusal }
 import ./command
 import ./game { TurnRefusal }
-import ./board { MoveRefusal }
-import ./hall { ClientId, Refusal }
+import ./hall { ClientId }
+import ./refusal { Refusal }
+import ./show
 import ./state { Shared }
 
 const max_line_size = 256
@@ -71,7 +73,7 @@ fn run_line(client: ClientId, line: [u8]) {
 fn refuse(client: ClientId, reason: Str) {
   shared_state.change(Shared, (state, tx) => {
     state.hear_from(client)
-    state.tell(edit tx, client, "Sorry, {reason}.")
+    state.tell(edit tx, client, show.sorry(reason))
   })
 }
 
