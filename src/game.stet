@@ -368,6 +368,23 @@ pub fn Game.after(self, seat: Seat, play: Play) -> Game? {
   game
 }
 
+pub type Reply = played(Dance?) | turn_refused(TurnRefusal) | move_refused(MoveRefusal)
+
+// How a play would be answered. Like `after`, this is for claims.
+pub fn Game.reply_to(self, seat: Seat, play: Play) -> Reply fails nothing {
+  claim never panics
+
+  var game = copy self
+  dance = game.play(seat, play) catch e {
+    return match e {
+      TurnRefusal(refusal) => :turn_refused(refusal)
+      MoveRefusal(refusal) => :move_refused(refusal)
+    }
+  }
+
+  :played(dance)
+}
+
 // The seat whose turn it is can always add a step.
 pub spec fn is_allowed(game: Game, seat: Int, play: Play) -> Bool {
   not game.is_over and seat == game.seat_to_play() and match play {

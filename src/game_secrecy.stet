@@ -36,22 +36,6 @@ pub proof fn a_view_keeps_secrets(one: Game, other: Game, viewer: Seat) {
   claim one.seen_by(viewer) == other.seen_by(viewer)
 }
 
-pub type Reply = played(Dance?) | turn_refused(TurnRefusal) | move_refused(MoveRefusal)
-
-pub fn Game.reply_to(self, seat: Seat, play: Play) -> Reply fails nothing {
-  claim never panics
-
-  var game = copy self
-  dance = game.play(seat, play) catch e {
-    return match e {
-      TurnRefusal(refusal) => :turn_refused(refusal)
-      MoveRefusal(refusal) => :move_refused(refusal)
-    }
-  }
-
-  :played(dance)
-}
-
 // Anyone's play gets the same refusal or the same dance in both games. Afterward, the viewer can
 // only tell them apart by an owner who is no longer a secret.
 pub proof fn a_play_keeps_secrets(one: Game, other: Game, viewer: Seat, seat: Seat, play: Play) {
