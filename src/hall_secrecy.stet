@@ -8,8 +8,9 @@ import ./game {
   a_play_keeps_secrets, a_view_keeps_secrets, differ_only_in_secrets, reveal_the_same,
 }
 
-// The halls are the same, apart from owners and keys that are a secret from the viewer.
-spec fn look_alike(one: Hall, other: Hall, viewer: Seat) -> Bool {
+// The halls are the same, apart from owners and keys that are a secret from the viewer. The viewer
+// is none once their seat has gone, which only happens between games.
+spec fn look_alike(one: Hall, other: Hall, viewer: Seat?) -> Bool {
   one.hall_name == other.hall_name
     and one.turn_time == other.turn_time
     and differ_only_in_keys(one.members, other.members, viewer)
@@ -19,12 +20,13 @@ spec fn look_alike(one: Hall, other: Hall, viewer: Seat) -> Bool {
     and one.rested_at == other.rested_at
     and match one.game {
       none => other.game is none
-      some(game) =>
-        other.game is some(other_game) and differ_only_in_secrets(game, other_game, viewer)
+      some(game) => other.game is some(other_game)
+        and viewer is some(seat)
+        and differ_only_in_secrets(game, other_game, seat)
     }
 }
 
-spec fn differ_only_in_keys(members: [Member], others: [Member], viewer: Seat) -> Bool {
+spec fn differ_only_in_keys(members: [Member], others: [Member], viewer: Seat?) -> Bool {
   members.size == others.size and every seat, member in members {
     member.name == others[seat].name
       and member.presence == others[seat].presence
@@ -40,24 +42,54 @@ spec fn differ_openly(one: Hall, other: Hall, viewer: Seat) -> Bool {
     and not reveal_the_same(game, other_game, viewer)
 }
 
+// A play may rightly show the viewer an owner, by breaking a plate or by ending the game.
+spec fn is_revealed(one: Hall, other: Hall, viewer: Seat) -> Bool {
+  (one.game is none and other.game is none) or differ_openly(one, other, viewer)
+}
+
 // Whoever holds the viewer's seat hears the same text, and the halls still look alike.
 spec fn tell_the_same(
   one: Hall,
   other: Hall,
-  viewer: Seat,
+  viewer: Seat?,
   first: [Notice],
   second: [Notice],
 ) -> Bool {
   look_alike(one, other, viewer)
-    and if viewer < one.members.size and one.members[viewer].presence is :here(client) {
+    and if viewer is some(seat) and one.members.get(seat)?.presence is some(:here(client)) {
       heard_by(client, first) == heard_by(client, second)
     }
 }
 
-type Outcome<T, E> = told(T) | refused(E)
+type Outcome<E> = told(List<Notice>) | refused(E)
 
-fn outcome<T, E>(event: fn() -> T fails E) -> Outcome<T, E> {
+fn outcome<E>(event: fn() -> List<Notice> fails E) -> Outcome<E> {
   :told(event() catch refusal { return :refused(refusal) })
+}
+
+// Either both halls tell the viewer the same, or both give the same refusal and still look alike.
+spec fn answer_the_same<E>(
+  one: Hall,
+  other: Hall,
+  viewer: Seat?,
+  first: Outcome<E>,
+  second: Outcome<E>,
+) -> Bool {
+  match (first, second) {
+    (:told(notices), :told(other_notices)) =>
+      tell_the_same(one, other, viewer, notices, other_notices)
+    else => look_alike(one, other, viewer) and identical(first, second)
+  }
+}
+
+spec fn both_work<E>(first: Outcome<E>, second: Outcome<E>) -> Bool {
+  first is :told(_) and second is :told(_)
+}
+
+// When a seat goes, the later ones close up. A viewer whose own seat goes is left with none.
+fn seat_after(viewer: Seat, freed: Seat?) -> Seat? {
+  gone = freed else return viewer
+  if gone == viewer { none } else if gone < viewer { viewer - 1 } else { viewer }
 }
 
 pub proof fn looking_keeps_secrets(one: Hall, other: Hall, viewer: Seat, client: ClientId) {
@@ -106,19 +138,7 @@ pub fn joining_keeps_secrets(
   second = outcome(() => other.join(client, name, other_key, now))
   seat = if first is :told(_) { seat_after(viewer, displaced) } else { viewer }
   proof views_agree(one, other, seat)
-  proof_only(
-    match (first, second) {
-      (:told(notices), :told(other_notices)) =>
-        tell_the_same(one, other, seat, notices, other_notices)
-      else => look_alike(one, other, viewer) and first == second
-    }
-  )
-}
-
-// When a seat goes, the later ones close up. A viewer whose own seat goes is left with none.
-fn seat_after(viewer: Seat, freed: Seat?) -> Seat {
-  gone = freed else return viewer
-  if gone == viewer { max_players } else if gone < viewer { viewer - 1 } else { viewer }
+  proof_only(answer_the_same(one, other, seat, first, second))
 }
 
 pub fn inviting_keeps_secrets(
@@ -135,13 +155,7 @@ pub fn inviting_keeps_secrets(
   first = outcome(() => one.invite(client, now))
   second = outcome(() => other.invite(client, now))
   proof views_agree(one, other, viewer)
-  proof_only(
-    match (first, second) {
-      (:told(notices), :told(other_notices)) =>
-        tell_the_same(one, other, viewer, notices, other_notices)
-      else => look_alike(one, other, viewer) and first == second
-    }
-  )
+  proof_only(answer_the_same(one, other, viewer, first, second))
 }
 
 pub fn uninviting_keeps_secrets(
@@ -159,13 +173,7 @@ pub fn uninviting_keeps_secrets(
   second = outcome(() => other.uninvite(now))
   seat = if first is :told(_) { seat_after(viewer, leaver) } else { viewer }
   proof views_agree(one, other, seat)
-  proof_only(
-    match (first, second) {
-      (:told(notices), :told(other_notices)) =>
-        tell_the_same(one, other, seat, notices, other_notices)
-      else => look_alike(one, other, viewer) and first == second
-    }
-  )
+  proof_only(answer_the_same(one, other, seat, first, second))
 }
 
 pub fn leaving_keeps_secrets(
@@ -181,12 +189,10 @@ pub fn leaving_keeps_secrets(
 
   leaver = one.seat_of(client)
   prove leaver == other.seat_of(client)
+  freed = if one.game is none { leaver } else { none }
   first = one.leave(client, departure, now)
   second = other.leave(client, departure, now)
-
-  // Between games, the leaver's seat goes, and the later ones close up.
-  if one.game is none and leaver == viewer { return proof_only(true) }
-  seat = if one.game is none and leaver < viewer { viewer - 1 } else { viewer }
+  seat = seat_after(viewer, freed)
   proof views_agree(one, other, seat)
   proof_only(tell_the_same(one, other, seat, first, second))
 }
@@ -211,20 +217,20 @@ pub fn rejoining_keeps_secrets(
   prove one.members.find_where(member => member.key == key)
     == other.members.find_where(member => member.key == key)
 
-  first = outcome(() => one.rejoin(client, key, now))
-  second = outcome(() => other.rejoin(client, key, now))
+  var replaced: ClientId? = none, other_replaced: ClientId? = none
+  first = outcome(() => one.rejoin(client, key, now).into_notices(edit replaced))
+  second = outcome(() => other.rejoin(client, key, now).into_notices(edit other_replaced))
   prove look_alike(one, other, viewer)
   proof if viewer < one.members.size and one.members[viewer].presence == :here(client) {
     looking_keeps_secrets(one, other, viewer, client)
   }
 
-  proof_only(
-    match (first, second) {
-      (:told(back), :told(other_back)) => back.replaced == other_back.replaced
-        and tell_the_same(one, other, viewer, back.notices, other_back.notices)
-      else => look_alike(one, other, viewer) and first == second
-    }
-  )
+  proof_only(replaced == other_replaced and answer_the_same(one, other, viewer, first, second))
+}
+
+fn Rejoined.into_notices(take self, edit replaced: ClientId?) -> List<Notice> {
+  replaced = @replaced
+  @notices
 }
 
 // The two halls are dealt the same layout, and any owners at all.
@@ -241,19 +247,17 @@ pub fn starting_keeps_secrets(
   claim result
 
   proof views_agree(one, other, viewer)
-  seat = one.seat_in_next_game(viewer)
+  next_seat = one.seat_in_next_game(viewer)
   first = outcome(() => one.start(client, seeds, now))
   second = outcome(() => other.start(client, other_seeds, now))
+  seat = if first is :told(_) { next_seat } else { viewer }
   proof if first is :told(_) and not differ_openly(one, other, seat) {
     views_agree(one, other, seat)
   }
 
   proof_only(
-    match (first, second) {
-      (:told(notices), :told(other_notices)) =>
-        differ_openly(one, other, seat) or tell_the_same(one, other, seat, notices, other_notices)
-      else => look_alike(one, other, viewer) and first == second
-    }
+    (both_work(first, second) and differ_openly(one, other, seat))
+      or answer_the_same(one, other, seat, first, second)
   )
 }
 
@@ -279,14 +283,12 @@ pub fn playing_keeps_secrets(
   first = outcome(() => one.play(client, play, now))
   second = outcome(() => other.play(client, play, now))
 
-  spec is_revealed = (one.game is none and other.game is none) or differ_openly(one, other, viewer)
-  proof if not is_revealed { views_agree(one, other, viewer) }
+  // A refusal is the same in both halls, and so is what a late play changes.
+  prove both_work(first, second) or (look_alike(one, other, viewer) and identical(first, second))
+  proof if not is_revealed(one, other, viewer) { views_agree(one, other, viewer) }
   proof_only(
-    match (first, second) {
-      (:told(notices), :told(other_notices)) =>
-        is_revealed or tell_the_same(one, other, viewer, notices, other_notices)
-      else => look_alike(one, other, viewer) and identical(first, second)
-    }
+    (both_work(first, second) and is_revealed(one, other, viewer))
+      or answer_the_same(one, other, viewer, first, second)
   )
 }
 
@@ -303,14 +305,13 @@ pub fn hurrying_keeps_secrets(
   spec other_before = other
   first = one.hurry(now)
   second = other.hurry(now)
-  spec is_revealed = (one.game is none and other.game is none) or differ_openly(one, other, viewer)
   proof if before.is_overdue(now) and before.game is some(game) {
     plays_agree(before, other_before, viewer, game.seat_to_play(), :add(:rest))
   }
 
-  prove is_revealed or look_alike(one, other, viewer)
-  proof if not is_revealed { views_agree(one, other, viewer) }
-  proof_only(is_revealed or tell_the_same(one, other, viewer, first, second))
+  prove is_revealed(one, other, viewer) or look_alike(one, other, viewer)
+  proof if not is_revealed(one, other, viewer) { views_agree(one, other, viewer) }
+  proof_only(is_revealed(one, other, viewer) or tell_the_same(one, other, viewer, first, second))
 }
 
 // A computer makes the same play in any two games that look alike from its seat.
@@ -342,11 +343,10 @@ pub fn a_computers_turn_keeps_secrets(
   prove one.is_computers_turn() == other.is_computers_turn()
   first = one.play_for_computer(now)
   second = other.play_for_computer(now)
-  spec is_revealed = (one.game is none and other.game is none) or differ_openly(one, other, viewer)
   proof if before.is_computers_turn() and before.game is some(game) {
     turns_agree(before, other_before, one, other, viewer, game.seat_to_play(), choice_in(game), now)
   }
 
-  proof if not is_revealed { views_agree(one, other, viewer) }
-  proof_only(is_revealed or tell_the_same(one, other, viewer, first, second))
+  proof if not is_revealed(one, other, viewer) { views_agree(one, other, viewer) }
+  proof_only(is_revealed(one, other, viewer) or tell_the_same(one, other, viewer, first, second))
 }

@@ -1,12 +1,12 @@
 // Lemmas for hall_secrecy.stet.
 part of hall
 
-proof fn views_agree(one: Hall, other: Hall, viewer: Seat) {
+proof fn views_agree(one: Hall, other: Hall, viewer: Seat?) {
   require look_alike(one, other, viewer)
 
   claim names_of(one.members) == names_of(other.members)
-  claim if one.game is some(game) and other.game is some(other_game) {
-    game.seen_by(viewer) == other_game.seen_by(viewer)
+  claim if one.game is some(game) and other.game is some(other_game) and viewer is some(seat) {
+    game.seen_by(seat) == other_game.seen_by(seat)
   }
 }
 
