@@ -22,16 +22,21 @@ pub data Outbox { text: Text = "", is_last: Bool = false }
 // Stands for one IPv4 address or one IPv6 /48. It's 0 for a client whose address is unknown.
 pub type Address = u64
 
+// One connection.
+data Client {
+  address: Address,
+  last_line: MonotonicTime,  // when it last sent a whole line
+  hall_name: Name? = none,   // set while it has a seat
+  outbox: Outbox = Outbox {},
+}
+
 pub shared port Shared = SharedState<State>
 
 pub type State {
   turn_time: Duration,
   max_waiting_halls: Size = 1000,
-  outboxes: Table<ClientId, Outbox> = Table(),
-  last_lines: Table<ClientId, MonotonicTime> = Table(),  // when each client last sent a whole line
-  addresses: Table<ClientId, Address> = Table(),
+  clients: Table<ClientId, Client> = Table(),
   next_client: ClientId = 0,
-  hall_names: Table<ClientId, Name> = Table(),  // for each client that has joined a hall
 
   // A hall exists only while a client is in it, or while its game waits for someone to come back.
   halls: Table<Name, Hall> = Table(),
@@ -40,10 +45,7 @@ pub type State {
 }
 
 fn State.visit_tables(edit self, edit visitor: Visitor) {
-  @outboxes.visit(edit visitor)
-  @last_lines.visit(edit visitor)
-  @addresses.visit(edit visitor)
-  @hall_names.visit(edit visitor)
+  @clients.visit(edit visitor)
   @halls.visit(edit visitor)
   @waiting_halls.visit(edit visitor)
   @left_from.visit(edit visitor)
@@ -63,40 +65,40 @@ pub fn new(turn_time: Duration) -> SharedState<State> {
 // Is woken when there's something in the client's outbox.
 pub fn output_for(client: ClientId) -> tasks.Notify { output_added.derive(client) }
 
-pub fn State.connect(edit self, address: Address = 0) -> ClientId {
+pub fn State.connect(edit self, address: Address) -> ClientId {
   client = @next_client
   @next_client += 1
-  @outboxes.put(client, Outbox {})
-  @addresses.put(client, address)
-  @hear_from(client)
+  @clients.put(client, Client { address, last_line: Clock.monotonic() })
   client
 }
 
 // Call this for every whole line, even one that is blank or refused.
-pub fn State.hear_from(edit self, client: ClientId) { @last_lines.put(client, Clock.monotonic()) }
+pub fn State.hear_from(edit self, client: ClientId) {
+  @clients.at_to_edit(client).last_line = Clock.monotonic()
+}
 
 // This is safe to repeat.
 pub fn State.disconnect(edit self, edit tx: Tx, client: ClientId) {
   claim if (old self).computers_have_played() { @computers_have_played() }
 
-  @outboxes.remove(client)
-  @last_lines.remove(client)
+  if not @clients.has(client) { return }
+
+  // Leave first, since a hall that begins to wait counts against this client's address.
   @leave(edit tx, client, :cut_off)
-  @addresses.remove(client)
+  @clients.remove(client)
 }
 
 // Takes the client out of its hall, if it's in one.
 fn State.leave(edit self, edit tx: Tx, client: ClientId, departure: Departure) {
   claim if (old self).computers_have_played() { @computers_have_played() }
 
-  hall_name = copy (@hall_names.get(client) else return)
+  hall_name = @clients.at_to_edit(client).hall_name.take() else return
   now = Clock.monotonic()
-  @hall_names.remove(client)
   @deliver(edit tx, @halls.at_to_edit(hall_name).leave(client, departure, now))
   if @halls.at(hall_name).is_abandoned(now) {
     @close_hall(hall_name)
   } else if @halls.at(hall_name).is_deserted() {
-    @begin_wait(hall_name, @addresses.at(client))
+    @begin_wait(hall_name, @clients.at(client).address)
   } else {
     @let_computers_play(edit tx, hall_name, now)
   }
@@ -183,6 +185,9 @@ pub fn State.run(edit self, edit tx: Tx, client: ClientId, request: Command) {
 }
 
 fn State.carry_out(edit self, edit tx: Tx, client: ClientId, request: Command) {
+  spec is_kept = succeeds or (fails Refusal(refusal) and refusal.effect is not :no_change)
+  claim if is_kept and (old self).computers_have_played() { @computers_have_played() }
+
   now = Clock.monotonic()
   match request {
     :join(name, hall_name) => @join(edit tx, client, name, hall_name)
@@ -190,12 +195,14 @@ fn State.carry_out(edit self, edit tx: Tx, client: ClientId, request: Command) {
     :invite => @deliver(edit tx, @hall_to_edit(client).invite(client, now))
     :uninvite => @deliver(edit tx, @hall_to_edit(client).uninvite(now))
     :start => {
-      @deliver(edit tx, @hall_to_edit(client).start(client, random_seeds(), now))
-      @let_computers_play(edit tx, @hall_name_of(client), now)
+      hall_name = @hall_name_of(client)
+      @deliver(edit tx, @halls.at_to_edit(hall_name).start(client, random_seeds(), now))
+      @let_computers_play(edit tx, hall_name, now)
     }
     :play(play) => {
-      @deliver(edit tx, @hall_to_edit(client).play(client, play, now))
-      @let_computers_play(edit tx, @hall_name_of(client), now)
+      hall_name = @hall_name_of(client)
+      @deliver(edit tx, @halls.at_to_edit(hall_name).play(client, play, now))
+      @let_computers_play(edit tx, hall_name, now)
     }
     :rehearse(steps) => {
       polka = if @has_joined(client) { @hall_of(client).polka() } else { Polka {} }
@@ -234,7 +241,7 @@ fn State.halls_to_tend(self, now: MonotonicTime) -> List<Name> {
 }
 
 fn State.quiet_clients(self, hall: Hall, now: MonotonicTime) -> List<ClientId> {
-  hall.clients().filter(client => hall.is_too_quiet(@last_lines.at(client), now))
+  hall.clients().filter(client => hall.is_too_quiet(@clients.at(client).last_line, now))
 }
 
 // Anyone may have spoken, left or come back since the hall was found to need this.
@@ -263,32 +270,32 @@ fn random_seeds() -> Seeds {
 }
 
 fn State.join(edit self, edit tx: Tx, client: ClientId, name: Name, hall_name: Name) {
-  if @hall_names.has(client) { fail Refusal.already_joined }
+  if @has_joined(client) { fail Refusal.already_joined }
   key = codec.hex(Random.bytes(16))
   edit hall = @halls.get_or_insert(hall_name, Hall(hall_name, @turn_time))
   notices = hall.join(client, name, key, Clock.monotonic())
-  @hall_names.put(client, hall_name)
+  @clients.at_to_edit(client).hall_name = hall_name
   @deliver(edit tx, notices)
 }
 
 fn State.rejoin(edit self, edit tx: Tx, client: ClientId, hall_name: Name, key: Str) {
-  if @hall_names.has(client) { fail Refusal.already_joined }
+  if @has_joined(client) { fail Refusal.already_joined }
   now = Clock.monotonic()
   edit hall = @halls.get_to_edit(hall_name) else fail Refusal.wrong_key
   rejoined = hall.rejoin(client, key, now)
   if rejoined.replaced is some(previous) {
-    @hall_names.remove(previous)
+    @clients.at_to_edit(previous).hall_name = none
     @dismiss(edit tx, previous, "You've taken your seat from another connection.")
   }
 
   @end_wait(hall_name)
-  @hall_names.put(client, hall_name)
+  @clients.at_to_edit(client).hall_name = hall_name
   @deliver(edit tx, rejoined.notices)
   @let_computers_play(edit tx, hall_name, now)
 }
 
 fn State.hall_name_of(self, client: ClientId) -> Name {
-  @hall_names.get(client) else fail Refusal.not_joined
+  @clients.at(client).hall_name else fail Refusal.not_joined
 }
 
 fn State.hall_of(self, client: ClientId) -> read Hall { @halls.at(@hall_name_of(client)) }
@@ -297,14 +304,16 @@ fn State.hall_to_edit(edit self, client: ClientId) -> edit Hall fails Refusal {
   @halls.at_to_edit(@hall_name_of(client))
 }
 
-pub fn State.has_joined(self, client: ClientId) -> Bool { @hall_names.has(client) }
+pub fn State.has_joined(self, client: ClientId) -> Bool {
+  @clients.at(client).hall_name is not none
+}
 
-pub fn State.has_output(self, client: ClientId) -> Bool { @outboxes.at(client).text != "" }
+pub fn State.has_output(self, client: ClientId) -> Bool { @clients.at(client).outbox.text != "" }
 
-fn State.is_dismissed(self, client: ClientId) -> Bool { @outboxes.at(client).is_last }
+fn State.is_dismissed(self, client: ClientId) -> Bool { @clients.at(client).outbox.is_last }
 
 pub fn State.take_output(edit self, client: ClientId) -> Outbox {
-  replace(edit @outboxes.at_to_edit(client), Outbox {})
+  replace(edit @clients.at_to_edit(client).outbox, Outbox {})
 }
 
 fn State.deliver(edit self, edit tx: Tx, notices: [Notice]) {
@@ -313,7 +322,7 @@ fn State.deliver(edit self, edit tx: Tx, notices: [Notice]) {
 
 // Sends the client one or more lines. `text` has no final newline.
 pub fn State.tell(edit self, edit tx: Tx, client: ClientId, text: Str) {
-  if @outboxes.at(client).text.size + text.size > max_outbox_size {
+  if @clients.at(client).outbox.text.size + text.size > max_outbox_size {
     @dismiss(edit tx, client, "You fell too far behind.")
   } else {
     @post(edit tx, client, text)
@@ -323,11 +332,11 @@ pub fn State.tell(edit self, edit tx: Tx, client: ClientId, text: Str) {
 // Sends the client a last line, and ends its connection.
 fn State.dismiss(edit self, edit tx: Tx, client: ClientId, text: Str) {
   @post(edit tx, client, text)
-  @outboxes.at_to_edit(client).is_last = true
+  @clients.at_to_edit(client).outbox.is_last = true
 }
 
 fn State.post(edit self, edit tx: Tx, client: ClientId, text: Str) {
-  edit outbox = @outboxes.at_to_edit(client)
+  edit outbox = @clients.at_to_edit(client).outbox
   if outbox.is_last { return }
   outbox.text.add("{text}\n")
   tx.wake_all(output_for(client))

@@ -1,6 +1,9 @@
 import random
 import ./game { Play }
 
+// Where clients come from, in a test that isn't about addresses.
+const one_address: Address = 0
+
 fn State.tend_all(edit self, edit tx: Tx) {
   for hall_name in @halls_to_tend(Clock.monotonic()) { @tend(edit tx, hall_name) }
 }
@@ -15,11 +18,11 @@ fn key_in(screen: Str) -> Text {
 
 test "a client that stops reading is dismissed, and its outbox stops growing" {
   var state = State { turn_time: 90s }, tx = Tx.for_test()
-  slow = state.connect()
+  slow = state.connect(one_address)
   state.run(edit tx, slow, :join("slow", "main"))
   for _ in 0..1000 {
     _ = tasks.sleep(100ms)
-    guest = state.connect()
+    guest = state.connect(one_address)
     state.run(edit tx, guest, :join("guest", "main"))
     state.disconnect(edit tx, guest)
   }
@@ -46,7 +49,7 @@ type Action =
 // Four guests begin in a game, and then do anything at all.
 test "no order of events panics, or leaves anything behind" (actions: List<(Guest, Action)>) {
   var state = State { turn_time: 90s }, tx = Tx.for_test()
-  var clients = List.filled_by(4, _ => state.connect())
+  var clients = List.filled_by(4, _ => state.connect(one_address))
   for guest, client in clients { state.run(edit tx, client, :join("p{guest}", "main")) }
   state.run(edit tx, clients[0], :start)
   keys = clients.map(client => state.read_key(client))
@@ -63,7 +66,7 @@ test "no order of events panics, or leaves anything behind" (actions: List<(Gues
       :rejoin_as(other) => :rejoin("main", keys[other])
       :reconnect => {
         for _ in 0..2 { state.disconnect(edit tx, clients[guest]) }  // A cleanup may run twice.
-        clients[guest] = state.connect()
+        clients[guest] = state.connect(one_address)
         continue
       }
       :time_passes(rounds) => {
@@ -85,13 +88,17 @@ test "no order of events panics, or leaves anything behind" (actions: List<(Gues
   for client in clients { state.disconnect(edit tx, client) }
   _ = tasks.sleep(5m)
   state.tend_all(edit tx)
-  expect state.outboxes.is_empty() and state.hall_names.is_empty() and state.halls.is_empty()
+  expect state.clients.is_empty() and state.halls.is_empty()
   expect state.waiting_halls.is_empty() and state.left_from.is_empty()
-  expect state.last_lines.is_empty() and state.addresses.is_empty()
 }
 
 // Three players start a game and are cut off. Returns the first one's key.
-fn State.desert_a_game(edit self, edit tx: Tx, hall_name: Name, address: Address = 0) -> Text {
+fn State.desert_a_game(
+  edit self,
+  edit tx: Tx,
+  hall_name: Name,
+  address: Address = one_address,
+) -> Text {
   clients = List.filled_by(3, _ => @connect(address))
   for seat, client in clients { @run(edit tx, client, :join("p{seat}", hall_name)) }
   @run(edit tx, clients[0], :start)
@@ -102,7 +109,7 @@ fn State.desert_a_game(edit self, edit tx: Tx, hall_name: Name, address: Address
 
 // Returns whether the key gave a new client a seat. That client then stays.
 fn State.try_key(edit self, edit tx: Tx, hall_name: Name, key: Str) -> Bool {
-  client = @connect()
+  client = @connect(one_address)
   @run(edit tx, client, :rejoin(hall_name, key))
   @has_joined(client)
 }
@@ -120,7 +127,7 @@ test "1,000 halls can wait, and one more closes the one that has waited longest"
 test "a hall that's back in use isn't counted as waiting, and waits last if it empties again" {
   var state = State { turn_time: 90s, max_waiting_halls: 2 }, tx = Tx.for_test()
   den_key = state.desert_a_game(edit tx, "den")
-  client = state.connect()
+  client = state.connect(one_address)
   state.run(edit tx, client, :rejoin("den", den_key))
   barn_key = state.desert_a_game(edit tx, "barn")
   _ = state.desert_a_game(edit tx, "inn")
@@ -151,7 +158,7 @@ test "the halls that wait agree with a plain list" (visits: List<(Minutes, HallN
 
     hall_name = Name.of(hall.name) else panic("not a name")
     found = waits.find_where(wait => wait.hall_name == hall_name)
-    client = state.connect()
+    client = state.connect(one_address)
     match (visit, found) {
       (:new_game, none) => {
         waits.push(Wait { hall_name, key: state.desert_a_game(edit tx, hall_name) })
@@ -248,7 +255,7 @@ test "a shared hall counts against the address of the last to leave it" {
 
 test "a player who is sent home isn't dealt in while their connection is closing" {
   var state = State { turn_time: 90s }, tx = Tx.for_test()
-  clients = List.filled_by(4, _ => state.connect())
+  clients = List.filled_by(4, _ => state.connect(one_address))
   for guest, client in clients { state.run(edit tx, client, :join("p{guest}", "main")) }
   _ = tasks.sleep(15m)
   for client in clients[1..] { state.hear_from(client) }
@@ -261,7 +268,7 @@ test "a player who is sent home isn't dealt in while their connection is closing
 
 test "a start that comes just before the timer saves a quiet player" {
   var state = State { turn_time: 90s }, tx = Tx.for_test()
-  clients = List.filled_by(3, _ => state.connect())
+  clients = List.filled_by(3, _ => state.connect(one_address))
   for guest, client in clients { state.run(edit tx, client, :join("p{guest}", "main")) }
   _ = tasks.sleep(15m)
   expect state.halls_to_tend(Clock.monotonic()) == ["main"]
@@ -288,7 +295,8 @@ fn players_in(text: Str) -> List<Text> {
 
 test "through long evenings, computers play just when they should, and keep no hall open" {
   var rng = random.new(each(0..12)), state = State { turn_time: 90s }, tx = Tx.for_test()
-  var people = [Name("ann"), "bo", "cy"].map(name => Person { name, client: state.connect() })
+  var people =
+    [Name("ann"), "bo", "cy"].map(name => Person { name, client: state.connect(one_address) })
   var stand_in_plays = 0
   for _ in 0..1000 {
     at = rng.below(3)
@@ -313,7 +321,7 @@ test "through long evenings, computers play just when they should, and keep no h
       state = draft
     } else if rng.below(3) == 0 {
       state.disconnect(edit tx, actor.client)
-      people[at].client = state.connect()
+      people[at].client = state.connect(one_address)
     } else {
       _ = tasks.sleep(100s)
       state.tend_all(edit tx)
@@ -337,7 +345,7 @@ test "through long evenings, computers play just when they should, and keep no h
 
       if is_last {
         state.disconnect(edit tx, person.client)
-        person.client = state.connect()
+        person.client = state.connect(one_address)
       }
     }
 
@@ -385,7 +393,7 @@ fn Neighbor.act(edit self, edit state: State, edit tx: Tx, deed: Deed) {
     :hang_up => return @reconnect(edit state, edit tx)
     :rejoin => {
       key = @key() else return
-      @client = state.connect()
+      @client = state.connect(one_address)
       :rejoin("den", key)
     }
   }
@@ -395,7 +403,7 @@ fn Neighbor.act(edit self, edit state: State, edit tx: Tx, deed: Deed) {
 
 fn Neighbor.reconnect(edit self, edit state: State, edit tx: Tx) {
   state.disconnect(edit tx, @client)
-  @client = state.connect()
+  @client = state.connect(one_address)
 }
 
 // Returns what's new.
@@ -410,7 +418,8 @@ test "whoever is in a hall has been told a key that takes their seat, and nobody
   deeds: List<(Guest, Deed)>,
 ) {
   var state = State { turn_time: 90s }, tx = Tx.for_test()
-  var people = List.filled_by(4, guest => Neighbor { name: "p{guest}", client: state.connect() })
+  var people =
+    List.filled_by(4, guest => Neighbor { name: "p{guest}", client: state.connect(one_address) })
   for (guest, deed) in deeds {
     _ = tasks.sleep(1s)
     people[guest].act(edit state, edit tx, deed)
@@ -420,7 +429,7 @@ test "whoever is in a hall has been told a key that takes their seat, and nobody
       if not state.has_joined(person.client) { continue }
       key = person.key() else ""
       var draft = copy state
-      client = draft.connect()
+      client = draft.connect(one_address)
       draft.run(edit tx, client, :rejoin("den", key))
       expect draft.take_output(client).text.starts_with("{person.name} is back.\n")
       expect people.count(other => other.heard.contains(key)) == 1
@@ -430,7 +439,8 @@ test "whoever is in a hall has been told a key that takes their seat, and nobody
 
 test "through long evenings, just the first play within 5 seconds of a band's rest is too late" {
   var rng = random.new(each(0..12)), state = State { turn_time: 2s }, tx = Tx.for_test()
-  var people = List.filled_by(3, guest => Neighbor { name: "p{guest}", client: state.connect() })
+  var people =
+    List.filled_by(3, guest => Neighbor { name: "p{guest}", client: state.connect(one_address) })
   var rests = Map<Name, MonotonicTime>(), late_plays = 0
   for _ in 0..1500 {
     at = rng.below(3)
@@ -480,8 +490,9 @@ test "nothing that the others keep doing disconnects a player, or keeps out thei
   deeds: List<(Guest, Deed)>,
 ) {
   var state = State { turn_time: 90s }, tx = Tx.for_test()
-  var ann = Neighbor { name: "ann", client: state.connect() }
-  var others = List.filled_by(4, guest => Neighbor { name: "p{guest}", client: state.connect() })
+  var ann = Neighbor { name: "ann", client: state.connect(one_address) }
+  var others =
+    List.filled_by(4, guest => Neighbor { name: "p{guest}", client: state.connect(one_address) })
   ann.act(edit state, edit tx, :join)
   for edit other in others { other.act(edit state, edit tx, :join) }
   if is_in_a_game { ann.act(edit state, edit tx, :start) }
@@ -490,8 +501,8 @@ test "nothing that the others keep doing disconnects a player, or keeps out thei
     _ = ann.listen(edit state, edit tx)
     _ = tasks.sleep(1s)
     var unread = -1
-    while state.outboxes.at(ann.client).text.size > unread {
-      unread = state.outboxes.at(ann.client).text.size
+    while state.clients.at(ann.client).outbox.text.size > unread {
+      unread = state.clients.at(ann.client).outbox.text.size
       for (guest, deed) in deeds {
         for edit other in others { _ = other.listen(edit state, edit tx) }
         others[guest].act(edit state, edit tx, deed)
@@ -507,7 +518,7 @@ test "nothing that the others keep doing disconnects a player, or keeps out thei
 // Each line would work, if it weren't for the limits.
 test "a line is too fast just when its hall has had 30 in the last second, or its seat 10" {
   var rng = random.new(each(0..4)), state = State { turn_time: 90s }, tx = Tx.for_test()
-  var clients = List.filled_by(2, _ => state.connect())
+  var clients = List.filled_by(2, _ => state.connect(one_address))
   for seat, client in clients { state.run(edit tx, client, :join("p{seat}", "den")) }
   keys = clients.map(client => state.read_key(client))
   _ = tasks.sleep(1s)
@@ -518,7 +529,7 @@ test "a line is too fast just when its hall has had 30 in the last second, or it
   for _ in 0..1000 {
     _ = tasks.sleep(5ms * rng.below(5))
     kind = min(rng.below(4), 2)
-    newcomer = state.connect()
+    newcomer = state.connect(one_address)
     has_computer = state.hall_of(clients[0]).look(clients[0]).contains("bot-")
     (client, request) = if kind < 2 {
       (newcomer, Command.rejoin("den", keys[kind]))
@@ -558,7 +569,7 @@ test "in as many games as there are players, everyone has each seat once" {
     if seat > 0 and rng.below(2) == 0 {
       state.run(edit tx, clients[0], :invite)
     } else {
-      clients.push(state.connect())
+      clients.push(state.connect(one_address))
       state.run(edit tx, clients[clients.size - 1], :join("p{seat}", "den"))
     }
   }

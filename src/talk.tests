@@ -85,17 +85,21 @@ fn evening() -> List<Event> {
   ].flat_map(events => events)
 }
 
+fn connect() -> ClientId {
+  shared_state.change(Shared, (state, _) => state.connect(address: 0))
+}
+
 // For each event, what each guest was sent.
 fn play_out(events: [Event], owners_seed: Int) -> List<List<Text>> {
   with Random = RiggedRandom { owners_seed }, Shared = state.new(2s) {
-    var clients = Guest.all.map(_ => shared_state.change(Shared, (state, _) => state.connect()))
+    var clients = Guest.all.map(_ => connect())
     var heard = List<List<Text>>()
     for event in events {
       match event {
         :types(guest, line) => run_line(clients[Int(guest)], line)
         :reconnects(guest) => {
           disconnect(clients[Int(guest)])
-          clients[Int(guest)] = shared_state.change(Shared, (state, _) => state.connect())
+          clients[Int(guest)] = connect()
         }
         :time_runs_out => _ = tasks.within(2500ms, () => state.keep_time())
       }
