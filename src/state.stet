@@ -1,7 +1,7 @@
 // The state that all connections share. A change runs on a draft, so if it fails or panics, the
 // state stays as it was and the other connections carry on.
 import codec
-import shared_state { KeyQueue, SharedState, Table, Tx, Visitor }
+import shared_state { SharedState, Table, Tx, Visitor }
 import tasks
 import ./command { Command, Name }
 import ./game { Seeds }
@@ -9,6 +9,7 @@ import ./hall { ClientId, Departure, Hall, Notice }
 import ./polka { Polka }
 import ./refusal { Refusal }
 import ./show
+import ./waiting { Address, WaitingHalls }
 
 // A client that falls further behind than this is disconnected.
 const max_outbox_size = 64 << 10
@@ -18,9 +19,6 @@ pub const too_quiet = "You've been quiet for too long. Good night!"
 
 // What a client has yet to be sent. If `is_last` is set, its connection ends after that.
 pub data Outbox { text: Text = "", is_last: Bool = false }
-
-// Stands for one IPv4 address or one IPv6 /48. It's 0 for a client whose address is unknown.
-pub type Address = u64
 
 // One connection.
 data Client {
@@ -40,15 +38,13 @@ pub type State {
 
   // A hall exists only while a client is in it, or while its game waits for someone to come back.
   halls: Table<Name, Hall> = Table(),
-  waiting_halls: KeyQueue<Name> = KeyQueue(),  // the deserted ones, longest wait first
-  left_from: Table<Name, Address> = Table(),   // where each waiting hall's last connection was from
+  waiting_halls: WaitingHalls = WaitingHalls(),
 }
 
 fn State.visit_tables(edit self, edit visitor: Visitor) {
   @clients.visit(edit visitor)
   @halls.visit(edit visitor)
   @waiting_halls.visit(edit visitor)
-  @left_from.visit(edit visitor)
 }
 
 // No game that somebody is connected to is waiting for a computer.
@@ -120,46 +116,13 @@ fn State.let_computers_play(edit self, edit tx: Tx, hall_name: Name, now: Monoto
 }
 
 fn State.begin_wait(edit self, hall_name: Name, address: Address) {
-  @waiting_halls.push_back(hall_name)
-  @left_from.put(hall_name, address)
-  if @waiting_halls.size() > @max_waiting_halls {
-    names = @waiting_halls.keys()
-    @close_hall(names[first_of_the_most(names.map(name => @left_from.at(name)))])
-  }
-}
-
-// The first place in the list whose address appears at least as often as any other.
-fn first_of_the_most(addresses: [Address]) -> Size {
-  require not addresses.is_empty()
-  claim result < addresses.size
-  spec most = times_in(addresses, addresses[result])
-  claim every address in addresses { times_in(addresses, address) <= most }
-  claim every address in addresses[..result] { times_in(addresses, address) < most }
-
-  var counts = Map<Address, Int>()
-  for at, address in addresses {
-    invariant every known: Address {
-      (counts.get(known) else 0) == times_in(addresses[..at], known)
-    }
-
-    counts.increment(address)
-  }
-
-  addresses.find_max_by(address => counts[address]) else panic("the list isn't empty")
-}
-
-spec fn times_in(addresses: [Address], address: Address) -> Int {
-  addresses.count(other => other == address)
-}
-
-fn State.end_wait(edit self, hall_name: Name) {
-  @waiting_halls.remove(hall_name)
-  @left_from.remove(hall_name)
+  @waiting_halls.add(hall_name, address)
+  if @waiting_halls.size() > @max_waiting_halls { @close_hall(@waiting_halls.next_to_close()) }
 }
 
 fn State.close_hall(edit self, hall_name: Name) {
   @halls.remove(hall_name)
-  @end_wait(hall_name)
+  @waiting_halls.remove(hall_name)
 }
 
 // If this fails, the draft is dropped, and it's for the caller to tell the client why.
@@ -288,7 +251,7 @@ fn State.rejoin(edit self, edit tx: Tx, client: ClientId, hall_name: Name, key: 
     @dismiss(edit tx, previous, "You've taken your seat from another connection.")
   }
 
-  @end_wait(hall_name)
+  @waiting_halls.remove(hall_name)
   @clients.at_to_edit(client).hall_name = hall_name
   @deliver(edit tx, rejoined.notices)
   @let_computers_play(edit tx, hall_name, now)

@@ -8,6 +8,10 @@ fn State.tend_all(edit self, edit tx: Tx) {
   for hall_name in @halls_to_tend(Clock.monotonic()) { @tend(edit tx, hall_name) }
 }
 
+fn State.waiting_names(self) -> List<Name> {
+  @waiting_halls.longest_first().map(wait => wait.hall_name)
+}
+
 // The first key in the client's outbox.
 fn State.read_key(edit self, client: ClientId) -> Text { key_in(@take_output(client).text) }
 
@@ -82,14 +86,14 @@ test "no order of events panics, or leaves anything behind" (actions: List<(Gues
     var draft = copy state
     draft.run(edit tx, clients[guest], request) catch _ { continue }
     state = draft
-    expect state.waiting_halls.has("main") == (state.halls.get("main")?.is_deserted() else false)
+    expect state.waiting_names().has("main") == (state.halls.get("main")?.is_deserted() else false)
   }
 
   for client in clients { state.disconnect(edit tx, client) }
   _ = tasks.sleep(5m)
   state.tend_all(edit tx)
   expect state.clients.is_empty() and state.halls.is_empty()
-  expect state.waiting_halls.is_empty() and state.left_from.is_empty()
+  expect state.waiting_halls.size() == 0
 }
 
 // Three players start a game and are cut off. Returns the first one's key.
@@ -178,7 +182,7 @@ test "the halls that wait agree with a plain list" (visits: List<(Minutes, HallN
     }
 
     state.disconnect(edit tx, client)
-    expect state.waiting_halls.keys() == waits.map(wait => wait.hall_name)
+    expect state.waiting_names() == waits.map(wait => wait.hall_name)
     expect state.halls.keys().sorted() == waits.map(wait => wait.hall_name).sorted()
   }
 }
@@ -225,7 +229,7 @@ test "the limit closes the longest wait of the addresses that have the most" {
     }
 
     expect charges.size <= state.max_waiting_halls and state.halls.size() == charges.size
-    expect state.left_from.size() == charges.size
+    expect state.waiting_names() == charges.map(charge => charge.hall_name)
   }
 }
 
@@ -354,7 +358,7 @@ test "through long evenings, computers play just when they should, and keep no h
       expect not screen.contains("It's bot-")
         and quitters.all(name => not screen.contains("It's {name}'s"))
     } else if state.halls.get("den") is some(hall) {
-      expect state.waiting_halls.has("den") and hall.polka() == polka
+      expect state.waiting_names().has("den") and hall.polka() == polka
     }
   }
 
@@ -362,7 +366,7 @@ test "through long evenings, computers play just when they should, and keep no h
   for person in people { state.disconnect(edit tx, person.client) }
   _ = tasks.sleep(5m)
   state.tend_all(edit tx)
-  expect state.halls.is_empty() and state.waiting_halls.is_empty()
+  expect state.halls.is_empty() and state.waiting_halls.size() == 0
 }
 
 // Runs the command as the server does, so that a refused one changes nothing.
