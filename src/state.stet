@@ -69,8 +69,8 @@ pub fn State.connect(edit self, address: Address) -> ClientId {
 }
 
 // Call this for every whole line, even one that is blank or refused.
-pub fn State.hear_from(edit self, client: ClientId) {
-  @clients.at_to_edit(client).last_line = Clock.monotonic()
+pub fn State.hear_from(edit self, client: ClientId, now: MonotonicTime) {
+  @clients.at_to_edit(client).last_line = now
 }
 
 // This is safe to repeat.
@@ -80,16 +80,15 @@ pub fn State.disconnect(edit self, edit tx: Tx, client: ClientId) {
   if not @clients.has(client) { return }
 
   // Leave first, since a hall that begins to wait counts against this client's address.
-  @leave(edit tx, client, :cut_off)
+  @leave(edit tx, client, :cut_off, Clock.monotonic())
   @clients.remove(client)
 }
 
 // Takes the client out of its hall, if it's in one.
-fn State.leave(edit self, edit tx: Tx, client: ClientId, departure: Departure) {
+fn State.leave(edit self, edit tx: Tx, client: ClientId, departure: Departure, now: MonotonicTime) {
   claim if (old self).computers_have_played() { @computers_have_played() }
 
   hall_name = @clients.at_to_edit(client).hall_name.take() else return
-  now = Clock.monotonic()
   @deliver(edit tx, @halls.at_to_edit(hall_name).leave(client, departure, now))
   if @halls.at(hall_name).is_abandoned(now) {
     @close_hall(hall_name)
@@ -137,8 +136,9 @@ pub fn State.run(edit self, edit tx: Tx, client: ClientId, request: Command) {
   // Its connection may read one more line before it sees its outbox.
   if @is_dismissed(client) { return }
 
-  @hear_from(client)
-  @carry_out(edit tx, client, request) catch Refusal(refusal) {
+  now = Clock.monotonic()
+  @hear_from(client, now)
+  @carry_out(edit tx, client, request, now) catch Refusal(refusal) {
     match refusal.effect {
       :no_change => fail refusal
       :clears_rest => @tell(edit tx, client, show.sorry(refusal.reason))
@@ -147,14 +147,13 @@ pub fn State.run(edit self, edit tx: Tx, client: ClientId, request: Command) {
   }
 }
 
-fn State.carry_out(edit self, edit tx: Tx, client: ClientId, request: Command) {
+fn State.carry_out(edit self, edit tx: Tx, client: ClientId, request: Command, now: MonotonicTime) {
   spec is_kept = succeeds or (fails Refusal(refusal) and refusal.effect is not :no_change)
   claim if is_kept and (old self).computers_have_played() { @computers_have_played() }
 
-  now = Clock.monotonic()
   match request {
-    :join(name, hall_name) => @join(edit tx, client, name, hall_name)
-    :rejoin(hall_name, key) => @rejoin(edit tx, client, hall_name, key)
+    :join(name, hall_name) => @join(edit tx, client, name, hall_name, now)
+    :rejoin(hall_name, key) => @rejoin(edit tx, client, hall_name, key, now)
     :invite => @deliver(edit tx, @hall_to_edit(client).invite(client, now))
     :uninvite => @deliver(edit tx, @hall_to_edit(client).uninvite(now))
     :start => {
@@ -176,7 +175,7 @@ fn State.carry_out(edit self, edit tx: Tx, client: ClientId, request: Command) {
     :help => @tell(edit tx, client, command.help)
     :quit => {
       @dismiss(edit tx, client, "Good night!")
-      @leave(edit tx, client, :quit)
+      @leave(edit tx, client, :quit, now)
     }
   }
 }
@@ -224,7 +223,7 @@ fn State.tend(edit self, edit tx: Tx, hall_name: Name) {
   for client in quiet {
     invariant if (old self).computers_have_played() { @computers_have_played() }
 
-    @leave(edit tx, client, :cut_off)
+    @leave(edit tx, client, :cut_off, now)
   }
 }
 
@@ -232,18 +231,31 @@ fn random_seeds() -> Seeds {
   Seeds { layout: Random.below(Int.max_value()), owners: Random.below(Int.max_value()) }
 }
 
-fn State.join(edit self, edit tx: Tx, client: ClientId, name: Name, hall_name: Name) {
+fn State.join(
+  edit self,
+  edit tx: Tx,
+  client: ClientId,
+  name: Name,
+  hall_name: Name,
+  now: MonotonicTime,
+) {
   if @has_joined(client) { fail Refusal.already_joined }
   key = codec.hex(Random.bytes(16))
   edit hall = @halls.get_or_insert(hall_name, Hall(hall_name, @turn_time))
-  notices = hall.join(client, name, key, Clock.monotonic())
+  notices = hall.join(client, name, key, now)
   @clients.at_to_edit(client).hall_name = hall_name
   @deliver(edit tx, notices)
 }
 
-fn State.rejoin(edit self, edit tx: Tx, client: ClientId, hall_name: Name, key: Str) {
+fn State.rejoin(
+  edit self,
+  edit tx: Tx,
+  client: ClientId,
+  hall_name: Name,
+  key: Str,
+  now: MonotonicTime,
+) {
   if @has_joined(client) { fail Refusal.already_joined }
-  now = Clock.monotonic()
   edit hall = @halls.get_to_edit(hall_name) else fail Refusal.wrong_key
   rejoined = hall.rejoin(client, key, now)
   if rejoined.replaced is some(previous) {

@@ -262,7 +262,7 @@ test "a player who is sent home isn't dealt in while their connection is closing
   clients = List.filled_by(4, _ => state.connect(one_address))
   for guest, client in clients { state.run(edit tx, client, :join("p{guest}", "main")) }
   _ = tasks.sleep(15m)
-  for client in clients[1..] { state.hear_from(client) }
+  for client in clients[1..] { state.hear_from(client, Clock.monotonic()) }
   state.tend_all(edit tx)
 
   state.run(edit tx, clients[1], :start)

@@ -60,7 +60,11 @@ pub fn handle_connection(edit connection: listener.Connection) {
 
 fn run_line(client: ClientId, line: [u8]) {
   parsed = command.parse(line) catch e { return refuse(client, e.hint) }
-  request = parsed else return shared_state.change(Shared, (state, _) => state.hear_from(client))
+  request = parsed else return shared_state.change(
+    Shared,
+    (state, _) => state.hear_from(client, Clock.monotonic()),
+  )
+
   shared_state.change(Shared, (state, tx) => state.run(edit tx, client, request)) catch e {
     refuse(client, match e {
       Refusal(refusal) => refusal.reason
@@ -72,7 +76,7 @@ fn run_line(client: ClientId, line: [u8]) {
 
 fn refuse(client: ClientId, reason: Str) {
   shared_state.change(Shared, (state, tx) => {
-    state.hear_from(client)
+    state.hear_from(client, Clock.monotonic())
     state.tell(edit tx, client, show.sorry(reason))
   })
 }
