@@ -1,6 +1,7 @@
 // How people take a seat, leave it and take it back.
 part of hall
 
+// allow(slow-guard): the check that the client has no seat here looks at six seats at most
 pub fn Hall.join(
   edit self,
   client: ClientId,
@@ -97,6 +98,7 @@ fn Hall.free_seat(edit self, seat: Seat) -> List<Notice> {
 // `replaced` is the connection that still held the seat, if there was one.
 pub data Rejoined { notices: List<Notice>, replaced: ClientId? }
 
+// allow(slow-guard): the check that the client has no seat here looks at six seats at most
 pub fn Hall.rejoin(edit self, client: ClientId, key: Str, now: MonotonicTime) -> Rejoined
     fails Refusal {
   require not @has(client)
