@@ -2,7 +2,7 @@
 import tasks
 import server/scenarios { checkpoint, close, send_sigterm, wait, write_bytes }
 import ./computer { the_deal }
-import ./game { Seeds }
+import ./rigged { RiggedRandom }
 
 fn with_server(scenario: fn()) {
   scenarios.run(main, settings: ["--listen", "127.0.0.1:8090"], scenario)
@@ -703,26 +703,10 @@ test "a rehearsal is private, and leaves the polka as it was" with scenarios {
   })
 }
 
-// Every game gets the same deal, and the keys still differ.
-shared type RiggedDeal { seeds: Seeds, numbers_drawn: Int = 0, keys_drawn: u8 = 0 }
-
-RiggedDeal is Random {
-  fn below(edit self, limit: Int) -> Int {
-    if limit != Int.max_value() { return 0 }
-    @numbers_drawn += 1
-    if @numbers_drawn % 2 == 1 { @seeds.layout } else { @seeds.owners }
-  }
-
-  fn bytes(edit self, count: Int) -> List<u8> {
-    @keys_drawn += 1
-    List.filled(count, @keys_drawn)
-  }
-}
-
 fn with_the_deal(scenario: fn()) {
   scenarios.run(
     () => {
-      with Random = RiggedDeal { seeds: the_deal } { main() }
+      with Random = RiggedRandom(the_deal) { main() }
     },
     settings: ["--listen", "127.0.0.1:8090"],
     scenario,

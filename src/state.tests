@@ -1,5 +1,6 @@
 import random
 import ./game { Play }
+import ./rigged { RiggedRandom }
 
 // Where clients come from, in a test that isn't about addresses.
 const one_address: Address = 0
@@ -18,6 +19,13 @@ fn State.read_key(edit self, client: ClientId) -> Text { key_in(@take_output(cli
 fn key_in(screen: Str) -> Text {
   line = screen.lines().first_where(line => line.contains("rejoin"))
   Text(line?.words().last() else panic("no key"))
+}
+
+test "the seeds are drawn in the order that RiggedRandom expects" {
+  seeds = Seeds { layout: 1, owners: 2 }
+  with Random = RiggedRandom(seeds) {
+    for _ in 0..2 { expect random_seeds() == seeds }
+  }
 }
 
 test "a client that stops reading is dismissed, and its outbox stops growing" {

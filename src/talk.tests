@@ -1,21 +1,10 @@
 // hall_secrecy.stet proves that a hall keeps its secrets. This tests the rest of the way, from the
 // line that's typed to each client's outbox, by playing one evening with every possible deal.
 import ./game { Game, Seeds }
+import ./rigged { RiggedRandom }
 
 // The layout and the keys are always the same, so only the owners vary.
-shared type RiggedRandom { owners_seed: Int, numbers_drawn: Int = 0, keys_drawn: u8 = 0 }
-
-RiggedRandom is Random {
-  fn below(edit self, _limit: Int) -> Int {
-    @numbers_drawn += 1
-    if @numbers_drawn == 2 { @owners_seed } else { 1 }
-  }
-
-  fn bytes(edit self, count: Int) -> List<u8> {
-    @keys_drawn += 1
-    List.filled(count, @keys_drawn)
-  }
-}
+fn seeds_for(owners_seed: Int) -> Seeds { Seeds { layout: 1, owners: owners_seed } }
 
 // The first three have seats, in this order. di is in another hall, and ed is in none.
 type Guest = ann | bo | cy | di | ed
@@ -91,7 +80,7 @@ fn connect() -> ClientId {
 
 // For each event, what each guest was sent.
 fn play_out(events: [Event], owners_seed: Int) -> List<List<Text>> {
-  with Random = RiggedRandom { owners_seed }, Shared = state.new(2s) {
+  with Random = RiggedRandom(seeds_for(owners_seed)), Shared = state.new(2s) {
     var clients = Guest.all.map(_ => connect())
     var heard = List<List<Text>>()
     for event in events {
@@ -114,7 +103,7 @@ fn play_out(events: [Event], owners_seed: Int) -> List<List<Text>> {
 }
 
 // The numbers of the plates on the lines that have this mark.
-fn plates_marked(screen: Str, mark: Str) -> List<Int> {
+fn plate_numbers(screen: Str, mark: Str) -> List<Int> {
   screen.lines()
     .filter(line => line.contains(mark))
     .filter_map(line => line.words().filter_map(word => word.to_int()).first())
@@ -124,7 +113,7 @@ fn plates_marked(screen: Str, mark: Str) -> List<Int> {
 fn every_deal() -> List<Int> {
   var seeds = Map<List<Bool>, Int>(), seed = 0
   while seeds.size < 216 {
-    game = Game.new(["ann", "bo", "cy"], Seeds { layout: 1, owners: seed })
+    game = Game.new(["ann", "bo", "cy"], seeds_for(seed))
     seeds[[0, 1].flat_map(seat => game.seen_by(seat).owners.map(owner => owner == seat))] = seed
     seed += 1
     expect seed < 10_000
@@ -141,11 +130,11 @@ test "what a guest is sent depends only on their own plates, and on whose have b
     for at, heard in play_out(events, seed) {
       if events[at] == :types(:ann, "start") and owners.has(-1) {
         for seat in 0..3 {
-          for number in plates_marked(heard[seat], "yours") { owners[number - 1] = seat }
+          for number in plate_numbers(heard[seat], "yours") { owners[number - 1] = seat }
         }
       }
 
-      broken.extend(plates_marked(heard[0], ">| CRASH"))
+      broken.extend(plate_numbers(heard[0], ">| CRASH"))
       for guest, text in heard {
         known = List.filled_by(9, plate => {
           may_know = owners[plate] == guest or (guest < 3 and broken.has(plate + 1))
@@ -164,7 +153,7 @@ test "what a guest is sent depends only on their own plates, and on whose have b
 
 test "that evening has each kind of reply, and leaves secrets to keep" {
   heard = play_out(evening(), 2).flat_map(texts => texts).join("")
-  expect Set.of(plates_marked(heard, ">| CRASH")) == Set.of([1, 2, 3, 7])
+  expect Set.of(plate_numbers(heard, ">| CRASH")) == Set.of([1, 2, 3, 7])
   for refusal in MoveRefusal.all { expect heard.contains(refusal.reason) }
   for words in [
     "no moves left", "isn't your turn", "carries", "Rehearsing", "is back", "can't wait",
@@ -201,7 +190,7 @@ test "a computer's plays depend only on its own plates, and nothing else that's 
   var texts = Map<(Int, Int, List<Int>, List<Text>), Text>()
   var choices = Map<(List<Int>, List<Text>), Text>()
   for seed in every_deal() {
-    game = Game.new(["ann", "bot-1", "bo"], Seeds { layout: 1, owners: seed })
+    game = Game.new(["ann", "bot-1", "bo"], seeds_for(seed))
     owned = List.filled_by(3, seat => {
       List.filled_by(9, plate => plate).filter(plate => game.seen_by(seat).owners[plate] == seat)
     })
@@ -211,7 +200,7 @@ test "a computer's plays depend only on its own plates, and nothing else that's 
     for at, heard in play_out(events, seed) {
       for line in heard[0].lines() {
         if line.contains(">| CRASH") {
-          plate = plates_marked(line, "CRASH")[0] - 1
+          plate = plate_numbers(line, "CRASH")[0] - 1
           news.push("{plate} was in seat {owned.find_where(plates => plates.has(plate)) else -1}")
         } else if line.contains(" adds a ") or line.contains(" carries ") {
           seat = ["ann", "bot-1", "bo"].find(line.cut(' ').0) else panic("nobody played")
