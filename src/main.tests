@@ -3,60 +3,41 @@ import tasks
 import server/scenarios { checkpoint, close, send_sigterm, wait, write_bytes }
 import ./computer { the_deal }
 import ./rigged { RiggedRandom }
-
-fn with_server(scenario: fn()) {
-  scenarios.run(main, settings: ["--listen", "127.0.0.1:8090"], scenario)
+import ./scenes/helpers {
+  already_joined, already_started, ann_rests, arrive, before_key, bo_rests, connect, di_has_the_den,
+  di_is_first, gather, good_night, hall_is_busy, host_computers, line_is_too_long, name_is_taken,
+  no_computer, no_such_seat, not_a_command, out_of_turn, plates_marked, play_alone, play_rounds,
+  plays_in, receive, rejoin_line, seat_taken, send, sent_home, start_game, too_fast,
+  too_few_players, too_late, trio, turn_order,
 }
 
-// Sends text on the named connection, which stays open, and returns what arrives within a second.
-fn send(connection: Str, text: Str) -> Text {
-  write_bytes(connection, text, 1s).bytes().utf8_lossy()
+const address = "127.0.0.1:8090"
+
+// `turn_time` is as it's typed. Without it, the server has its own default.
+pub fn with_server(turn_time: Str? = none, scenario: fn()) {
+  var settings: List<Str> = ["--listen", address]
+  if turn_time is some(time) { settings.extend(["--turn-time", time]) }
+  scenarios.run(main, settings: settings, scenario)
 }
 
-fn receive(connection: Str) -> Text { send(connection, "") }
-
-fn connect(connection: Str) { expect receive(connection).starts_with("Welcome") }
-
-// What a newcomer was told before their key, which has to be in the last line.
-fn before_key(reply: Str) -> Text {
-  (news, rest) = reply.cut_text("If you're cut off, type: ")
-  expect rest == rejoin_line(reply)
-  news
-}
-
-const trio: List<Text> = ["ann", "bo", "cy"]
-
-fn gather() {
-  for name in trio {
-    connect(name)
-    _ = send(name, "join {name}\n")
-  }
-
-  for name in trio { _ = receive(name) }
-}
-
-// Starts a game for the trio, in which it's ann's turn. Returns what each of them saw of the start.
-fn start_game() -> List<Text> {
-  gather()
-  [send("ann", "start\n"), receive("bo"), receive("cy")]
-}
-
-// The names of the plates, such as "dish 4", that a screen gives to this owner.
-fn plates_marked(screen: Str, owner: Str) -> List<Text> {
-  screen.lines().filter_map(line => match line.words().list() {
-    [china, number, label, _, ..] if label == owner => "{china} {number}"
-    [_, china, number, label, _, ..] if label == owner => "{china} {number}"
-    else => none
-  })
+// Every game is dealt as computer.tests describes.
+pub fn with_the_deal(scenario: fn()) {
+  scenarios.run(
+    () => {
+      with Random = RiggedRandom(the_deal) { main() }
+    },
+    settings: ["--listen", address],
+    scenario,
+  )
 }
 
 test "a typing mistake keeps the connection, and quit closes it" with scenarios {
   with_server(() => {
     connect("ann")
-    expect send("ann", "\nqiut\n").starts_with("Sorry, that isn't a command.")
+    expect send("ann", "\nqiut\n") == not_a_command
 
     reply = write_bytes("ann", " QUIT\r\n", 1s)
-    expect reply.bytes() == "Good night!\n"
+    expect reply.bytes() == good_night
     expect reply.is_closed()
   })
 }
@@ -64,11 +45,11 @@ test "a typing mistake keeps the connection, and quit closes it" with scenarios 
 test "an endless line or a long silence closes the connection" with scenarios {
   with_server(() => {
     connect("ann")
-    expect send("ann", "x".repeat(300)) == "That line is too long. Good night!\n"
+    expect send("ann", "x".repeat(300)) == line_is_too_long
 
     connect("bo")
     wait(11m, jumps: 10)
-    expect receive("bo") == "You've been quiet for too long. Good night!\n"
+    expect receive("bo") == sent_home
   })
 }
 
@@ -89,8 +70,8 @@ test "neighbors gather in halls, and see each other come and go" with scenarios 
     expect send("ann", "look\n") == "Sorry, you aren't in a hall yet. Type: join NAME.\n"
     expect before_key(send("ann", "join Ann\n"))
       == "ann arrives. In hall main: ann. Waiting for 2 more, or type invite.\n"
-    expect send("ann", "join ann barn\n") == "Sorry, you're already in a hall.\n"
-    expect send("bo", "join ann\n") == "Sorry, somebody in that hall has that name.\n"
+    expect send("ann", "join ann barn\n") == already_joined
+    expect send("bo", "join ann\n") == name_is_taken
     expect send("cy", "join ann barn\n").contains("In hall barn: ann.")
 
     _ = send("bo", "join bo\n")
@@ -121,13 +102,13 @@ test "a game needs three players, and takes no latecomers" with scenarios {
   with_server(() => {
     connect("di")
     _ = send("di", "join di barn\n")
-    expect send("di", "start\n") == "Sorry, it takes at least three to dance.\n"
+    expect send("di", "start\n") == too_few_players
     expect send("di", "hop\n").starts_with("Sorry, the game hasn't started.")
 
     _ = start_game()
-    expect send("bo", "start\n") == "Sorry, the game has already started.\n"
+    expect send("bo", "start\n") == already_started
     connect("ed")
-    expect send("ed", "join ed\n").starts_with("Sorry, a game is on in that hall.")
+    expect send("ed", "join ed\n") == hall_is_busy
     expect receive("di") == ""
   })
 }
@@ -136,7 +117,7 @@ test "plays are taken in turn, and everyone hears of them" with scenarios {
   with_server(() => {
     screens = start_game()
     expect screens[0].ends_with("Your turn: stamp, hop, rest, or move PLATE SHELF (2 left).\n")
-    expect send("bo", "stamp\n") == "Sorry, it isn't your turn.\n"
+    expect send("bo", "stamp\n") == out_of_turn
     expect send("ann", "move 10 a\n") == "Sorry, no plate has that number.\n"
     expect send("ann", "stamp\n") == "ann adds a stamp: [X]\nIt's bo's turn.\n"
     expect receive("cy") == "ann adds a stamp: [X]\nIt's bo's turn.\n"
@@ -155,14 +136,8 @@ test "owners are secret until the end, and then another game can start" with sce
     owned = start_game().map(screen => plates_marked(screen, "yours").sorted())
     expect owned.all(plates => plates.size == 3) and Set.of(owned.flat_map(p => p)).size == 9
 
-    var heard = List.filled(3, Text())
-    for turn in 0..18 {
-      seat = (turn / 3 + turn) % 3
-      heard[seat].add(send(trio[seat], "look\nrest\n"))
-    }
-
-    for seat, name in trio {
-      (during, after) = (heard[seat] + receive(name)).cut_text("The ball is over.")
+    for seat, heard in play_rounds(6, ["look\nrest"; 3]) {
+      (during, after) = heard.cut_text("The ball is over.")
       ending = after else panic("the game didn't end")
       expect Set.of(plates_marked(during, "yours")) == Set.of(owned[seat])
       expect during.contains("Scores: ann 18, bo 18, cy 18")
@@ -182,10 +157,7 @@ test "everyone hears whose plates break, and who has won" with scenarios {
     var heard = start_game()
     owned = heard.map(screen => plates_marked(screen, "yours").sorted())
     steps: List<Text> = ["stamp", "rest", "rest"]  // This brings down all that's on B and C.
-    for turn in 0..18 {
-      seat = (turn / 3 + turn) % 3
-      heard[seat].add(send(trio[seat], "{steps[turn % 3]}\n"))
-    }
+    for turn, seat in turn_order(6) { heard[seat].add(send(trio[seat], "{steps[turn % 3]}\n")) }
 
     for seat, name in trio {
       (during, after) = (heard[seat] + receive(name)).cut_text("The ball is over.")
@@ -212,7 +184,7 @@ test "players who all play at once take their turns in order, or are refused" wi
     _ = start_game()
     replies = simulate(only: [], () => tasks.map(trio, name => send(name, "hop\n")))
     heard = List.filled_by(3, seat => replies[seat] + receive(trio[seat]))
-    accepted = 3 - heard.count(text => text.contains("Sorry, it isn't your turn."))
+    accepted = 3 - heard.count(text => text.contains(out_of_turn))
     plays = ["ann adds a hop: [o]", "bo adds a hop: [o o]", "cy adds a hop: [o o o]"]
 
     expect accepted >= 1
@@ -229,7 +201,7 @@ test "a quiet player rests after 90 seconds, whatever else they type" with scena
     expect send("ann", "move 0 a\nlook\n").contains("Your turn")
     expect receive("cy") == ""
     wait(10s)
-    expect receive("cy") == "The band can't wait for ann.\nann adds a rest: [.]\nIt's bo's turn.\n"
+    expect receive("cy") == ann_rests
 
     wait(80s)
     expect send("bo", "hop\n").contains("bo adds a hop: [. o]")
@@ -250,13 +222,12 @@ test "a game goes on without those who drop out, and ends 5 minutes after the la
     close("cy")
     wait(5m + 1s)
     connect("di")
-    expect before_key(send("di", "join di\n"))
-      == "di arrives. In hall main: di. Waiting for 2 more, or type invite.\n"
+    expect before_key(send("di", "join di\n")) == di_is_first
   })
 }
 
 test "a game that nobody plays still ends, and frees the seats of those who left" with scenarios {
-  scenarios.run(main, settings: ["--listen", "127.0.0.1:8090", "--turn-time", "5s"], () => {
+  with_server(turn_time: "5s", () => {
     _ = start_game()
     close("bo")
     wait(110s)
@@ -266,11 +237,6 @@ test "a game that nobody plays still ends, and frees the seats of those who left
       "18 points!\nIn hall main: ann, cy. Waiting for 1 more, or type invite.\n"
     )
   })
-}
-
-fn rejoin_line(screen: Str) -> Text {
-  (_, rest) = screen.cut_text("If you're cut off, type: ")
-  "{(rest else panic("no key")).cut('\n').0}\n"
 }
 
 test "a player's key gives back their seat, their plates and their time" with scenarios {
@@ -284,7 +250,7 @@ test "a player's key gives back their seat, their plates and their time" with sc
 
     wait(30s)
     expect send("again", "hop\n").starts_with("ann adds a hop")
-    expect send("again", rejoin_line(screens[1])) == "Sorry, you're already in a hall.\n"
+    expect send("again", rejoin_line(screens[1])) == already_joined
   })
 }
 
@@ -299,8 +265,9 @@ test "a player who missed a crash learns whose plates broke, then and at the end
       .flat_map(own => own)
 
     // The band adds a rest for ann, which brings down all that's on B and C.
-    for turn, name in ["ann", "bo", "cy", "bo", "cy"] {
-      _ = send(name, if turn % 3 == 0 { "stamp\n" } else { "rest\n" })
+    order = turn_order(6)
+    for turn, seat in order[..5] {
+      _ = send(trio[seat], if turn % 3 == 0 { "stamp\n" } else { "rest\n" })
     }
 
     close("ann")
@@ -312,7 +279,7 @@ test "a player who missed a crash learns whose plates broke, then and at the end
     expect broken.filter(label => not back.contains(label)) == []
     expect send("ann", "rest\n") == too_late
 
-    for turn in 6..18 { _ = send(trio[(turn / 3 + turn) % 3], "rest\n") }
+    for seat in order[6..] { _ = send(trio[seat], "rest\n") }
     heard = receive("ann")
     ending = heard.cut_text("The ball is over.").1 else panic("the game didn't end")
     expect labels.filter(label => not ending.contains(label)) == []
@@ -331,7 +298,7 @@ test "dropping out and rejoining doesn't stretch a turn" with scenarios {
 
     expect not receive("cy").contains("can't wait")
     wait(10s)
-    expect receive("cy") == "The band can't wait for ann.\nann adds a rest: [.]\nIt's bo's turn.\n"
+    expect receive("cy") == ann_rests
   })
 }
 
@@ -348,15 +315,14 @@ test "every hall's late turn is ended, on its own clock" with scenarios {
     wait(30s)
     _ = send("cy mill", "start\n")
 
-    rested = "The band can't wait for ann.\nann adds a rest: [.]\nIt's bo's turn.\n"
     wait(61s)
     for hall in ["barn", "inn"] {
-      expect send("ann {hall}", "hop\n").ends_with("{rested}{too_late}")
+      expect send("ann {hall}", "hop\n").ends_with("{ann_rests}{too_late}")
     }
 
     expect receive("cy mill") == ""
     wait(30s)
-    expect receive("cy mill") == rested
+    expect receive("cy mill") == ann_rests
   })
 }
 
@@ -377,7 +343,7 @@ test "ten minutes partway through a line closes a connection, even in a game" wi
     wait(9m, jumps: 10)
     expect not receive("ann").contains("Good night!")
     wait(2m, jumps: 10)
-    expect receive("ann").ends_with("You've been quiet for too long. Good night!\n")
+    expect receive("ann").ends_with(sent_home)
   })
 }
 
@@ -392,7 +358,7 @@ test "a player who stops reading holds nobody up" with scenarios {
 }
 
 test "in a full hall, each player is told their own key and no other" with scenarios {
-  scenarios.run(main, settings: ["--listen", "127.0.0.1:8090", "--turn-time", "1s"], () => {
+  with_server(turn_time: "1s", () => {
     names = List.filled_by(6, seat => "p{seat}")
     var heard = names.map(name => send(name, "join {name}\n"))
     heard[0].add(send("p0", "start\n"))
@@ -414,11 +380,11 @@ test "a seat can't be taken without its key" with scenarios {
     line = rejoin_line(start_game()[0])
     close("ann")
     connect("thief")
-    expect send("thief", "join ann\n").starts_with("Sorry, a game is on")
+    expect send("thief", "join ann\n") == hall_is_busy
 
     guess = each("rejoin main ann\n", "{line[..line.size - 2]}\n", line.replace("main", "barn"))
     reply = write_bytes("thief", guess, 1s)
-    expect reply.bytes() == "Sorry, no seat is kept for that key.\n"
+    expect reply.bytes() == no_such_seat
     expect reply.is_closed()
   })
 }
@@ -429,8 +395,8 @@ test "when several connections use one key at once, one ends up with the seat" w
     rivals: List<Text> = ["x", "y", "z"]
     for rival in rivals { connect(rival) }
     replies = simulate(only: [], () => tasks.map(rivals, rival => send(rival, line)))
-    expect replies.count(reply => reply.ends_with("from another connection.\n")) == 2
-    expect receive("ann") == "You've taken your seat from another connection.\n"
+    expect replies.count(reply => reply.ends_with(seat_taken)) == 2
+    expect receive("ann") == seat_taken
 
     holder =
       replies.find_where(reply => reply.contains("Your turn") and not reply.contains("another"))
@@ -448,26 +414,15 @@ test "when two connections keep trying one key, one gets the seat and the game l
     rivals: List<Text> = ["x", "y"]
     for rival in rivals { connect(rival) }
     replies = simulate(only: [], () => tasks.map(rivals, rival => send(rival, line.repeat(2))))
-    expect replies.count(reply => reply.contains("from another connection")) == 1
+    expect replies.count(reply => reply.contains(seat_taken)) == 1
 
-    holder = if replies[0].contains("from another connection") { "y" } else { "x" }
+    holder = if replies[0].contains(seat_taken) { "y" } else { "x" }
     expect send(holder, "hop\n").contains("ann adds a hop")
   })
 }
 
-const hall_is_busy = "Sorry, a game is on in that hall. Pick another with: join NAME HALL.\n"
-const no_such_seat = "Sorry, no seat is kept for that key.\n"
-const di_is_first = "di arrives. In hall main: di. Waiting for 2 more, or type invite.\n"
-const bo_rests = "The band can't wait for bo.\nbo adds a rest: [X .]\n"
-
 fn drop_everyone() {
   for name in trio { close(name) }
-}
-
-// Opens a connection, and returns the reply to its first line.
-fn arrive(connection: Str, line: Str) -> Text {
-  connect(connection)
-  send(connection, line)
 }
 
 test "a game waits out an outage, and the player to play then has a whole turn" with scenarios {
@@ -551,7 +506,7 @@ test "a hall closes at once if everyone's latest departure was by quit" with sce
       _ = arrive("ann", line)
     }
 
-    for name in trio { expect send(name, "quit\n").ends_with("Good night!\n") }
+    for name in trio { expect send(name, "quit\n").ends_with(good_night) }
     expect before_key(arrive("di", "join di\n")) == di_is_first
     expect arrive("again", line) == no_such_seat
   })
@@ -600,8 +555,6 @@ test "players who all come back at once find the same game" with scenarios {
     expect send("bo", "hop\n").contains("bo adds a hop: [X o]")
   })
 }
-
-const sent_home = "You've been quiet for too long. Good night!\n"
 
 fn expect_sent_home(connection: Str) {
   reply = write_bytes(connection, "", 1s)
@@ -703,30 +656,13 @@ test "a rehearsal is private, and leaves the polka as it was" with scenarios {
   })
 }
 
-fn with_the_deal(scenario: fn()) {
-  scenarios.run(
-    () => {
-      with Random = RiggedRandom(the_deal) { main() }
-    },
-    settings: ["--listen", "127.0.0.1:8090"],
-    scenario,
-  )
-}
-
-// The lines that report a play.
-fn plays_in(text: Str) -> List<Text> {
-  text.lines().filter_map(line => {
-    if line.contains(" adds a ") or line.contains(" carries ") { Text(line) } else { none }
-  })
-}
-
 test "a computer stands in for a player who quits, until their key takes the seat back"
     with scenarios {
   with_the_deal(() => {
     screens = start_game()
     _ = send("ann", "stamp\n")
     _ = receive("cy")
-    expect send("bo", "quit\n").ends_with("(2 left).\nGood night!\n")
+    expect send("bo", "quit\n").ends_with("(2 left).\n{good_night}")
     for name in ["ann", "cy"] {
       expect receive(name).starts_with(
         "bo goes home, and a computer takes the seat.\nbo carries saucer 1 to shelf B.\n"
@@ -782,7 +718,7 @@ test "a player who quit and ends the wait on their own turn plays it" with scena
 
 test "stand-ins play straight after a late turn, and the end of the game frees their seats"
     with scenarios {
-  scenarios.run(main, settings: ["--listen", "127.0.0.1:8090", "--turn-time", "5s"], () => {
+  with_server(turn_time: "5s", () => {
     line = rejoin_line(start_game()[1])
     for name in ["bo", "cy"] { _ = send(name, "quit\n") }
     wait(36s)
@@ -794,13 +730,6 @@ test "stand-ins play straight after a late turn, and the end of the game frees t
   })
 }
 
-const di_has_the_den = "di arrives. In hall den: di. Waiting for 2 more, or type invite.\n"
-
-// ann joins the den, and invites that many computer neighbors.
-fn host_computers(count: Size) {
-  _ = arrive("ann", "join ann den\n{"invite\n".repeat(count)}")
-}
-
 test "computer neighbors are invited and sent home, by number" with scenarios {
   with_server(() => {
     connect("bo")
@@ -808,7 +737,7 @@ test "computer neighbors are invited and sent home, by number" with scenarios {
     expect send("bo", "join bot-1 den\n") == "Sorry, a name is 1 to 10 letters or digits.\n"
 
     host_computers(0)
-    expect send("ann", "uninvite\n") == "Sorry, there's no computer neighbor in this hall.\n"
+    expect send("ann", "uninvite\n") == no_computer
     first = "ann invites bot-1. In hall den: ann, bot-1. Waiting for 1 more, or type invite.\n"
     second = "ann invites bot-2. In hall den: ann, bot-1, bot-2. Type start to dance.\n"
     expect send("ann", "invite\n") == first
@@ -819,19 +748,6 @@ test "computer neighbors are invited and sent home, by number" with scenarios {
     expect send("ann", "invite\n".repeat(4))
       .ends_with("bot-4, bot-5. Type start to dance.\nSorry, every seat in this hall is taken.\n")
   })
-}
-
-// ann plays a whole game against two computers, and always adds this step. Returns all that she
-// saw.
-fn play_alone(step: Str) -> Text {
-  host_computers(2)
-  var heard = send("ann", "start\n")
-  for _ in 0..6 {
-    expect heard.ends_with("(2 left).\n")
-    heard.add(send("ann", "{step}\n"))
-  }
-
-  heard
 }
 
 test "one person can play two computers, who stay for the next game" with scenarios {
@@ -876,7 +792,7 @@ test "a computer in the first seat plays after the opening, and none comes or go
     screen = send("bo", "start\n")
     expect screen.contains("It's bot-1's turn.\nbot-1 ") and plays_in(screen).size == 1
     before = send("bo", "look\n")
-    expect send("bo", each("invite\n", "uninvite\n")) == "Sorry, the game has already started.\n"
+    expect send("bo", each("invite\n", "uninvite\n")) == already_started
     expect before.contains("Your turn") and send("bo", "look\n") == before
   })
 }
@@ -919,7 +835,7 @@ test "a person displaces the highest-numbered computer from a full hall, unless 
     with scenarios {
   with_server(() => {
     host_computers(5)
-    expect arrive("bo", "join ann den\n") == "Sorry, somebody in that hall has that name.\n"
+    expect arrive("bo", "join ann den\n") == name_is_taken
     expect receive("ann") == ""
 
     news = "bot-5 leaves to make room.\n"
@@ -962,17 +878,6 @@ const all_at_the_wall = "Notches left: ann 72, bo 72, cy 72"
 // The line that comes straight after each showing of the scores.
 fn under_the_scores(text: Str) -> List<Text> {
   text.split_text("\nScores: ").list()[1..].map(rest => Text(rest.lines()[1]))
-}
-
-// The trio plays these rounds, in which each seat always adds its own step. Returns what each saw.
-fn play_rounds(rounds: Int, steps: [Str]) -> List<Text> {
-  var heard = List.filled(3, Text())
-  for turn in 0..3 * rounds {
-    seat = (turn / 3 + turn) % 3
-    heard[seat].add(send(trio[seat], "{steps[seat]}\n"))
-  }
-
-  List.filled_by(3, seat => heard[seat] + receive(trio[seat]))
 }
 
 test "the notches left are under the scores in an opening, a turn, a rejoin and a look"
@@ -1067,8 +972,6 @@ test "during a game, a total that would hint at an owner is shown only to its pl
   })
 }
 
-const seat_taken = "You've taken your seat from another connection.\n"
-
 test "a player whose connection goes silent before the start can still take their seat"
     with scenarios {
   with_server(() => {
@@ -1107,13 +1010,10 @@ test "between games, a key works at once, and goes with its seat" with scenarios
       == "ann is back.\nann leaves. In hall den: bo. Waiting for 2 more, or type invite.\n"
     expect arrive("too late", line) == no_such_seat
 
-    expect arrive("afresh", "join bo den\n") == "Sorry, somebody in that hall has that name.\n"
+    expect arrive("afresh", "join bo den\n") == name_is_taken
     expect rejoin_line(send("afresh", "join ann den\n")) != line
   })
 }
-
-const too_late = "Sorry, that came too late, and the band rested for you.\n"
-const out_of_turn = "Sorry, it isn't your turn.\n"
 
 // Returns a tenth of a second after the player's turn has run out.
 fn let_turn_run_out(name: Str) {
@@ -1170,8 +1070,6 @@ test "only the late player's first play is too late, whoever's turn it is" with 
   })
 }
 
-const too_fast = "Sorry, that's too fast. Try again in a second.\n"
-
 // ann and mal have been in the den for 2 seconds. Returns their rejoin lines.
 fn meet_mal() -> List<Text> {
   lines = ["ann", "mal"].map(name => rejoin_line(arrive(name, "join {name} den\n")))
@@ -1190,9 +1088,9 @@ test "a hall accepts 30 joins, invites and uninvites in a second" with scenarios
     expect send("di", "join di den\n") == too_fast
 
     // What wouldn't have worked anyway gets its own refusal, and leaving is never refused.
-    expect send("mal", "uninvite\n") == "Sorry, there's no computer neighbor in this hall.\n"
-    expect send("di", "join ann den\n") == "Sorry, somebody in that hall has that name.\n"
-    expect send("mal", "quit\n") == "Good night!\n"
+    expect send("mal", "uninvite\n") == no_computer
+    expect send("di", "join ann den\n") == name_is_taken
+    expect send("mal", "quit\n") == good_night
     expect receive("ann")
       == "{news}mal leaves. In hall den: ann. Waiting for 2 more, or type invite.\n"
 
@@ -1253,13 +1151,7 @@ test "a seat accepts 10 rejoins in a second, and another seat's key still works"
 }
 
 // The three in these seats rest until the game is over, and hear all of it.
-fn finish_game(seats: [Text]) {
-  for round in 0..6 {
-    for turn in 0..seats.size { _ = send(seats[(round + turn) % seats.size], "rest\n") }
-  }
-
-  for name in seats { _ = receive(name) }
-}
+fn finish_game(seats: [Text]) { _ = play_rounds(6, ["rest"; 3], seats) }
 
 test "each later game moves the first seat's player to the last, with their key" with scenarios {
   with_server(() => {
@@ -1271,7 +1163,7 @@ test "each later game moves the first seat's player to the last, with their key"
     expect opening.starts_with("ann starts the game") and rejoin_line(opening) == lines[0]
     expect opening.contains("\nScores: bo 0, cy 0, ann 0\n") and opening.ends_with("bo's turn.\n")
     expect receive("bo").contains("Your turn")
-    expect send("cy", "start\n").ends_with("Sorry, the game has already started.\n")
+    expect send("cy", "start\n").ends_with(already_started)
 
     back = arrive("again", lines[0])
     expect back.starts_with("ann is back.\n") and back.contains("\nScores: bo 0, cy 0, ann 0\n")
@@ -1290,7 +1182,7 @@ test "someone who joins between games moves up too, and a refused start moves no
     if each(false, true) {
       _ = send("cy", "quit\n")
       close("cy")
-      expect send("ann", "start\n").ends_with("Sorry, it takes at least three to dance.\n")
+      expect send("ann", "start\n").ends_with(too_few_players)
       _ = arrive("cy", "join cy\n")
     }
 
@@ -1317,12 +1209,12 @@ test "a bad option exits with 2, and a port that's in use with 1" with scenarios
     expect hasty.exit_code == 2
     expect hasty.stderr.starts_with("error: --turn-time must be at least 1s\n")
 
-    expect scenarios.run_command("--listen 127.0.0.1:8090").exit_code == 1
+    expect scenarios.run_command("--listen {address}").exit_code == 1
   })
 }
 
 test "a shutdown during a game says good night, and exits with 0" with scenarios {
-  scenarios.run(main, settings: ["--listen", "127.0.0.1:8090", "--turn-time", "3m"], () => {
+  with_server(turn_time: "3m", () => {
     host_computers(2)
     expect send("ann", "start\n")
       .starts_with("ann starts the game, with 180s for each turn. Only you know your plates.\n")
@@ -1339,7 +1231,6 @@ test "a line of 256 bytes or a telnet keepalive costs no turn, and 257 bytes clo
     with scenarios {
   with_server(() => {
     _ = start_game()
-    not_a_command = "Sorry, that isn't a command. Type help for a list.\n"
     expect send("ann", "{"x".repeat(256)}\n") == not_a_command
 
     keepalive: [u8] = [255, 241]
@@ -1347,7 +1238,7 @@ test "a line of 256 bytes or a telnet keepalive costs no turn, and 257 bytes clo
     expect send("ann", "stamp\n") == "ann adds a stamp: [X]\nIt's bo's turn.\n"
 
     reply = write_bytes("ann", "{"x".repeat(257)}\n", 1s)
-    expect reply.bytes() == "That line is too long. Good night!\n" and reply.is_closed()
+    expect reply.bytes() == line_is_too_long and reply.is_closed()
   })
 }
 
@@ -1366,7 +1257,7 @@ test "a play is still too late after a rejoin, and after a line that isn't under
     line = rejoin_line(send("ann", "start\n"))
     let_turn_run_out("ann")
     expect arrive("again", line).starts_with("ann is back.\n")
-    expect send("again", "stmap\n") == "Sorry, that isn't a command. Type help for a list.\n"
+    expect send("again", "stmap\n") == not_a_command
     expect send("again", "stamp\n") == too_late
     expect send("again", "stamp\n").starts_with("ann adds a stamp")
   })
@@ -1379,7 +1270,7 @@ test "a hall that closes and opens again starts its 30 afresh" with scenarios {
     news = send("ann", "join ann inn\n{"invite\nuninvite\n".repeat(14)}invite\n")
     expect news.count("ann invites bot-1.") == 15 and news.count("bot-1 leaves.") == 14
     expect send("ann", "invite\n") == too_fast
-    expect send("ann", "quit\n") == "Good night!\n"
+    expect send("ann", "quit\n") == good_night
     expect send("bo", "join bo inn\n").starts_with("bo arrives. In hall inn: bo.")
     expect checkpoint().at - began.at < 1000
   })
