@@ -13,12 +13,122 @@ fn State.waiting_names(self) -> List<Name> {
   @waiting_halls.longest_first().map(wait => wait.hall_name)
 }
 
-// The first key in the client's outbox.
-fn State.read_key(edit self, client: ClientId) -> Text { key_in(@take_output(client).text) }
+// The last key that the text gives.
+fn key_in(text: Str) -> Text? {
+  Text(try text.lines().last_where(line => line.contains("type: rejoin "))?.words().last())
+}
 
-fn key_in(screen: Str) -> Text {
-  line = screen.lines().first_where(line => line.contains("rejoin"))
-  Text(line?.words().last() else panic("no key"))
+fn State.read_key(edit self, client: ClientId) -> Text {
+  key_in(@take_output(client).text) else panic("no key")
+}
+
+// Runs the command as the server does, so that a failure changes nothing. Returns false for one.
+fn State.attempt(edit self, edit tx: Tx, client: ClientId, request: Command) -> Bool {
+  var draft = copy self
+  draft.run(edit tx, client, request) catch _ { return false }
+  self = draft
+  true
+}
+
+// One person, and all that they've been sent on any connection.
+data Neighbor { name: Name, client: ClientId, heard: Text = "", key: Text? = none }
+
+type Guest = Int where 0 <= it < 4  // an index into `Evening.people`
+
+type Deed =
+  | join
+  | invite
+  | uninvite
+  | start
+  | play(Play)
+  | look
+  | quit
+  | hang_up
+  | rejoin  // with their own key, on a new connection. The old one is left to the server.
+  | try_key_of(Guest)  // on the connection that they have
+  | let_time_pass(Spells)
+
+type Spells = Int where 0 <= it < 4  // of 15 minutes, after a first 90 seconds
+
+// What a person can do in a moment, without another's key.
+type OwnDeed = Deed where it is not (:try_key_of(_) | :let_time_pass(_))
+
+// A server, and the people p0, p1 and so on, who meet in its den.
+type Evening { state: State, tx: Tx, people: List<Neighbor> }
+
+fn Evening.new(count: Size, turn_time: Duration = 90s) -> Evening {
+  var state = State { turn_time }
+  people = List.filled_by(count, guest => {
+    Neighbor { name: "p{guest}", client: state.connect(one_address) }
+  })
+
+  Evening { state, tx: Tx.for_test(), people }
+}
+
+// Returns false if their command failed.
+fn Evening.act(edit self, guest: Size, deed: Deed) -> Bool {
+  request: Command = match deed {
+    :join => :join(@people[guest].name, "den")
+    :invite => :invite
+    :uninvite => :uninvite
+    :start => :start
+    :play(play) => :play(play)
+    :look => :look
+    :quit => :quit
+    :hang_up => {
+      @reconnect(guest)
+      return true
+    }
+    :rejoin => {
+      key = copy (@people[guest].key else return true)
+      @people[guest].client = @state.connect(one_address)
+      :rejoin("den", key)
+    }
+    :try_key_of(owner) => :rejoin("den", @people[owner].key else "")
+    :let_time_pass(spells) => {
+      for _ in 0..=spells * 10 { @wait(90s) }
+      return true
+    }
+  }
+
+  @state.attempt(edit @tx, @people[guest].client, request)
+}
+
+fn Evening.reconnect(edit self, guest: Size) {
+  for _ in 0..2 { @state.disconnect(edit @tx, @people[guest].client) }  // A cleanup may run twice.
+  @people[guest].client = @state.connect(one_address)
+}
+
+fn Evening.wait(edit self, time: Duration) {
+  _ = tasks.sleep(time)
+  @state.tend_all(edit @tx)
+}
+
+// Returns what's new. A person who has been sent away connects again.
+fn Evening.listen(edit self, guest: Size) -> Text {
+  Outbox { text, is_last } = @state.take_output(@people[guest].client)
+  @people[guest].heard.add(text)
+  if key_in(text) is some(key) { @people[guest].key = key }
+  if is_last { @reconnect(guest) }
+  text
+}
+
+fn Evening.all_listen(edit self) -> List<Text> {
+  List.filled_by(@people.size, guest => @listen(guest))
+}
+
+fn Evening.is_seated(self, guest: Size) -> Bool { @state.has_joined(@people[guest].client) }
+
+fn Evening.screen_of(self, guest: Size) -> Text {
+  client = @people[guest].client
+  @state.hall_of(client).look(client)
+}
+
+// Every connection that was ever made ends, and the last wait runs out.
+fn Evening.expect_to_leave_nothing(edit self) {
+  for client in 0..@state.next_client { @state.disconnect(edit @tx, client) }
+  @wait(5m)
+  expect @state.clients.is_empty() and @state.halls.is_empty() and @state.waiting_halls.size() == 0
 }
 
 test "the seeds are drawn in the order that RiggedRandom expects" {
@@ -44,64 +154,20 @@ test "a client that stops reading is dismissed, and its outbox stops growing" {
   expect outbox.text.size < max_outbox_size + 100
 }
 
-type Guest = Int where 0 <= it < 4
-
-type Action =
-  | join
-  | invite
-  | uninvite
-  | start
-  | play(Play)
-  | look
-  | quit
-  | reconnect
-  | rejoin_as(Guest)
-  | time_passes(Guest)
-
 // Four guests begin in a game, and then do anything at all.
-test "no order of events panics, or leaves anything behind" (actions: List<(Guest, Action)>) {
-  var state = State { turn_time: 90s }, tx = Tx.for_test()
-  var clients = List.filled_by(4, _ => state.connect(one_address))
-  for guest, client in clients { state.run(edit tx, client, :join("p{guest}", "main")) }
-  state.run(edit tx, clients[0], :start)
-  keys = clients.map(client => state.read_key(client))
+test "no order of events panics, or leaves anything behind" (deeds: List<(Guest, Deed)>) {
+  var evening = Evening(4)
+  for guest in 0..4 { expect evening.act(guest, :join) }
+  expect evening.act(0, :start)
+  _ = evening.all_listen()
 
-  for (guest, action) in actions {
-    request: Command = match action {
-      :join => :join("p{guest}", "main")
-      :invite => :invite
-      :uninvite => :uninvite
-      :start => :start
-      :play(play) => :play(play)
-      :look => :look
-      :quit => :quit
-      :rejoin_as(other) => :rejoin("main", keys[other])
-      :reconnect => {
-        for _ in 0..2 { state.disconnect(edit tx, clients[guest]) }  // A cleanup may run twice.
-        clients[guest] = state.connect(one_address)
-        continue
-      }
-      :time_passes(rounds) => {
-        for _ in 0..=rounds * 10 {
-          _ = tasks.sleep(90s)
-          state.tend_all(edit tx)
-        }
-
-        continue
-      }
-    }
-
-    var draft = copy state
-    draft.run(edit tx, clients[guest], request) catch _ { continue }
-    state = draft
-    expect state.waiting_names().has("main") == (state.halls.get("main")?.is_deserted() else false)
+  for (guest, deed) in deeds {
+    _ = evening.act(guest, deed)
+    is_deserted = evening.state.halls.get("den")?.is_deserted() else false
+    expect evening.state.waiting_names().has("den") == is_deserted
   }
 
-  for client in clients { state.disconnect(edit tx, client) }
-  _ = tasks.sleep(5m)
-  state.tend_all(edit tx)
-  expect state.clients.is_empty() and state.halls.is_empty()
-  expect state.waiting_halls.size() == 0
+  evening.expect_to_leave_nothing()
 }
 
 // Three players start a game and are cut off. Returns the first one's key.
@@ -290,9 +356,6 @@ test "a start that comes just before the timer saves a quiet player" {
   expect clients.all(client => state.has_joined(client) and not state.is_dismissed(client))
 }
 
-// What a test knows of one person, from what they've done and been sent.
-data Person { name: Name, client: ClientId, key: Text = "", has_quit: Bool = false }
-
 // The names of those whose plays are reported in the text, apart from the band's rests.
 fn players_in(text: Str) -> List<Text> {
   var names = List<Text>(), is_late = false
@@ -306,18 +369,16 @@ fn players_in(text: Str) -> List<Text> {
 }
 
 test "through long evenings, computers play just when they should, and keep no hall open" {
-  var rng = random.new(each(0..12)), state = State { turn_time: 90s }, tx = Tx.for_test()
-  var people =
-    [Name("ann"), "bo", "cy"].map(name => Person { name, client: state.connect(one_address) })
+  var rng = random.new(each(0..12)), evening = Evening(3), quitters = Set<Text>()
   var stand_in_plays = 0
   for _ in 0..1000 {
     at = rng.below(3)
-    actor = people[at]
-    was_seated = state.has_joined(actor.client)
-    polka = state.halls.get("den")?.polka()
-    requests: List<Command> = [
-      :join(actor.name, "den"),
-      :rejoin("den", actor.key),
+    actor = Text(evening.people[at].name)
+    was_seated = evening.is_seated(at)
+    polka = evening.state.halls.get("den")?.polka()
+    deeds: List<Deed> = [
+      :join,
+      :try_key_of(at),
       :invite,
       :uninvite,
       :start,
@@ -326,155 +387,81 @@ test "through long evenings, computers play just when they should, and keep no h
       :quit,
     ]
 
-    request = requests.get(rng.below(10))
-    if request is some(line) {
-      var draft = copy state
-      draft.run(edit tx, actor.client, line) catch _ { continue }
-      state = draft
+    deed = deeds.get(rng.below(10))
+    if deed is some(typed) {
+      if not evening.act(at, typed) { continue }
     } else if rng.below(3) == 0 {
-      state.disconnect(edit tx, actor.client)
-      people[at].client = state.connect(one_address)
+      evening.reconnect(at)
     } else {
-      _ = tasks.sleep(100s)
-      state.tend_all(edit tx)
+      evening.wait(100s)
     }
 
-    if was_seated { people[at].has_quit = request is some(:quit) }
-    if state.has_joined(people[at].client) { people[at].has_quit = false }
-    quitters = people.filter(person => person.has_quit).map(person => Text(person.name))
+    if was_seated or evening.is_seated(at) { quitters.swap_remove(actor) }
+    if was_seated and deed is some(:quit) { quitters.add(actor) }
 
-    for edit person in people {
-      Outbox { text, is_last } = state.take_output(person.client)
-      if text.contains("rejoin den") { person.key = key_in(text) }
-
+    for text in evening.all_listen() {
       var players = players_in(text)
-      if request is some(:play(_)) and not players.is_empty() {
-        expect players.remove(0) == actor.name
-      }
-
+      if deed is some(:play(_)) and not players.is_empty() { expect players.remove(0) == actor }
       expect players.all(name => name.starts_with("bot-") or quitters.has(name))
       stand_in_plays += players.count(name => quitters.has(name))
-
-      if is_last {
-        state.disconnect(edit tx, person.client)
-        person.client = state.connect(one_address)
-      }
     }
 
-    if people.first_where(person => state.has_joined(person.client)) is some(person) {
-      screen = state.hall_of(person.client).look(person.client)
+    if [0, 1, 2].first_where(guest => evening.is_seated(guest)) is some(guest) {
+      screen = evening.screen_of(guest)
       expect not screen.contains("It's bot-")
         and quitters.all(name => not screen.contains("It's {name}'s"))
-    } else if state.halls.get("den") is some(hall) {
-      expect state.waiting_names().has("den") and hall.polka() == polka
+    } else if evening.state.halls.get("den") is some(hall) {
+      expect evening.state.waiting_names().has("den") and hall.polka() == polka
     }
   }
 
   expect stand_in_plays > 0
-  for person in people { state.disconnect(edit tx, person.client) }
-  _ = tasks.sleep(5m)
-  state.tend_all(edit tx)
-  expect state.halls.is_empty() and state.waiting_halls.size() == 0
-}
-
-// Runs the command as the server does, so that a refused one changes nothing.
-fn State.attempt(edit self, edit tx: Tx, client: ClientId, request: Command) {
-  var draft = copy self
-  draft.run(edit tx, client, request) catch _ { return }
-  self = draft
-}
-
-// One person, and all that they've been sent on any connection.
-data Neighbor { name: Name, client: ClientId, heard: Text = "" }
-
-fn Neighbor.key(self) -> Text? {
-  Text(try @heard.lines().last_where(line => line.contains("type: rejoin den "))?.words().last())
-}
-
-type Deed = join | invite | uninvite | start | play | quit | hang_up | rejoin
-
-// To rejoin, a person opens a new connection and leaves the old one to the server.
-fn Neighbor.act(edit self, edit state: State, edit tx: Tx, deed: Deed) {
-  request: Command = match deed {
-    :join => :join(@name, "den")
-    :invite => :invite
-    :uninvite => :uninvite
-    :start => :start
-    :play => :play(:add(:rest))
-    :quit => :quit
-    :hang_up => return @reconnect(edit state, edit tx)
-    :rejoin => {
-      key = @key() else return
-      @client = state.connect(one_address)
-      :rejoin("den", key)
-    }
-  }
-
-  state.attempt(edit tx, @client, request)
-}
-
-fn Neighbor.reconnect(edit self, edit state: State, edit tx: Tx) {
-  state.disconnect(edit tx, @client)
-  @client = state.connect(one_address)
-}
-
-// Returns what's new.
-fn Neighbor.listen(edit self, edit state: State, edit tx: Tx) -> Text {
-  Outbox { text, is_last } = state.take_output(@client)
-  @heard.add(text)
-  if is_last { @reconnect(edit state, edit tx) }
-  text
+  evening.expect_to_leave_nothing()
 }
 
 test "whoever is in a hall has been told a key that takes their seat, and nobody else has" (
-  deeds: List<(Guest, Deed)>,
+  deeds: List<(Guest, OwnDeed)>,
 ) {
-  var state = State { turn_time: 90s }, tx = Tx.for_test()
-  var people =
-    List.filled_by(4, guest => Neighbor { name: "p{guest}", client: state.connect(one_address) })
+  var evening = Evening(4)
   for (guest, deed) in deeds {
     _ = tasks.sleep(1s)
-    people[guest].act(edit state, edit tx, deed)
-    for edit person in people { _ = person.listen(edit state, edit tx) }
+    _ = evening.act(guest, deed)
+    _ = evening.all_listen()
 
-    for person in people {
-      if not state.has_joined(person.client) { continue }
-      key = person.key() else ""
-      var draft = copy state
-      client = draft.connect(one_address)
-      draft.run(edit tx, client, :rejoin("den", key))
-      expect draft.take_output(client).text.starts_with("{person.name} is back.\n")
-      expect people.count(other => other.heard.contains(key)) == 1
+    for at, person in evening.people {
+      if not evening.is_seated(at) { continue }
+      key = person.key else ""
+      var trial = copy evening.state, tx = Tx.for_test()
+      client = trial.connect(one_address)
+      trial.run(edit tx, client, :rejoin("den", key))
+      expect trial.take_output(client).text.starts_with("{person.name} is back.\n")
+      expect evening.people.count(other => other.heard.contains(key)) == 1
     }
   }
 }
 
 test "through long evenings, just the first play within 5 seconds of a band's rest is too late" {
-  var rng = random.new(each(0..12)), state = State { turn_time: 2s }, tx = Tx.for_test()
-  var people =
-    List.filled_by(3, guest => Neighbor { name: "p{guest}", client: state.connect(one_address) })
+  var rng = random.new(each(0..12)), evening = Evening(3, turn_time: 2s)
   var rests = Map<Name, MonotonicTime>(), late_plays = 0
+  rest = Deed.play(:add(:rest))
+  deeds: List<Deed> = [:join, :invite, :uninvite, :start, rest, :quit, :hang_up, :rejoin]
   for _ in 0..1500 {
     at = rng.below(3)
-    deed = Deed.all.get(rng.below(14)) else Deed.play
-    actor = people[at]
+    deed = deeds.get(rng.below(14)) else rest
     var is_late = false
     if rng.below(3) == 0 {
-      _ = tasks.sleep(1s * rng.below(6))
-      state.tend_all(edit tx)
-    } else if deed is :play and state.has_joined(actor.client) {
-      is_late = rests.swap_remove(actor.name) is some(rested) and Clock.monotonic() - rested < 5s
-      before = state.hall_of(actor.client).look(actor.client)
-      people[at].act(edit state, edit tx, deed)
-      if is_late {
-        expect state.hall_of(actor.client).look(actor.client) == before
-      }
+      evening.wait(1s * rng.below(6))
+    } else if deed == rest and evening.is_seated(at) {
+      rested = rests.swap_remove(evening.people[at].name)
+      is_late = rested is some(time) and Clock.monotonic() - time < 5s
+      before = evening.screen_of(at)
+      _ = evening.act(at, deed)
+      if is_late { expect evening.screen_of(at) == before }
     } else {
-      people[at].act(edit state, edit tx, deed)
+      _ = evening.act(at, deed)
     }
 
-    var news = List<Text>()
-    for edit person in people { news.push(person.listen(edit state, edit tx)) }
+    news = evening.all_listen()
     all_news = news.join("")
     expect all_news.contains("too late") == is_late
     if is_late {
@@ -483,47 +470,45 @@ test "through long evenings, just the first play within 5 seconds of a band's re
       late_plays += 1
     }
 
-    for person in people {
+    for person in evening.people {
       if all_news.contains("can't wait for {person.name}.") {
         rests[person.name] = Clock.monotonic()
       }
     }
 
-    if all_news.contains("The ball is over.") or not state.halls.has("den") { rests.clear() }
+    is_over = all_news.contains("The ball is over.") or not evening.state.halls.has("den")
+    if is_over { rests.clear() }
   }
 
   expect late_plays > 0
 }
 
-// ann reads nothing for a whole second, in which the others repeat their deeds for as long as she's
-// told of any. One who reads 100 KB a second empties a full outbox sooner than that.
+// The reader takes nothing for a whole second, in which the others repeat their deeds for as long
+// as she's told of any. One who reads 100 KB a second empties a full outbox sooner than that.
 test "nothing that the others keep doing disconnects a player, or keeps out their key" (
   is_in_a_game: Bool,
-  deeds: List<(Guest, Deed)>,
+  deeds: List<(Guest, OwnDeed)>,
 ) {
-  var state = State { turn_time: 90s }, tx = Tx.for_test()
-  var ann = Neighbor { name: "ann", client: state.connect(one_address) }
-  var others =
-    List.filled_by(4, guest => Neighbor { name: "p{guest}", client: state.connect(one_address) })
-  ann.act(edit state, edit tx, :join)
-  for edit other in others { other.act(edit state, edit tx, :join) }
-  if is_in_a_game { ann.act(edit state, edit tx, :start) }
+  var evening = Evening(5)
+  reader = 4
+  for guest in [reader, 0, 1, 2, 3] { expect evening.act(guest, :join) }
+  if is_in_a_game { expect evening.act(reader, :start) }
 
   for _ in 0..2 {
-    _ = ann.listen(edit state, edit tx)
+    _ = evening.listen(reader)
     _ = tasks.sleep(1s)
+    client = evening.people[reader].client
     var unread = -1
-    while state.clients.at(ann.client).outbox.text.size > unread {
-      unread = state.clients.at(ann.client).outbox.text.size
+    while evening.state.clients.at(client).outbox.text.size > unread {
+      unread = evening.state.clients.at(client).outbox.text.size
       for (guest, deed) in deeds {
-        for edit other in others { _ = other.listen(edit state, edit tx) }
-        others[guest].act(edit state, edit tx, deed)
+        for other in 0..reader { _ = evening.listen(other) }
+        _ = evening.act(guest, deed)
       }
     }
 
-    expect not state.is_dismissed(ann.client)
-    ann.act(edit state, edit tx, :rejoin)
-    expect state.has_joined(ann.client)
+    expect not evening.state.is_dismissed(client)
+    expect evening.act(reader, :rejoin) and evening.is_seated(reader)
   }
 }
 
@@ -595,7 +580,7 @@ test "in as many games as there are players, everyone has each seat once" {
     for seat, score in scores.0.split_text(", ").list() { seats_had.add((score, seat)) }
 
     while not heard.contains("The ball is over.") {
-      for client in clients { state.attempt(edit tx, client, :play(:add(:rest))) }
+      for client in clients { _ = state.attempt(edit tx, client, :play(:add(:rest))) }
       heard = state.take_output(clients[0]).text
       for client in clients { _ = state.take_output(client) }
     }
