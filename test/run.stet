@@ -52,37 +52,6 @@ fn ask(client: net.Conn, text: Str, words: Str) -> Text {
   panic("the server hung up")
 }
 
-// Starts a game, in which one player is cut off and the rest quit. Returns a line that rejoins it.
-fn desert_a_game(port: net.Port, hall: Int) -> Text {
-  clients = List.filled_by(3, player => {
-    client = net.connect("127.0.0.1", port)
-    _ = ask(client, "join p{player} empty{hall}\n", "rejoin")
-    client
-  })
-
-  offer = ask(clients[0], "start\n", "rejoin")
-  _ = ask(clients[1], "x".repeat(300), "Good night!")
-  for player in [0, 2] { _ = ask(clients[player], "quit\n", "Good night!") }
-  rejoin_line(offer)
-}
-
-fn rejoin_line(offer: Str) -> Text {
-  "{offer.cut_text("type: ").1 else panic("no key: {offer}")}\n"
-}
-
-fn check_waiting_halls(port: net.Port) {
-  check_keys(port, List.filled_by(max_waiting_halls + 1, hall => desert_a_game(port, hall)), 0)
-}
-
-// Every hall's key works, except that of the one that was closed.
-fn check_keys(port: net.Port, rejoins: [Text], closed: Int) {
-  for hall, rejoin in rejoins {
-    reply = ask(net.connect("127.0.0.1", port), rejoin, "is back")
-    expected = if hall == closed { "Sorry, no seat is kept for that key." } else { "p0 is back." }
-    if reply != expected { panic("hall {hall} said: {reply}") }
-  }
-}
-
 // Connects from a loopback address, of which there's one for each number.
 fn connect_from(address: Int, port: net.Port) -> net.Conn {
   :ok(client) = Sockets.open(:ipv4) else panic("no socket")
@@ -92,16 +61,36 @@ fn connect_from(address: Int, port: net.Port) -> net.Conn {
   client
 }
 
-// One player after another is cut off from a game with two computers, until a hall has to close.
-fn check_who_makes_room(port: net.Port, address_of: fn(Int) -> Int, closed: Int) {
-  rejoins = List.filled_by(max_waiting_halls + 1, hall => {
-    client = connect_from(address_of(hall), port)
-    offer = ask(client, "join p0 h{hall}\ninvite\ninvite\nstart\n", "rejoin")
-    _ = ask(client, "x".repeat(300), "Good night!")
-    rejoin_line(offer)
+// A client that hangs up can't tell when the server has seen it go, and the halls have to begin
+// waiting in a known order. So it sends a line that's over the limit of 256 bytes. The server takes
+// that as a lost connection too, and says goodbye only after the player has left the hall.
+fn get_cut_off(client: net.Conn) { _ = ask(client, "x".repeat(300), "Good night!") }
+
+// Starts a game for one to three people, with computers in the other seats. The last to join is cut
+// off, and the rest quit. Returns the line that takes the first seat back.
+fn desert_a_game(port: net.Port, hall: Int, address: Int) -> Text {
+  people = 1 + hall % 3
+  clients = List.filled_by(people, player => {
+    client = connect_from(address, port)
+    _ = ask(client, "join p{player} empty{hall}\n", "rejoin")
+    client
   })
 
-  check_keys(port, rejoins, closed)
+  offer = ask(clients[0], "{"invite\n".repeat(3 - people)}start\n", "rejoin")
+  get_cut_off(clients[people - 1])
+  for client in clients[..people - 1] { _ = ask(client, "quit\n", "Good night!") }
+  "{offer.cut_text("type: ").1 else panic("no key: {offer}")}\n"
+}
+
+// Deserts one more game than the server keeps. Every hall's key then works, except `closed`'s.
+fn check_waiting_halls(port: net.Port, address_of: fn(Int) -> Int, closed: Int) {
+  rejoins =
+    List.filled_by(max_waiting_halls + 1, hall => desert_a_game(port, hall, address_of(hall)))
+  for hall, rejoin in rejoins {
+    reply = ask(net.connect("127.0.0.1", port), rejoin, "is back")
+    expected = if hall == closed { "Sorry, no seat is kept for that key." } else { "p0 is back." }
+    if reply != expected { panic("hall {hall} said: {reply}") }
+  }
 }
 
 // ann reads 100 KB a second, while mal sends 200,000 lines and reads the replies at full speed.
@@ -161,10 +150,10 @@ fn check_games(port: net.Port) {
 fn main() {
   with_server(port => {
     check_games(port)
-    check_waiting_halls(port)
+    check_waiting_halls(port, _ => 0, closed: 0)
   })
 
-  with_server(port => check_who_makes_room(port, hall => hall, closed: 0))
-  with_server(port => check_who_makes_room(port, hall => min(hall, 1), closed: 1))
+  with_server(port => check_waiting_halls(port, hall => hall, closed: 0))
+  with_server(port => check_waiting_halls(port, hall => min(hall, 1), closed: 1))
   with_server(check_flood)
 }
