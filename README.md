@@ -74,7 +74,7 @@ She types `stamp`. Once everyone has played, the polka is danced:
     Scores: ann 3, bot-1 3, bot-2 3
     Notches left: ann 66, bot-1 ?, bot-2 ?
 
-The digits are each shelf's swing, beat by beat. Every other stamp is on time for shelf A, which builds a big swing, but its only plate was carried away just before the dance. The game goes on like this for six rounds. Each dance gives you a point for each of your plates that still stands, and the most points win.
+The digits are each shelf's swing, beat by beat. Every second stamp is on time for shelf A, which builds a big swing, but its only plate was carried away just before the dance. The game goes on like this for six rounds. Each dance gives you a point for each of your plates that still stands, and the most points win.
 
 The notches left settle a tie on points. They are the notches between each of a player's standing plates and the edge, added up. You always see your own number, and the last dance shows everyone's. Until then, another player's is shown as `?` whenever it would hint at which plates are theirs.
 
